@@ -1,0 +1,61 @@
+// What woad does to cloth. It soaks in loose and yellowish green, and only the air turns it into
+// the blue that a rinse can't shift. Amounts are whole numbers, so every run is exactly repeatable.
+
+pub type Amount = Int where it >= 0
+pub type Milliseconds = Int where it >= 0
+pub type Volume = Int where it > 0
+
+// Shades are told in points, from 0 for undyed cloth to about 100 for the deepest blue.
+pub const per_point = 10_000
+
+// Each of these is how long its process takes to get about two thirds of the way.
+const soaking_time = 3000
+const airing_time = 10_000
+
+pub fn in_points(amount: Int) -> F64 { F64(amount) / F64(per_point) }
+
+// The dye in a vat, whose volume is counted in patches of cloth.
+pub data Liquor { dye: Amount, volume: Volume }
+
+// The most loose dye that cloth can take up from this liquor.
+pub fn Liquor.strength(self) -> Amount { @dye / @volume }
+
+pub data Dye { loose: Amount = 0, blue: Amount = 0 }
+
+pub fn Dye.soak(edit self, edit liquor: Liquor, time: Milliseconds) {
+  claim @blue == old @blue
+
+  // The vat loses just what the cloth gains.
+  claim @loose >= old @loose and @loose + liquor.dye == old @loose + old liquor.dye
+  claim liquor.strength() <= old liquor.strength()
+
+  // However long a dip is, it can't pass the vat's strength. That's why deep shades need several.
+  claim @loose <= max(old @loose, old liquor.strength())
+
+  taken = portion(max(liquor.strength() - @loose, 0), time, soaking_time)
+  @loose += taken
+  liquor.dye -= taken
+}
+
+pub fn Dye.air(edit self, time: Milliseconds) {
+  claim @blue >= old @blue and @blue + @loose == old @blue + old @loose
+  claim if time == 0 { @blue == old @blue }
+
+  turned = portion(@loose, time, airing_time)
+  @loose -= turned
+  @blue += turned
+}
+
+pub fn Dye.rinse(edit self) {
+  claim @loose == 0 and @blue == old @blue
+
+  @loose = 0
+}
+
+// One short step of a process that slows as it nears its end.
+fn portion(amount: Amount, time: Milliseconds, pace: Milliseconds) -> Amount {
+  require pace > 0
+  claim result <= amount
+
+  amount * time / (time + pace)
+}
