@@ -21,3 +21,11 @@ pub fn path_through(house: House, rollers: [Point]) -> List<Point> {
   threading.rethread(rollers, true)
   threading.path()
 }
+
+// Out of the vat and back over the span that goes into it, which is therefore dripped on.
+pub fn overhang() -> List<Point> {
+  [
+    Point(60, 260), Point(330, 300), Point(380, 410), Point(420, 230), Point(200, 180),
+    Point(700, 100),
+  ]
+}

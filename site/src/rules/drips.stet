@@ -1,0 +1,60 @@
+// Where wet cloth drips, and what each drip lands on.
+import ./cloth { Speed, patch_length }
+import ./course { Course }
+import ./house { House, floor_level, liquid_in }
+import ./wrap { Spot, roller_radius }
+
+// Cloth drips for this long after it leaves a vat, so faster winding carries the wet further.
+pub const wet_seconds = 10
+
+const stations_between_drips = 9
+
+// `from` and `onto` are stations, and `onto` is none if the drops miss the cloth.
+pub data Drip { from: Size, onto: Size?, lands_at: Spot }
+
+pub fn find_drips(house: House, course: Course, speed: Speed) -> List<Drip> {
+  var drips = List<Drip>()
+  for index in 1..course.stretches.size {
+    if course.stretches[index - 1].medium is not :vat(_) { continue }
+    airing = course.stretches[index]
+    dry_from = min(airing.start + wet_seconds * speed / patch_length, airing.end)
+    for from in airing.start + stations_between_drips..dry_from by stations_between_drips {
+      if not is_on_roller(course, from) { drips.push(let_fall(house, course, from)) }
+    }
+  }
+
+  drips
+}
+
+fn is_on_roller(course: Course, index: Size) -> Bool {
+  station = course.stations[index]
+  station.at.distance_to(Spot.of(course.path[station.span])) < roller_radius + 1.0
+}
+
+// A drop falls straight down, and stops at the first thing that it meets.
+fn let_fall(house: House, course: Course, from: Size) -> Drip {
+  source = course.stations[from]
+  x = source.at.x
+  var drip = Drip { from, onto: none, lands_at: Spot { x, y: surface_below(house, source.at) } }
+  for index in 1..course.stations.size {
+    (before, here) = (course.stations[index - 1], course.stations[index])
+    if here.span == source.span or (before.at.x < x) == (here.at.x < x) { continue }
+    under = before.at.toward(here.at, (x - before.at.x) / (here.at.x - before.at.x))
+    if source.at.y < under.y < drip.lands_at.y {
+      drip = Drip { from, onto: index, lands_at: under }
+    }
+  }
+
+  drip
+}
+
+fn surface_below(house: House, spot: Spot) -> F64 {
+  liquids = house.vats.map(vat => liquid_in(vat.tub)) + [liquid_in(house.trough)]
+  var level = F64(floor_level)
+  for rect in house.solids() + liquids {
+    is_under = F64(rect.left) <= spot.x <= F64(rect.right) and F64(rect.top) >= spot.y
+    if is_under { level = min(level, F64(rect.top)) }
+  }
+
+  level
+}
