@@ -1,0 +1,75 @@
+import ./dye { in_points }
+import ./geometry { Rect }
+import ./samples { one_dip, overhang, path_through, sample_house }
+
+fn finished(house: House, rollers: [Point], speed: Speed) -> Mill {
+  var mill = Mill(house, path_through(house, rollers), speed)
+  mill.run_to_end()
+  mill
+}
+
+fn seconds_in(mill: Mill, stretch: Int) -> F64 {
+  F64(mill.course.stretches[stretch].length()) / F64(mill.speed)
+}
+
+test "the head's shade follows from the lengths and the speed" {
+  var mill = Mill(sample_house(), path_through(sample_house(), one_dip()), each(10, 23, 41, 60))
+
+  // The formula leaves out the little that drips away, and the vat's weakening during a dip.
+  mill.liquors[0] = Liquor { dye: 300_000 * 1_000_000, volume: 1_000_000 }
+  mill.drips.clear()
+  mill.run_to_end()
+  soaked = 30.0 * (1.0 - (-seconds_in(mill, 1) / 3.0).exp())
+  aired = soaked * (1.0 - (-seconds_in(mill, 2) / 10.0).exp())
+  expect in_points(mill.patches[0].shade()).is_near(aired, 0.2)
+  expect mill.elapsed() == (mill.course.length() + 2000) * 1000 / mill.speed
+}
+
+test "every patch leaves with just the blue that it had before the rinse" {
+  mill = finished(sample_house(), overhang(), 50)
+  for index, patch in mill.patches {
+    aired = mill.diaries[index][2].dye
+    expect aired.loose > 0 and patch.all_dye() == Dye { loose: 0, blue: aired.blue }
+  }
+}
+
+test "the vat loses what the cloth takes, so the tail is paler than the head" {
+  mill = finished(sample_house(), one_dip(), 20)
+  taken = mill.diaries.sum(diary => diary[1].dye.loose)
+  expect mill.liquors[0].dye == sample_house().vats[0].fresh_liquor().dye - taken
+  for index in 1..patch_count {
+    expect mill.patches[index].shade() <= mill.patches[index - 1].shade()
+  }
+
+  // The vat holds 284 × 102 / 4 patches' worth, so it ends at 30 × e^(−400 / 7242).
+  expect in_points(mill.liquors[0].strength()).is_near(28.39, 0.02)
+  expect in_points(mill.patches[0].shade() - mill.patches[399].shade()) > 1.0
+}
+
+test "a drop stains the patch that's under it as it falls" {
+  mill = finished(sample_house(), overhang(), 35)
+  drip = mill.drips.find_last_where(drip => drip.onto is not none) else panic("nothing is hit")
+  behind = mill.drips[drip].from - (mill.drips[drip].onto else 0)
+  for index, patch in mill.patches {
+    was_under = index >= behind and (index - behind + 1) % patches_per_drop(drip) == 0
+    expect patch.stains.any(stain => stain.drip == drip) == was_under
+  }
+}
+
+test "cloth that nothing drips on has no stains" {
+  expect finished(sample_house(), one_dip(), 60).patches.all(patch => patch.stains.is_empty())
+}
+
+test "a breeze saves more of the dye from the rinse" {
+  breezy = House { ..sample_house(), windows: [Rect(450, 50, 650, 150)] }
+  gain = finished(breezy, one_dip(), 60).patches[0].shade()
+    - finished(sample_house(), one_dip(), 60).patches[0].shade()
+  expect 1.0 < in_points(gain) < 2.0
+}
+
+test "a finished mill stays as it is" {
+  mill = finished(sample_house(), one_dip(), 30)
+  var again = copy mill
+  again.advance()
+  expect again == mill
+}
