@@ -1,0 +1,65 @@
+// What the customer makes of a finished bolt.
+import ./cloth { Patch, Stain }
+import ./dye { per_point }
+import ./mill { Mill }
+
+// Shades are judged in tenths of a point, just as they're shown, so a figure never seems to
+// disagree with its verdict.
+pub type Tenths = Int
+
+pub const shade_tolerance: Tenths = 10
+
+// A fainter stain than this can't be seen.
+const faintest_streak = per_point / 2
+
+// `fade` is the most that the ground color may vary along the bolt.
+pub data Terms { shade: Tenths, fade: Tenths, seconds: Int }
+
+pub data Findings { shade: Tenths, fade: Tenths, streaks: Int, seconds: Int }
+
+pub type Match = too_pale | exact | too_deep
+pub type Seal = level | clean | prompt
+
+pub fn to_tenths(amount: Int) -> Tenths { (amount * 10 + per_point / 2) / per_point }
+
+pub fn show(tenths: Tenths) -> Text { (F64(tenths) / 10.0).to_fixed(1) }
+
+pub fn is_streak(stain: Stain) -> Bool { stain.dye.blue >= faintest_streak }
+
+pub fn inspect(mill: Mill) -> Findings { measure(mill.patches, mill.elapsed().ceil_div(1000)) }
+
+fn measure(patches: [Patch], seconds: Int) -> Findings {
+  grounds = patches.map(patch => Int(patch.ground.blue))
+  Findings {
+    shade: to_tenths(grounds.sum() / grounds.size),
+    fade: to_tenths((grounds.max() else 0) - (grounds.min() else 0)),
+    streaks: patches.sum(patch => patch.stains.count(is_streak)),
+    seconds,
+  }
+}
+
+pub fn Terms.compare(self, findings: Findings) -> Match {
+  claim (result == :exact) == (@shade - 10 <= findings.shade <= @shade + 10)
+  claim if result == :too_pale { findings.shade < @shade }
+  claim if result == :too_deep { findings.shade > @shade }
+
+  if findings.shade < @shade - shade_tolerance { return :too_pale }
+  if findings.shade > @shade + shade_tolerance { :too_deep } else { :exact }
+}
+
+pub fn Terms.is_met(self, seal: Seal, findings: Findings) -> Bool {
+  match seal {
+    :level => findings.fade <= @fade
+    :clean => findings.streaks == 0
+    :prompt => findings.seconds <= @seconds
+  }
+}
+
+// How many seals the bolt is given, or none if it's sent back.
+pub fn Terms.award(self, findings: Findings) -> Int? {
+  // However well it's made otherwise, nobody is sold the wrong blue.
+  claim (result is none) == (@compare(findings) != :exact)
+
+  if @compare(findings) != :exact { return none }
+  Seal.all.count(seal => @is_met(seal, findings))
+}
