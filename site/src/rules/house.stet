@@ -39,7 +39,7 @@ pub fn liquid_in(tub: Rect) -> Rect {
   )
 }
 
-fn staves_of(tub: Rect) -> List<Rect> {
+pub fn staves_of(tub: Rect) -> List<Rect> {
   [
     Rect { ..tub, right: tub.left + stave_thickness },
     Rect { ..tub, left: tub.right - stave_thickness },

@@ -15,6 +15,8 @@ pub data Spot { x: F64, y: F64 }
 // A corner of the line, and the span that the cloth is on as it leaves there.
 pub data Bend { at: Spot, span: Size }
 
+pub fn Spot.new(x: F64, y: F64) -> Spot { Spot { x, y } }
+
 pub fn Spot.of(point: Point) -> Spot { Spot { x: F64(point.x), y: F64(point.y) } }
 
 pub fn Spot.rounded(self) -> Point {
@@ -22,6 +24,8 @@ pub fn Spot.rounded(self) -> Point {
 }
 
 pub fn Spot.distance_to(self, other: Spot) -> F64 { (other.x - @x).hypot(other.y - @y) }
+
+pub fn Spot.shifted(self, x: F64, y: F64) -> Spot { Spot(@x + x, @y + y) }
 
 pub fn Spot.toward(self, other: Spot, share: F64) -> Spot {
   Spot { x: @x + (other.x - @x) * share, y: @y + (other.y - @y) * share }

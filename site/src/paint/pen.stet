@@ -1,0 +1,93 @@
+// Small shapes that the pictures are made of.
+import browser
+import math { tau }
+import ../rules/geometry { Rect }
+import ../rules/wrap { Spot }
+
+pub type Pen = CanvasRenderingContext2D
+
+// Gives the canvas one pixel for each of the screen's. Returns true if that changed its size.
+pub fn fit(canvas: HTMLCanvasElement) -> Bool {
+  width = (F64(canvas.client_width) * window.device_pixel_ratio).round().to_int_clamped(1)
+  height = (F64(canvas.client_height) * window.device_pixel_ratio).round().to_int_clamped(1)
+  if canvas.width == width and canvas.height == height { return false }
+  canvas.width = width
+  canvas.height = height
+  true
+}
+
+// Wipes the canvas, and scales the pen so that the picture is `width` units across.
+pub fn begin_picture(pen: Pen, width: Int) {
+  pen.reset_transform()
+  pen.clear_rect(0, 0, pen.canvas.width, pen.canvas.height)
+  scale = F64(pen.canvas.width) / F64(width)
+  pen.scale(scale, scale)
+  pen.line_cap = :round
+  pen.line_join = :round
+}
+
+pub fn block(pen: Pen, rect: Rect, color: Str) {
+  pen.fill_style = color
+  pen.fill_rect(rect.left, rect.top, rect.width(), rect.height())
+}
+
+pub fn oval(pen: Pen, at: Spot, radius_x: F64, radius_y: F64, color: Str, tilt: F64 = 0.0) {
+  pen.fill_style = color
+  pen.begin_path()
+  pen.ellipse(at.x, at.y, radius_x, radius_y, tilt, 0, tau)
+  pen.fill()
+}
+
+pub fn disc(pen: Pen, at: Spot, radius: F64, color: Str) { oval(pen, at, radius, radius, color) }
+
+pub fn ring(pen: Pen, at: Spot, radius: F64, width: F64, color: Str) {
+  pen.stroke_style = color
+  pen.line_width = width
+  pen.begin_path()
+  pen.arc(at.x, at.y, radius, 0, tau)
+  pen.stroke()
+}
+
+pub fn line(pen: Pen, spots: [Spot], width: F64, color: Str) {
+  pen.stroke_style = color
+  pen.line_width = width
+  pen.begin_path()
+  for spot in spots { pen.line_to(spot.x, spot.y) }
+  pen.stroke()
+}
+
+pub fn dashed_line(pen: Pen, spots: [Spot], width: F64, color: Str) {
+  pen.save()
+  pen.set_line_dash([width * 1.5, width * 3.0])
+  line(pen, spots, width, color)
+  pen.restore()
+}
+
+pub fn polygon(pen: Pen, spots: [Spot], color: Str) {
+  pen.fill_style = color
+  pen.begin_path()
+  for spot in spots { pen.line_to(spot.x, spot.y) }
+  pen.fill()
+}
+
+pub fn label(pen: Pen, text: Str, at: Spot, size: F64, color: Str) {
+  pen.font = "600 {size}px system-ui, sans-serif"
+  pen.text_align = :center
+  pen.text_baseline = :middle
+  pen.fill_style = color
+  pen.fill_text(text, at.x, at.y)
+}
+
+// Words on a rounded plate.
+pub fn tag(pen: Pen, text: Str, at: Spot, color: Str, background: Str) {
+  pen.font = "600 11px system-ui, sans-serif"
+  width = pen.measure_text(text).width + 14.0
+  pen.fill_style = background
+  pen.begin_path()
+  pen.round_rect(at.x - width / 2.0, at.y - 9.5, width, 18, 5)
+  pen.fill()
+  label(pen, text, at, 11.0, color)
+}
+
+// A number from 0 to 1 that looks random, but is the same in every frame.
+pub fn scatter(seed: Int) -> F64 { ((F64(seed) * 12.9898).sin() * 43758.5453).floor_mod(1.0) }
