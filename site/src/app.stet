@@ -1,9 +1,11 @@
 import widgets/tabs
+import widgets/tooltips
 import ./paint/color { color_of_shade }
 import ./rules/orders { Order }
 import ./views/dye_house { DyeHouse }
 import ./views/order_card { OrderCard }
 import ./views/swatch { Swatch }
+import ./views/toolbar { Toolbar }
 import ./workshop
 
 view Page() {
@@ -13,9 +15,13 @@ view Page() {
       <OrderTabs/>
     </header>
     <tabs.Panel id="orders" class="workshop">
-      <div class="floor"><DyeHouse/></div>
+      <div class="floor">
+        <Toolbar/>
+        <DyeHouse/>
+      </div>
       <div class="desk"><OrderCard order={workshop.order}/></div>
     </tabs.Panel>
+    <tooltips.Tooltips/>
   </main>
 }
 

@@ -1,8 +1,22 @@
-// What the player is working on.
+// What the player is working on: an order, and a threading for it.
+import ./rules/editor { Editor }
 import ./rules/orders { Order }
+import ./rules/snags { find_snags }
 
 pub var order = Order.milk
+pub var editor = fresh_editor(:milk)
 
 pub live house = @order.house()
+pub live path = @editor.threading.path()
+pub live snags = find_snags(@house, @path)
 
-pub fn open_order(chosen: Order) { @order = chosen }
+fn fresh_editor(chosen: Order) -> Editor { Editor(chosen.house().unthreaded(), chosen.rollers) }
+
+pub fn open_order(chosen: Order) {
+  if chosen == @order { return }
+  @order = chosen
+  @editor = fresh_editor(chosen)
+}
+
+// Every change to the threading comes through here.
+pub fn thread(change: fn(edit Editor)) { change(edit @editor) }

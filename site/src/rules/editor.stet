@@ -1,6 +1,6 @@
 // Threading by hand: what a press, a drag or a command does to the cloth.
 import extra/undo
-import ./geometry { Point }
+import ./geometry { Point, Rect }
 import ./house { room }
 import ./threading { Change, Crossing, Threading, span }
 
@@ -48,6 +48,7 @@ pub fn Editor.target_at(self, point: Point, reach: F64) -> Target {
   for index, roller in @threading.rollers { near.push((roller.distance_to(point), :roller(index))) }
   for fixed in @threading.finish { near.push((fixed.distance_to(point), :tie_point)) }
   if nearest_within(near, reach) is some(target) { return target }
+  if not @threading.is_tied and tie_sign(@threading).has(point) { return :tie_point }
 
   near.clear()
   path = @threading.path()
@@ -56,6 +57,12 @@ pub fn Editor.target_at(self, point: Point, reach: F64) -> Target {
   }
 
   nearest_within(near, cloth_reach) else :wall
+}
+
+// The sign that says "Tie on here" can be pressed, as well as the roller below it.
+fn tie_sign(threading: Threading) -> Rect {
+  at = threading.finish[0]
+  Rect(at.x - 40, at.y - 40, at.x + 40, at.y - 18)
 }
 
 fn nearest_within(targets: [(F64, Target)], reach: F64) -> Target? {

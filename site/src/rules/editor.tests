@@ -51,7 +51,8 @@ test "there are only so many rollers" {
 
 test "once the cloth is tied on, neither the wall nor a second press on the rinse changes it" {
   var editor = hook()
-  for _ in 0..2 { editor.click(768, 334) }
+  roller_or_sign = each(334, 303)
+  for _ in 0..2 { editor.click(768, roller_or_sign) }
   editor.click(700, 50)
   expect editor.threading.is_tied and editor.threading.rollers.size == 3
   editor.undo()

@@ -65,7 +65,7 @@ pub fn House.finish(self) -> List<Point> {
   ]
 }
 
-pub fn House.tie_point(self) -> Point { @finish()[0] }
+pub fn House.bolt(self) -> Point { @finish()[2] }
 
 pub fn House.unthreaded(self) -> Threading { Threading(@feed, @finish()) }
 

@@ -11,4 +11,6 @@ canvas {
   inset: 0;
   width: 100%;
   height: 100%;
+  touch-action: none;
+  user-select: none;
 }

@@ -1,11 +1,31 @@
 // The picture of the dye house. The backdrop has a canvas of its own, since it seldom changes.
 import browser
 import ../paint/backdrop { paint_backdrop }
-import ../paint/pen { begin_picture, fit }
-import ../paint/tubs { paint_liquids, paint_tub_backs }
-import ../rules/geometry { house_width }
+import ../paint/marks { paint_preview }
+import ../paint/pen { fit }
+import ../rules/geometry { Point, house_width }
 import ../rules/orders { Order }
+import ../rules/wrap { Spot }
+import ../scene { paint_scene }
 import ../workshop
+
+const mouse_reach = 20.0
+const finger_pixels = 18.0
+
+var hover: Point? = none
+
+// The pointer that pressed last. Only its moves count, so a stray finger can't move a roller.
+var pointer_id = 0
+
+live cursor: Literal = match @hover.map(point => workshop.editor.target_at(point, mouse_reach)) {
+  some(:roller(_)) | some(:cloth(_)) => if workshop.editor.is_dragging() {
+    "grabbing"
+  } else {
+    "grab"
+  }
+  some(_) if not workshop.editor.threading.is_tied => "pointer"
+  else => "default"
+}
 
 pub view DyeHouse() {
   <div class="dye-house">
@@ -18,9 +38,35 @@ pub view DyeHouse() {
       id="mill"
       role="img"
       aria-label="The dye house"
+      style.cursor={@cursor}
       on.mount={await animate(element)}
+      on.pointerdown={press(event)}
+      on.pointermove={move(event)}
+      on.pointerup={if event.id == @pointer_id { workshop.thread(it => it.release()) }}
+      on.pointercancel={if event.id == @pointer_id { workshop.thread(it => it.cancel()) }}
+      on.pointerleave={@hover = none}
     ></canvas>
   </div>
+}
+
+fn scale_of(event: PointerEvent) -> F64 { F64(house_width) / event.width }
+
+fn point_of(event: PointerEvent) -> Point {
+  Spot(event.x * scale_of(event), event.y * scale_of(event)).rounded()
+}
+
+fn press(event: PointerEvent) {
+  if event.button != 0 or (workshop.editor.is_dragging() and event.id != @pointer_id) { return }
+  @pointer_id = event.id
+  reach = if event.touch { max(mouse_reach, finger_pixels * scale_of(event)) } else { mouse_reach }
+  workshop.thread(it => it.press(point_of(event), reach))
+}
+
+fn move(event: PointerEvent) {
+  if not event.touch { @hover = point_of(event) }
+  if event.id == @pointer_id and workshop.editor.is_dragging() {
+    workshop.thread(it => it.drag_to(point_of(event)))
+  }
 }
 
 fn keep_backdrop_painted(canvas: HTMLCanvasElement) {
@@ -35,16 +81,13 @@ fn keep_backdrop_painted(canvas: HTMLCanvasElement) {
 
 fn animate(canvas: HTMLCanvasElement) {
   pen = canvas.get_context("2d") else return
+  is_still = Window.matches_media("(prefers-reduced-motion: reduce)")
   loop {
     now = await Window.next_frame()
     _ = fit(canvas)
-    begin_picture(pen, house_width)
-    paint_tub_backs(pen, workshop.house)
-    paint_liquids(
-      pen,
-      workshop.house,
-      workshop.house.vats.map(vat => vat.fresh_liquor()),
-      now / 1000.0,
-    )
+    paint_scene(pen, if is_still { 0.0 } else { now / 1000.0 })
+    if @hover is some(pointer) and not workshop.editor.is_dragging() {
+      paint_preview(pen, workshop.editor, pointer, mouse_reach)
+    }
   }
 }

@@ -1,0 +1,45 @@
+// Steps that a player takes, for page tests. Places are in the dye house's own centimeters.
+import test_tabs { BrowserTab, TestColor, css, open_tab, wait }
+
+pub const chalk_marks = [(200, 240), (300, 415), (450, 80)]
+
+pub fn open_mill() -> BrowserTab {
+  tab = open_tab("/")
+  tab.set_frame_rate(5)
+  tab
+}
+
+pub fn in_pixels(tab: BrowserTab, length: Int) -> F64 {
+  F64(length) * tab.bounding_box(css("#mill")).width / 900.0
+}
+
+pub fn point(tab: BrowserTab, x: Int, y: Int) {
+  tab.point_at(css("#mill"), in_pixels(tab, x), in_pixels(tab, y))
+}
+
+pub fn press_at(tab: BrowserTab, places: [(Int, Int)]) {
+  for (x, y) in places {
+    point(tab, x, y)
+    tab.pointer_down()
+    tab.pointer_up()
+  }
+}
+
+pub fn drag(tab: BrowserTab, from: (Int, Int), to: (Int, Int)) {
+  point(tab, from.0, from.1)
+  tab.pointer_down()
+  point(tab, to.0, to.1)
+  tab.pointer_up()
+}
+
+pub fn color_at(tab: BrowserTab, x: Int, y: Int, canvas: Str = "#mill") -> TestColor {
+  wait(200ms)
+  tab.color_at(css(canvas), in_pixels(tab, x), in_pixels(tab, y))
+}
+
+pub fn has_roller_at(tab: BrowserTab, x: Int, y: Int) -> Bool {
+  brass = color_at(tab, x - 6, y)
+  brass.a == 255 and brass.r > 180 and brass.b < 110
+}
+
+pub fn text_of(tab: BrowserTab, selector: Str) -> Text { tab.texts(css(selector)).join(" | ") }

@@ -1,0 +1,44 @@
+// How the page puts things into words.
+import ./rules/editor { Editor }
+import ./rules/snags { Snag }
+
+pub fn point_name(index: Int, rollers: Int) -> Text {
+  if index == 0 { return "the feed reel" }
+  if index <= rollers { "roller {index}" } else { "the rinse" }
+}
+
+pub fn span_name(span: Int, rollers: Int) -> Text {
+  if span > rollers { return "at the rinse" }
+  if 0 < span < rollers { return "between rollers {span} and {span + 1}" }
+  "between {point_name(span, rollers)} and {point_name(span + 1, rollers)}"
+}
+
+// What's wrong with the threading, or with the last thing that was tried.
+pub fn complaint(editor: Editor, snags: [Snag]) -> Text? {
+  match editor.refusal {
+    some(:crossing(_)) => return "Refused: the cloth would cross itself."
+    some(:out_of_rollers) =>
+      return "All {editor.stock} rollers are in use. Move one, or take one down."
+    none => {}
+  }
+
+  snag = try snags.first()
+  place = span_name(snag.span, editor.threading.rollers.size)
+  match snag.on {
+    :woodwork(_) => "The cloth scrapes on the woodwork {place}."
+    :roller(_) => "The cloth {place} rubs on another roller."
+  }
+}
+
+pub fn next_step(editor: Editor) -> Text {
+  threading = editor.threading
+  if threading.is_tied {
+    return "Drag a roller to move it, or pull on the cloth to add one."
+  }
+
+  if threading.rollers.is_empty() {
+    return "Press on the wall to hang a roller. The cloth follows in that order."
+  }
+
+  "Lead the cloth down into a vat and up through the air, then tie on at the rinse."
+}
