@@ -7,6 +7,7 @@
   --font-sans: "Avenir Next", "Segoe UI", Roboto, "Liberation Sans", sans-serif;
   --panel: #1a2440;
   --gold: #ecc673;
+  --fault: #ffa594;
 }
 
 body {
@@ -54,4 +55,13 @@ h1, h2, h3, p { margin: 0 }
   display: grid;
   grid-template-columns: minmax(0, 1fr);
   gap: 8px;
+}
+
+.panel {
+  display: grid;
+  gap: 8px;
+  padding: 12px 16px;
+  border: 1px solid #ffffff12;
+  border-radius: 8px;
+  background: var(--panel);
 }

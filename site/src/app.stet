@@ -2,7 +2,9 @@ import widgets/tabs
 import widgets/tooltips
 import ./paint/color { color_of_shade }
 import ./rules/orders { Order }
+import ./views/controls { Controls }
 import ./views/dye_house { DyeHouse }
+import ./views/journey { Journey }
 import ./views/order_card { OrderCard }
 import ./views/swatch { Swatch }
 import ./views/toolbar { Toolbar }
@@ -18,8 +20,12 @@ view Page() {
       <div class="floor">
         <Toolbar/>
         <DyeHouse/>
+        <Journey course={workshop.course} speed={workshop.speed}/>
       </div>
-      <div class="desk"><OrderCard order={workshop.order}/></div>
+      <div class="desk">
+        <OrderCard order={workshop.order}/>
+        <Controls/>
+      </div>
     </tabs.Panel>
     <tooltips.Tooltips/>
   </main>

@@ -1,4 +1,5 @@
 // Puts the picture of the dye house together from the page's state, from back to front.
+import ./paint/drops { paint_plumb_lines }
 import ./paint/marks
 import ./paint/pen { Pen, begin_picture }
 import ./paint/ribbon { cloth_width, line_of, paint_plain_cloth, paint_reel, paint_rollers, undyed }
@@ -22,6 +23,7 @@ fn paint_at_rest(pen: Pen, seconds: F64) {
     marks.paint_loose_end(pen, threading, seconds)
   }
 
+  paint_plumb_lines(pen, workshop.course, workshop.drips)
   paint_plain_cloth(pen, line_of(workshop.path), cloth_width)
   marks.paint_snags(pen, workshop.path, workshop.snags)
   paint_reel(pen, house.feed, 1.0, undyed)

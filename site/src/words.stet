@@ -1,8 +1,31 @@
 // How the page puts things into words.
+import ./rules/cloth { Medium }
 import ./rules/editor { Editor }
+import ./rules/house { vat_letter }
 import ./rules/snags { Snag }
 
-pub fn point_name(index: Int, rollers: Int) -> Text {
+pub fn meters(centimeters: Int) -> Text {
+  "{centimeters / 100}.{(centimeters % 100).zero_pad(2)} m"
+}
+
+pub fn seconds(milliseconds: Int) -> Text {
+  tenths = (milliseconds + 50) / 100
+  "{tenths / 10}.{tenths % 10} s"
+}
+
+pub fn clock(whole_seconds: Int) -> Text {
+  "{whole_seconds / 60}:{(whole_seconds % 60).zero_pad(2)}"
+}
+
+pub fn medium_name(medium: Medium) -> Text {
+  match medium {
+    :vat(index) => "Vat {vat_letter(index)}"
+    :air => "Air"
+    :rinse => "Rinse"
+  }
+}
+
+fn point_name(index: Int, rollers: Int) -> Text {
   if index == 0 { return "the feed reel" }
   if index <= rollers { "roller {index}" } else { "the rinse" }
 }

@@ -17,6 +17,13 @@ pub fn Course.length(self) -> Length { @stations.size * patch_length }
 
 pub fn Course.dip_count(self) -> Int { @stretches.count(stretch => stretch.medium is :vat(_)) }
 
+// The positions of the stretches that can change the cloth. Air can't, unless it follows a dip.
+pub fn Course.telling_stretches(self) -> List<Int> {
+  List.filled_by(@stretches.size, index => Int(index)).filter(index => {
+    @stretches[index].medium != :air or (index > 0 and @stretches[index - 1].medium is :vat(_))
+  })
+}
+
 pub fn Course.new(house: House, path: [Point]) -> Course {
   marks = mark_centimeters(house, wrap(path))
   var course = Course { path }, first = 0

@@ -1,6 +1,6 @@
 // One run of the mill. A plain leader is threaded first, and draws the cloth in behind it, so every
 // patch makes the whole journey. At each step, every patch moves on by one station.
-import ./cloth { Patch, Speed, Stain, patch_count, patch_length, travel_time }
+import ./cloth { Patch, Speed, Stain, cloth_length, patch_count, patch_length, travel_time }
 import ./course { Course }
 import ./drips { Drip, find_drips }
 import ./dye { Amount, Dye, Liquor, Milliseconds }
@@ -48,7 +48,9 @@ pub fn Mill.is_finished(self) -> Bool { @steps >= @total_steps() }
 
 pub fn Mill.elapsed(self) -> Milliseconds { travel_time(@steps * patch_length, @speed) }
 
-pub fn Mill.total_time(self) -> Milliseconds { travel_time(@total_steps() * patch_length, @speed) }
+pub fn run_time(course: Course, speed: Speed) -> Milliseconds {
+  travel_time(course.length() + cloth_length, speed)
+}
 
 // Which patch is at a station, or none if the leader is there.
 pub fn Mill.patch_at(self, station: Int) -> Int? {

@@ -24,7 +24,7 @@ fieldset {
 }
 
 #hint.complaint {
-  color: #ffa594;
+  color: var(--fault);
   font-weight: 600;
 }
 

@@ -1,0 +1,20 @@
+import test_tabs
+import ../player { open_mill, press_at, text_of }
+
+with test_tabs
+
+test "the strip's times are its lengths over the speed" {
+  tab = open_mill()
+  expect text_of(tab, "#journey li") == "The cloth doesn’t go into a vat yet."
+
+  // The dip is 68 down from the surface, 120 along, 68 up, and two quarter turns of 15.7.
+  // The airing is 242 up, 21 round, 451 across, 8 round and 61 down to the water.
+  press_at(tab, [(252, 250), (252, 410), (372, 410), (372, 100)])
+  tab.click("Tie on")
+  expect text_of(tab, "#journey li").starts_with("Vat A 14.3 s 2.85 m | Air 39.3 s 7.85 m | Rinse")
+  tab.type("Winding speed", "50")
+  expect text_of(tab, "#journey li").starts_with("Vat A 5.7 s 2.85 m | Air 15.7 s 7.85 m | Rinse")
+
+  // That's 20 m of cloth, and about 15.75 m of path.
+  expect text_of(tab, "#pace") == "50 cm/s" and text_of(tab, "#estimate") == "takes 1:12"
+}
