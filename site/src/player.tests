@@ -9,6 +9,14 @@ pub fn open_mill() -> BrowserTab {
   tab
 }
 
+// The first order, threaded along its chalk marks and ready to run.
+pub fn threaded_mill() -> BrowserTab {
+  tab = open_mill()
+  press_at(tab, chalk_marks)
+  tab.click("Tie on")
+  tab
+}
+
 pub fn in_pixels(tab: BrowserTab, length: Int) -> F64 {
   F64(length) * tab.bounding_box(css("#mill")).width / 900.0
 }

@@ -3,14 +3,21 @@ import ./paint/drops { paint_plumb_lines }
 import ./paint/marks
 import ./paint/pen { Pen, begin_picture }
 import ./paint/ribbon { cloth_width, line_of, paint_plain_cloth, paint_reel, paint_rollers, undyed }
+import ./paint/running { paint_run }
 import ./paint/tubs { paint_liquids, paint_tub_backs }
 import ./rules/geometry { house_width }
+import ./winding
 import ./workshop
 
 pub fn paint_scene(pen: Pen, seconds: F64) {
   begin_picture(pen, house_width)
   paint_tub_backs(pen, workshop.house)
-  paint_at_rest(pen, seconds)
+  if winding.mill is some(mill) {
+    paint_liquids(pen, workshop.house, mill.liquors, seconds)
+    paint_run(pen, mill, workshop.editor.threading, winding.creep)
+  } else {
+    paint_at_rest(pen, seconds)
+  }
 }
 
 fn paint_at_rest(pen: Pen, seconds: F64) {

@@ -5,6 +5,7 @@ import ./rules/drips { find_drips }
 import ./rules/editor { Editor }
 import ./rules/orders { Order }
 import ./rules/snags { find_snags }
+import ./winding
 
 pub var order = Order.milk
 pub var editor = fresh_editor(:milk)
@@ -20,11 +21,15 @@ fn fresh_editor(chosen: Order) -> Editor { Editor(chosen.house().unthreaded(), c
 
 pub fn open_order(chosen: Order) {
   if chosen == @order { return }
+  winding.stop()
   @order = chosen
   @editor = fresh_editor(chosen)
 }
 
 // Every change to the threading comes through here.
-pub fn thread(change: fn(edit Editor)) { change(edit @editor) }
+pub fn thread(change: fn(edit Editor)) {
+  if winding.is_running { return }
+  change(edit @editor)
+}
 
 pub fn set_speed(chosen: Speed) { @speed = chosen }

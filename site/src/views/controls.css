@@ -18,3 +18,23 @@ input {
   width: 100%;
   accent-color: var(--gold);
 }
+
+.buttons {
+  display: flex;
+  gap: 8px;
+}
+
+button {
+  flex: auto;
+  height: 40px;
+}
+
+.run {
+  border: 0;
+  background: var(--gold);
+  color: #231a08;
+  font-size: 1rem;
+  font-weight: 600;
+}
+
+.run:hover:enabled { background: #f7da96 }

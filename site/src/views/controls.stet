@@ -1,12 +1,30 @@
 // The winding speed, and the buttons that work the mill.
+import icons { Icon }
 import ../rules/cloth { fastest, slowest }
 import ../rules/mill { run_time }
+import ../winding
 import ../words
 import ../workshop
 
 pub view Controls() {
   <section class="panel" aria-label="Winding">
     <SpeedSlider/>
+    <div class="buttons">
+      // It's one button in both states, so that it keeps the keyboard's focus.
+      <button
+        class.run={not winding.is_running}
+        disabled={not winding.can_start}
+        on.click={winding.start_or_stop()}
+      >
+        <Icon name={if winding.is_running { icons.square } else { icons.play }}/>
+        if winding.is_running { "Stop" } else { "Run the mill" }
+      </button>
+      if winding.is_running {
+        <button on.click={winding.finish()}>
+          <Icon name={icons.fast_forward}/>"Skip to the bolt"
+        </button>
+      }
+    </div>
   </section>
 }
 
@@ -16,7 +34,9 @@ view SpeedSlider() {
   <div class="readout">
     <label for="speed">"Winding speed"</label>
     <b id="pace">"{workshop.speed} cm/s"</b>
-    if workshop.editor.threading.is_tied {
+    if winding.mill is some(mill) {
+      <span id="estimate">"{words.clock(mill.elapsed() / 1000)} of {words.clock(seconds)}"</span>
+    } else if workshop.editor.threading.is_tied {
       <span id="estimate" class.late={seconds > workshop.order.seconds}>
         "takes {words.clock(seconds)}"
       </span>
@@ -25,6 +45,7 @@ view SpeedSlider() {
   <input
     id="speed"
     type="range"
+    disabled={winding.is_running}
     min={slowest}
     max={fastest}
     value={workshop.speed}

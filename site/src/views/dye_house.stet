@@ -7,6 +7,7 @@ import ../rules/geometry { Point, house_width }
 import ../rules/orders { Order }
 import ../rules/wrap { Spot }
 import ../scene { paint_scene }
+import ../winding
 import ../workshop
 
 const mouse_reach = 20.0
@@ -18,6 +19,7 @@ var hover: Point? = none
 var pointer_id = 0
 
 live cursor: Literal = match @hover.map(point => workshop.editor.target_at(point, mouse_reach)) {
+  _ if winding.is_running => "default"
   some(:roller(_)) | some(:cloth(_)) => if workshop.editor.is_dragging() {
     "grabbing"
   } else {
@@ -86,7 +88,7 @@ fn animate(canvas: HTMLCanvasElement) {
     now = await Window.next_frame()
     _ = fit(canvas)
     paint_scene(pen, if is_still { 0.0 } else { now / 1000.0 })
-    if @hover is some(pointer) and not workshop.editor.is_dragging() {
+    if @hover is some(pointer) and not winding.is_running and not workshop.editor.is_dragging() {
       paint_preview(pen, workshop.editor, pointer, mouse_reach)
     }
   }

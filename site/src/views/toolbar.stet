@@ -1,5 +1,6 @@
 // The line of advice above the dye house, and the buttons for threading.
 import icons { Icon }
+import ../winding
 import ../words
 import ../workshop
 
@@ -9,7 +10,7 @@ pub view Toolbar() {
 
   <div class="toolbar">
     <Hint/>
-    <fieldset aria-label="Threading">
+    <fieldset aria-label="Threading" disabled={winding.is_running}>
       <span id="spares">"{editor.spare_rollers().with_noun("roller", "rollers")} left"</span>
       <button
         class="ghost small tie"
@@ -53,7 +54,11 @@ view Hint() {
   complaint = words.complaint(workshop.editor, workshop.snags)
 
   <p id="hint" role="status" class.complaint={complaint is not none}>
-    {complaint else words.next_step(workshop.editor)}
+    if winding.is_running {
+      "The mill is running. Watch the green turn to blue."
+    } else {
+      {complaint else words.next_step(workshop.editor)}
+    }
   </p>
 }
 

@@ -1,0 +1,43 @@
+import test_tabs { wait }
+import ../player {
+  chalk_marks, color_at, drag, has_roller_at, open_mill, press_at, text_of, threaded_mill,
+}
+
+with test_tabs
+
+test "the mill runs only cloth that's tied on and free of snags" {
+  tab = open_mill()
+  press_at(tab, chalk_marks)
+  expect tab.is_disabled("Run the mill")
+  tab.click("Tie on")
+  expect tab.is_enabled("Run the mill")
+  drag(tab, (450, 80), (600, 400))
+  expect tab.is_disabled("Run the mill")
+}
+
+test "running cloth goes in plain, comes out green and turns blue in the air" {
+  tab = threaded_mill()
+  tab.click("Run the mill")
+  wait(7s)
+  (plain, green, blue) = (color_at(tab, 140, 235), color_at(tab, 349, 315), color_at(tab, 733, 301))
+  expect (plain.r, plain.g, plain.b) == (243, 236, 218)
+  expect green.g > green.b + 80 and blue.b > blue.r
+}
+
+test "nothing can be rethreaded until the mill is stopped" {
+  tab = threaded_mill()
+  tab.click("Run the mill")
+  drag(tab, (450, 80), (500, 120))
+  expect tab.is_disabled("Winding speed") and tab.is_disabled("Undo")
+  tab.click("Stop")
+  expect has_roller_at(tab, 450, 80) and tab.is_enabled("Undo")
+}
+
+test "turning to another order stops the mill" {
+  tab = threaded_mill()
+  tab.click("Run the mill")
+  wait(1s)
+  tab.click("Plunket")
+  wait(1s)
+  expect tab.is_disabled("Run the mill") and text_of(tab, "#spares") == "8 rollers left"
+}

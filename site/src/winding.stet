@@ -1,0 +1,57 @@
+// The run that's under way, if there is one.
+import ./rules/cloth { patch_length }
+import ./rules/mill { Mill }
+import ./workshop
+
+pub var mill: Mill? = none
+
+// How far the cloth has gone toward its next step, from 0 to 1, which lets it be drawn smoothly.
+pub var creep = 0.0
+
+pub live is_running = @mill is not none
+pub live can_start = workshop.editor.threading.is_tied and workshop.snags.is_empty()
+
+pub fn start_or_stop() {
+  if @is_running { stop() } else { start() }
+}
+
+fn start() {
+  if not @can_start or workshop.editor.is_dragging() { return }
+  workshop.thread(it => it.cancel())
+  @mill = Mill(workshop.house, workshop.path, workshop.speed)
+  @creep = 0.0
+}
+
+pub fn stop() { @mill = none }
+
+pub fn finish() {
+  var finished = @mill.take() else return
+  finished.run_to_end()
+}
+
+task wind {
+  run while @is_running
+
+  var last_frame = await Window.next_frame()
+  loop {
+    now = await Window.next_frame()
+
+    // A hidden tab gets no frames, and the mill waits for it.
+    wind_for(min(now - last_frame, 250.0) / 1000.0)
+    last_frame = now
+  }
+}
+
+fn wind_for(seconds: F64) {
+  edit running = @mill else return
+
+  // A real run takes minutes, so it's shown sped up, and the more so the slower it is.
+  shown_speed = 110.0 + 5.0 * F64(running.speed)
+  @creep += seconds * shown_speed / F64(patch_length)
+  while @creep >= 1.0 {
+    running.advance()
+    @creep -= 1.0
+  }
+
+  if running.is_finished() { finish() }
+}
