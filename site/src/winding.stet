@@ -46,7 +46,7 @@ fn wind_for(seconds: F64) {
   edit running = @mill else return
 
   // A real run takes minutes, so it's shown sped up, and the more so the slower it is.
-  shown_speed = 110.0 + 5.0 * F64(running.speed)
+  shown_speed = 180.0 + 7.0 * F64(running.speed)
   @creep += seconds * shown_speed / F64(patch_length)
   while @creep >= 1.0 {
     running.advance()

@@ -36,7 +36,7 @@ fn paint_patches(pen: Pen, mill: Mill, creep: F64) {
 
   // Stitches in the selvage show that the cloth is moving, even where its color is steady.
   for station in tail..head - 1 {
-    if mill.patch_at(station) is some(index) and index % 10 == 0 {
+    if mill.patch_at(station) is some(index) and index % 16 == 0 {
       disc(pen, stations[station].at.toward(stations[station + 1].at, creep), 1.2, "#7a3020a0")
     }
   }

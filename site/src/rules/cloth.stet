@@ -3,7 +3,7 @@ import ./dye { Amount, Dye, Liquor, Milliseconds }
 
 // Lengths are in centimeters, and speeds in centimeters a second.
 pub const patch_length = 5
-pub const patch_count = 400
+pub const patch_count = 800
 pub const cloth_length = patch_length * patch_count
 pub const slowest = 10
 pub const fastest = 60

@@ -14,7 +14,7 @@ pub const room = Rect(12, 14, house_width - 12, floor_level)
 const freeboard = 12
 
 // How many square centimeters of drawn liquor it takes to soak one patch.
-const area_per_patch = 4
+const area_per_patch = 2
 
 // A vat's strength is in points of shade.
 pub data Vat { tub: Rect, strength: Amount }

@@ -22,7 +22,7 @@ test "the head's shade follows from the lengths and the speed" {
   soaked = 30.0 * (1.0 - (-seconds_in(mill, 1) / 3.0).exp())
   aired = soaked * (1.0 - (-seconds_in(mill, 2) / 10.0).exp())
   expect in_points(mill.patches[0].shade()).is_near(aired, 0.2)
-  expect mill.elapsed() == (mill.course.length() + 2000) * 1000 / mill.speed
+  expect mill.elapsed() == (mill.course.length() + 4000) * 1000 / mill.speed
 }
 
 test "every patch leaves with just the blue that it had before the rinse" {
@@ -41,9 +41,9 @@ test "the vat loses what the cloth takes, so the tail is paler than the head" {
     expect mill.patches[index].shade() <= mill.patches[index - 1].shade()
   }
 
-  // The vat holds 284 × 102 / 4 patches' worth, so it ends at 30 × e^(−400 / 7242).
+  // The vat holds 284 × 102 / 2 patches' worth, so it ends at 30 × e^(−800 / 14484).
   expect in_points(mill.liquors[0].strength()).is_near(28.39, 0.02)
-  expect in_points(mill.patches[0].shade() - mill.patches[399].shade()) > 1.0
+  expect in_points(mill.patches[0].shade() - mill.patches[799].shade()) > 1.0
 }
 
 test "a drop stains the patch that's under it as it falls" {

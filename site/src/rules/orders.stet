@@ -5,13 +5,13 @@ import ./verdict { Terms }
 
 // Shade and fade are in tenths of a point.
 pub table Order | title: Str      | rollers: Int | shade: Int | fade: Int | seconds: Int {
-  milk          | "Milk blue"     | 4            | 200        | 20        | 135
-  watchet       | "Watchet"       | 6            | 360        | 30        | 150
-  plunket       | "Plunket"       | 8            | 440        | 35        | 150
-  azure         | "Azure"         | 9            | 530        | 35        | 200
-  coventry      | "Coventry blue" | 10           | 620        | 50        | 170
-  mazarine      | "Mazarine"      | 12           | 760        | 65        | 200
-  perse         | "Perse"         | 14           | 940        | 75        | 270
+  milk          | "Milk blue"     | 4            | 200        | 20        | 210
+  watchet       | "Watchet"       | 6            | 360        | 30        | 220
+  plunket       | "Plunket"       | 8            | 440        | 35        | 215
+  azure         | "Azure"         | 9            | 530        | 45        | 275
+  coventry      | "Coventry blue" | 10           | 620        | 55        | 240
+  mazarine      | "Mazarine"      | 12           | 760        | 65        | 275
+  perse         | "Perse"         | 14           | 940        | 85        | 360
 }
 
 pub fn Order.terms(self) -> Terms { Terms { shade: @shade, fade: @fade, seconds: @seconds } }

@@ -15,6 +15,6 @@ test "the strip's times are its lengths over the speed" {
   tab.type("Winding speed", "50")
   expect text_of(tab, "#journey li").starts_with("Vat A 5.7 s 2.85 m | Air 15.7 s 7.85 m | Rinse")
 
-  // That's 20 m of cloth, and about 15.75 m of path.
-  expect text_of(tab, "#pace") == "50 cm/s" and text_of(tab, "#estimate") == "takes 1:12"
+  // That's 40 m of cloth, and about 15.75 m of path.
+  expect text_of(tab, "#pace") == "50 cm/s" and text_of(tab, "#estimate") == "takes 1:52"
 }
