@@ -65,3 +65,6 @@ h1, h2, h3, p { margin: 0 }
   border-radius: 8px;
   background: var(--panel);
 }
+
+:where(.panel) button { background: #2b3b66 }
+:where(.panel) button:where(:hover) { background: #374b80 }

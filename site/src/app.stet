@@ -1,11 +1,14 @@
 import widgets/tabs
 import widgets/tooltips
+import ./inspection
 import ./paint/color { color_of_shade }
 import ./rules/orders { Order }
+import ./views/bolt_table { BoltTable }
 import ./views/controls { Controls }
 import ./views/dye_house { DyeHouse }
 import ./views/journey { Journey }
 import ./views/order_card { OrderCard }
+import ./views/report { Report }
 import ./views/swatch { Swatch }
 import ./views/toolbar { Toolbar }
 import ./workshop
@@ -21,10 +24,14 @@ view Page() {
         <Toolbar/>
         <DyeHouse/>
         <Journey course={workshop.course} speed={workshop.speed}/>
+        <BoltTable/>
       </div>
       <div class="desk">
-        <OrderCard order={workshop.order}/>
+        <OrderCard order={workshop.order} findings={inspection.findings}/>
         <Controls/>
+        if inspection.bolt is some(bolt) and inspection.findings is some(findings) {
+          <Report order={workshop.order} bolt={bolt} findings={findings}/>
+        }
       </div>
     </tabs.Panel>
     <tooltips.Tooltips/>

@@ -51,3 +51,10 @@ pub fn has_roller_at(tab: BrowserTab, x: Int, y: Int) -> Bool {
 }
 
 pub fn text_of(tab: BrowserTab, selector: Str) -> Text { tab.texts(css(selector)).join(" | ") }
+
+pub fn dye_at(tab: BrowserTab, speed: Int) {
+  tab.type("Winding speed", "{speed}")
+  tab.click("Run the mill")
+  tab.click("Skip to the bolt")
+  wait(2s)
+}

@@ -1,4 +1,5 @@
 // The run that's under way, if there is one.
+import ./inspection
 import ./rules/cloth { patch_length }
 import ./rules/mill { Mill }
 import ./workshop
@@ -20,6 +21,7 @@ fn start() {
   workshop.thread(it => it.cancel())
   @mill = Mill(workshop.house, workshop.path, workshop.speed)
   @creep = 0.0
+  inspection.clear()
 }
 
 pub fn stop() { @mill = none }
@@ -27,6 +29,7 @@ pub fn stop() { @mill = none }
 pub fn finish() {
   var finished = @mill.take() else return
   finished.run_to_end()
+  inspection.lay_out(finished)
 }
 
 task wind {

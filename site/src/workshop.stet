@@ -1,4 +1,5 @@
 // What the player is working on: an order, and a threading for it.
+import ./inspection
 import ./rules/cloth { Speed }
 import ./rules/course { Course }
 import ./rules/drips { find_drips }
@@ -22,6 +23,7 @@ fn fresh_editor(chosen: Order) -> Editor { Editor(chosen.house().unthreaded(), c
 pub fn open_order(chosen: Order) {
   if chosen == @order { return }
   winding.stop()
+  inspection.clear()
   @order = chosen
   @editor = fresh_editor(chosen)
 }

@@ -38,6 +38,17 @@ fn measure(patches: [Patch], seconds: Int) -> Findings {
   }
 }
 
+// How much loose dye the middle of the cloth took into the rinse, and so lost.
+pub fn rinsed_out(mill: Mill) -> Tenths {
+  diary = mill.diaries[mill.diaries.size / 2]
+  var lost = 0
+  for index in 1..diary.size {
+    if mill.course.stretches[index].medium == :rinse { lost += diary[index - 1].dye.loose }
+  }
+
+  to_tenths(lost)
+}
+
 pub fn Terms.compare(self, findings: Findings) -> Match {
   claim (result == :exact) == (@shade - 10 <= findings.shade <= @shade + 10)
   claim if result == :too_pale { findings.shade < @shade }

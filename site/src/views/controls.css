@@ -16,7 +16,7 @@
 
 input {
   width: 100%;
-  accent-color: var(--gold);
+  --primary: var(--gold);
 }
 
 .buttons {
@@ -29,7 +29,7 @@ button {
   height: 40px;
 }
 
-.run {
+button.run {
   border: 0;
   background: var(--gold);
   color: #231a08;

@@ -1,6 +1,8 @@
 // The customer's letter.
 import ../paint/color { color_of_shade }
 import ../rules/orders { Order }
+import ../rules/verdict { Findings, Seal, Terms, shade_tolerance, show }
+import ../words
 import ./swatch { Swatch }
 
 table customer(order: Order) -> Str {
@@ -33,10 +35,53 @@ table advice(order: Order) -> Str {
   :perse    => "This takes four good dips, and all the air in the house."
 }
 
-pub view OrderCard(order: Order) {
+pub view OrderCard(order: Order, findings: Findings?) {
   <section class="paper light" aria-label="The order">
     <h2><Swatch color={color_of_shade(order.shade)}/>{order.title}</h2>
     <blockquote>"“{letter(order)}”" <cite>{customer(order)}</cite></blockquote>
+    <TermList terms={order.terms()} findings={findings}/>
     <p class="advice">{advice(order)}</p>
   </section>
+}
+
+// What's asked for, each beside what the bolt on the table measured.
+view TermList(terms: Terms, findings: Findings?) {
+  <ul id="terms">
+    <li>
+      "Shade {show(terms.shade)}, within {show(shade_tolerance)} "
+      if findings is some(found) {
+        <Mark figure={show(found.shade)} is_met={terms.compare(found) == :exact}/>
+      }
+    </li>
+    for seal in Seal.all {
+      <li class="for-seal">
+        "{demand(terms, seal)} "
+        if findings is some(found) {
+          <Mark figure={measurement(found, seal)} is_met={terms.is_met(seal, found)}/>
+        }
+      </li>
+    }
+  </ul>
+}
+
+fn demand(terms: Terms, seal: Seal) -> Text {
+  match seal {
+    :level => "Fades by {show(terms.fade)} at most"
+    :clean => "No streaks"
+    :prompt => "Wound within {words.clock(terms.seconds)}"
+  }
+}
+
+fn measurement(findings: Findings, seal: Seal) -> Text {
+  match seal {
+    :level => show(findings.fade)
+    :clean => "{findings.streaks}"
+    :prompt => words.clock(findings.seconds)
+  }
+}
+
+view Mark(figure: Str, is_met: Bool) {
+  <b class.met={is_met}>
+    "{figure} " if is_met { "✓" } else { "✗" }
+  </b>
 }

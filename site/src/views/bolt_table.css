@@ -1,0 +1,6 @@
+canvas {
+  width: 100%;
+  aspect-ratio: 900 / 150;
+  border-radius: 8px;
+  box-shadow: 0 8px 30px #0007;
+}
