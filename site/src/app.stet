@@ -11,6 +11,7 @@ import ./views/order_card { OrderCard }
 import ./views/report { Report }
 import ./views/swatch { Swatch }
 import ./views/toolbar { Toolbar }
+import ./views/trace_notes { TraceNotes }
 import ./workshop
 
 view Page() {
@@ -23,7 +24,7 @@ view Page() {
       <div class="floor">
         <Toolbar/>
         <DyeHouse/>
-        <Journey course={workshop.course} speed={workshop.speed}/>
+        <Journey/>
         <BoltTable/>
       </div>
       <div class="desk">
@@ -31,6 +32,7 @@ view Page() {
         <Controls/>
         if inspection.bolt is some(bolt) and inspection.findings is some(findings) {
           <Report order={workshop.order} bolt={bolt} findings={findings}/>
+          <TraceNotes bolt={bolt}/>
         }
       </div>
     </tabs.Panel>

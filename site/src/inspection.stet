@@ -1,8 +1,11 @@
 // The finished bolt that's on the table. It stays there while the player rethreads.
+import ./rules/cloth { patch_count }
 import ./rules/mill { Mill }
+import ./rules/tracing { streaked_patches }
 import ./rules/verdict { inspect }
 
 const unrolling_milliseconds = 1500.0
+const streak_reach = 8
 
 // The finished run, which has the cloth and all that happened to it.
 pub var bolt: Mill? = none
@@ -10,7 +13,13 @@ pub var bolt: Mill? = none
 // How much of it has been unrolled, from 0 to 1.
 pub var unrolled = 0.0
 
+// A patch is traced while the pointer is over it, and stays traced if it's pressed.
+var hovered: Int? = none
+var pinned: Int? = none
+
+pub live traced = if @hovered is none { @pinned } else { @hovered }
 pub live findings = @bolt.map(inspect)
+pub live streaks = @bolt.map(streaked_patches) else []
 
 pub fn lay_out(take finished: Mill) {
   @bolt = finished
@@ -19,6 +28,7 @@ pub fn lay_out(take finished: Mill) {
 
 pub fn clear() {
   unroll.stop()
+  stop_tracing()
   @bolt = none
   @unrolled = 0.0
 }
@@ -33,4 +43,35 @@ action unroll() {
     remaining = max(1.0 - (now - started) / unrolling_milliseconds, 0.0)
     @unrolled = 1.0 - remaining * remaining
   }
+}
+
+pub fn hover(patch: Int?) {
+  if @bolt is not none { @hovered = patch }
+}
+
+pub fn pin(patch: Int) {
+  if @bolt is none { return }
+  @pinned = patch.clamp(0, patch_count - 1)
+  @hovered = none
+}
+
+pub fn stop_tracing() {
+  @pinned = none
+  @hovered = none
+}
+
+// A streak is too narrow to point at exactly, so one that's close is taken instead of the patch.
+pub fn nearby_streak(patch: Int) -> Int {
+  nearest = @streaks.min_by(streak => (streak - patch).abs()) else return patch
+  if (nearest - patch).abs() <= streak_reach { nearest } else { patch }
+}
+
+pub fn trace_next_streak() {
+  from = @traced else -1
+  pin(@streaks.first_where(streak => streak > from) else (@streaks.first() else return))
+}
+
+pub fn trace_previous_streak() {
+  from = @traced else patch_count
+  pin(@streaks.last_where(streak => streak < from) else (@streaks.last() else return))
 }

@@ -1,11 +1,14 @@
 // Puts the picture of the dye house together from the page's state, from back to front.
+import ./inspection
 import ./paint/drops { paint_plumb_lines }
 import ./paint/marks
 import ./paint/pen { Pen, begin_picture }
+import ./paint/retraced { paint_retraced }
 import ./paint/ribbon { cloth_width, line_of, paint_plain_cloth, paint_reel, paint_rollers, undyed }
 import ./paint/running { paint_run }
 import ./paint/tubs { paint_liquids, paint_tub_backs }
 import ./rules/geometry { house_width }
+import ./rules/tracing { liquors_met }
 import ./winding
 import ./workshop
 
@@ -14,7 +17,10 @@ pub fn paint_scene(pen: Pen, seconds: F64) {
   paint_tub_backs(pen, workshop.house)
   if winding.mill is some(mill) {
     paint_liquids(pen, workshop.house, mill.liquors, seconds)
-    paint_run(pen, mill, workshop.editor.threading, winding.creep)
+    paint_run(pen, mill, winding.creep)
+  } else if inspection.bolt is some(bolt) and inspection.traced is some(patch) {
+    paint_liquids(pen, workshop.house, liquors_met(bolt, patch), seconds)
+    paint_retraced(pen, bolt, patch)
   } else {
     paint_at_rest(pen, seconds)
   }
@@ -35,7 +41,7 @@ fn paint_at_rest(pen: Pen, seconds: F64) {
   marks.paint_snags(pen, workshop.path, workshop.snags)
   paint_reel(pen, house.feed, 1.0, undyed)
   paint_reel(pen, house.bolt(), 0.0, undyed)
-  paint_rollers(pen, threading)
+  paint_rollers(pen, [house.feed] + threading.rollers + threading.finish)
   if editor.selected is some(index) { marks.paint_selection(pen, threading.rollers[index]) }
   if editor.refusal is some(:crossing(crossing)) { marks.paint_crossing(pen, crossing) }
 }

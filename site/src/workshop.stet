@@ -31,7 +31,11 @@ pub fn open_order(chosen: Order) {
 // Every change to the threading comes through here.
 pub fn thread(change: fn(edit Editor)) {
   if winding.is_running { return }
+  inspection.stop_tracing()
   change(edit @editor)
 }
 
-pub fn set_speed(chosen: Speed) { @speed = chosen }
+pub fn set_speed(chosen: Speed) {
+  inspection.stop_tracing()
+  @speed = chosen
+}

@@ -8,7 +8,7 @@ import ../rules/wrap { Spot }
 import ./color { Color, color_of, color_of_shade }
 import ./pen { Pen, begin_picture, block, disc, label, line, oval, polygon, scatter }
 
-pub const table_width = 900
+const table_width = 900
 const table_height = 150
 
 const swatch = Rect(16, 22, 118, 122)
@@ -17,6 +17,12 @@ const chalk = "#d9c7a4"
 
 fn x_of(patch: Int) -> F64 {
   F64(spread.left) + F64(patch * spread.width()) / F64(patch_count)
+}
+
+// The patch that's this share of the way across the table.
+pub fn patch_under(share: F64) -> Int {
+  along = (share * F64(table_width) - F64(spread.left)) / F64(spread.width())
+  (along * F64(patch_count)).to_int_clamped(0, patch_count - 1)
 }
 
 pub fn paint_table(pen: Pen, shade: Tenths) {
@@ -121,4 +127,15 @@ fn paint_roll(pen: Pen, left: F64, width: F64, color: Color) {
   pen.begin_path()
   pen.round_rect(left, spread.top - 1, width, spread.height() + 2, 3)
   pen.fill()
+}
+
+// The brass frame of a counting glass, over the patch that's being traced.
+pub fn paint_glass(pen: Pen, patch: Int) {
+  pen.begin_path()
+  pen.round_rect(x_of(patch) - 9.0, spread.top - 3, 18, spread.height() + 6, 5)
+  for (width, color) in [(5, "#2b1d12"), (3, "#ecc673")] {
+    pen.line_width = width
+    pen.stroke_style = color
+    pen.stroke()
+  }
 }

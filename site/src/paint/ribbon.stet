@@ -3,7 +3,7 @@ import browser
 import math { tau }
 import ../rules/dye { Dye }
 import ../rules/geometry { Point }
-import ../rules/threading { Threading }
+import ../rules/house { fixed_points }
 import ../rules/wrap { Spot, roller_radius, signed_radius, wrap }
 import ./color { Color, color_of }
 import ./pen { Pen, disc, label, line, ring }
@@ -21,12 +21,12 @@ pub fn paint_plain_cloth(pen: Pen, spots: [Spot], width: F64) {
   line(pen, spots, width, undyed.css())
 }
 
-// `wound` is how far the cloth has moved, which is what turns the rollers.
-pub fn paint_rollers(pen: Pen, threading: Threading, wound: F64 = 0.0) {
-  points = [threading.feed] + threading.rollers + threading.finish
+// `points` runs from reel to reel. `wound` is how far the cloth has moved, which is what turns the
+// rollers.
+pub fn paint_rollers(pen: Pen, points: [Point], wound: F64 = 0.0) {
   for index in 1..points.size - 1 {
     at = Spot.of(points[index])
-    is_movable = index <= threading.rollers.size
+    is_movable = index <= points.size - fixed_points
     disc(pen, at, 8.6, outline)
     disc(pen, at, 7.6, if is_movable { "#e0a655" } else { "#7d8088" })
     for spoke in 0..3 {

@@ -3,7 +3,6 @@ import browser
 import ../rules/cloth { patch_count, patch_length }
 import ../rules/course { Course }
 import ../rules/mill { Mill }
-import ../rules/threading { Threading }
 import ./color { Color, color_of }
 import ./drops { paint_falling_drops }
 import ./pen { Pen, disc, line }
@@ -11,8 +10,9 @@ import ./ribbon { cloth_width, line_of, paint_plain_cloth, paint_reel, paint_rol
 
 const leader_width = 1.6
 
-pub fn paint_run(pen: Pen, mill: Mill, threading: Threading, creep: F64) {
-  paint_plain_cloth(pen, line_of(mill.course.path), leader_width)
+pub fn paint_run(pen: Pen, mill: Mill, creep: F64) {
+  path = mill.course.path
+  paint_plain_cloth(pen, line_of(path), leader_width)
   paint_falling_drops(pen, mill, creep)
   paint_patches(pen, mill, creep)
 
@@ -20,9 +20,9 @@ pub fn paint_run(pen: Pen, mill: Mill, threading: Threading, creep: F64) {
   on_feed = max(patch_count - mill.steps, 0)
   on_bolt = max(mill.steps - mill.course.stations.size, 0)
   outermost = color_of(mill.patches[max(on_bolt - 1, 0)].ground)
-  paint_reel(pen, threading.feed, F64(on_feed) / F64(patch_count), undyed, wound: wound)
-  paint_reel(pen, threading.finish[2], F64(on_bolt) / F64(patch_count), outermost, wound: wound)
-  paint_rollers(pen, threading, wound: wound)
+  paint_reel(pen, path[0], F64(on_feed) / F64(patch_count), undyed, wound: wound)
+  paint_reel(pen, path[path.size - 1], F64(on_bolt) / F64(patch_count), outermost, wound: wound)
+  paint_rollers(pen, path, wound: wound)
 }
 
 fn paint_patches(pen: Pen, mill: Mill, creep: F64) {

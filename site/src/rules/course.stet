@@ -1,5 +1,6 @@
 // A threaded path, measured out into the places where a patch of cloth can be.
 import ./cloth { Length, Medium, patch_length }
+import ./dye { Milliseconds }
 import ./geometry { Point }
 import ./house { House }
 import ./wrap { Bend, Spot, wrap }
@@ -10,6 +11,11 @@ pub data Station { at: Spot, span: Size, medium: Medium, is_breezy: Bool }
 pub data Stretch { medium: Medium, start: Size, end: Size }
 
 pub data Course { path: List<Point>, stations: List<Station> = [], stretches: List<Stretch> = [] }
+
+// A breeze makes time count double.
+pub fn Station.exposure(self, time: Milliseconds) -> Milliseconds {
+  if @is_breezy { time * 2 } else { time }
+}
 
 pub fn Stretch.length(self) -> Length { (@end - @start) * patch_length }
 

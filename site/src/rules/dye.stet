@@ -12,6 +12,9 @@ pub const per_point = 10_000
 const soaking_time = 3000
 const airing_time = 10_000
 
+// A drip takes one part in this many of the loose dye from the cloth that passes it.
+const drip_share = 120
+
 pub fn in_points(amount: Int) -> F64 { F64(amount) / F64(per_point) }
 
 // The dye in a vat, whose volume is counted in patches of cloth.
@@ -44,6 +47,15 @@ pub fn Dye.air(edit self, time: Milliseconds) {
   turned = portion(@loose, time, airing_time)
   @loose -= turned
   @blue += turned
+}
+
+// Gives up a little loose dye to a drip, and returns how much.
+pub fn Dye.shed(edit self) -> ignorable Amount {
+  claim @blue == old @blue and @loose + result == old @loose
+
+  lost = @loose / drip_share
+  @loose -= lost
+  lost
 }
 
 pub fn Dye.rinse(edit self) {

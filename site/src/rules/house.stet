@@ -7,6 +7,9 @@ import ./threading { Threading }
 pub const floor_level = 452
 pub const stave_thickness = 8
 
+// Besides the player's rollers, a whole path has the feed reel and the three points of the finish.
+pub const fixed_points = 4
+
 // The space between the walls, the floor and the ceiling.
 pub const room = Rect(12, 14, house_width - 12, floor_level)
 

@@ -7,9 +7,6 @@ import ./dye { Amount, Dye, Liquor, Milliseconds }
 import ./geometry { Point }
 import ./house { House }
 
-// A bead takes one part in this many of the loose dye from each patch that passes it.
-const bead_share = 120
-
 // How a patch was when it left a stretch, and if that was a dip, how strong the vat was then.
 pub data Entry { dye: Dye, vat_strength: Amount? }
 
@@ -77,20 +74,14 @@ pub fn Mill.run_to_end(edit self) {
 fn Mill.dwell(edit self, time: Milliseconds) {
   for index in max(@steps - @course.stations.size, 0)..min(@steps, @patches.size) {
     station = @course.stations[@steps - 1 - index]
-    @patches[index].dwell(
-      station.medium,
-      if station.is_breezy { time * 2 } else { time },
-      edit @liquors,
-    )
+    @patches[index].dwell(station.medium, station.exposure(time), edit @liquors)
   }
 }
 
 fn Mill.shed_drops(edit self) {
   for index, drip in @drips {
     source = @patch_at(drip.from) else continue
-    shed = @patches[source].ground.loose / bead_share
-    @patches[source].ground.loose -= shed
-    @beads[index] += shed
+    @beads[index] += @patches[source].ground.shed()
     if (source + 1) % patches_per_drop(index) != 0 { continue }
 
     drop = Dye { loose: replace(edit @beads[index], 0) }

@@ -4,3 +4,8 @@ canvas {
   border-radius: 8px;
   box-shadow: 0 8px 30px #0007;
 }
+
+canvas[aria-disabled="false"] {
+  cursor: crosshair;
+  touch-action: pan-y;
+}

@@ -1,25 +1,47 @@
+// The table that the bolt is unrolled on. It acts as a slider, which picks the patch to trace.
 import browser
 import ../inspection
-import ../paint/bolt { paint_bare_table, paint_bolt, paint_table }
+import ../paint/bolt { paint_bare_table, paint_bolt, paint_glass, paint_table, patch_under }
 import ../paint/pen { Pen, fit }
+import ../rules/cloth { patch_count, patch_length }
+import ../words
 import ../workshop
+
+const patches_per_key = 20
 
 // The table is painted only when what's on it has changed.
 var is_stale = true
 
 task notice_changes {
-  restart on workshop.order, inspection.unrolled
+  restart on workshop.order, inspection.unrolled, inspection.traced
 
   @is_stale = true
 }
 
 pub view BoltTable() {
+  patch = inspection.traced else 0
+
   <canvas
     id="table"
-    role="img"
-    aria-label="The bolt, beside the swatch"
+    role="slider"
+    tabindex="0"
+    aria-label="Place on the bolt"
+    aria-disabled={inspection.bolt is none}
+    aria-valuemax={patch_count - 1}
+    aria-valuenow={patch}
+    aria-valuetext={words.meters(patch * patch_length)}
     on.mount={await keep_painted(element)}
+    on.pointerdown={inspection.pin(inspection.nearby_streak(patch_under(event.x / event.width)))}
+    on.pointermove={move(event)}
+    on.pointerleave={inspection.hover(none)}
+    on.keydown.left.prevent={inspection.pin(patch - patches_per_key)}
+    on.keydown.right.prevent={inspection.pin(patch + patches_per_key)}
   ></canvas>
+}
+
+fn move(event: PointerEvent) {
+  patch = inspection.nearby_streak(patch_under(event.x / event.width))
+  if event.touch or event.pressure > 0.0 { inspection.pin(patch) } else { inspection.hover(patch) }
 }
 
 fn keep_painted(canvas: HTMLCanvasElement) {
@@ -35,6 +57,7 @@ fn paint(pen: Pen) {
   paint_table(pen, workshop.order.shade)
   if inspection.bolt is some(bolt) {
     paint_bolt(pen, bolt.patches, inspection.unrolled)
+    if inspection.traced is some(patch) { paint_glass(pen, patch) }
   } else {
     paint_bare_table(pen)
   }

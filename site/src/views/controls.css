@@ -14,10 +14,7 @@
 
 #estimate.late { color: var(--fault) }
 
-input {
-  width: 100%;
-  --primary: var(--gold);
-}
+input { width: 100% }
 
 .buttons {
   display: flex;

@@ -1,5 +1,6 @@
 // The picture of the dye house. The backdrop has a canvas of its own, since it seldom changes.
 import browser
+import ../inspection
 import ../paint/backdrop { paint_backdrop }
 import ../paint/marks { paint_preview }
 import ../paint/pen { fit }
@@ -17,6 +18,13 @@ var hover: Point? = none
 
 // The pointer that pressed last. Only its moves count, so a stray finger can't move a roller.
 var pointer_id = 0
+
+// A trace shows the threading that its bolt was dyed with, which may have been changed since.
+live shows_old_threading =
+  inspection.traced is not none and inspection.bolt?.course.path != workshop.path
+
+live is_idle =
+  not winding.is_running and inspection.traced is none and not workshop.editor.is_dragging()
 
 live cursor: Literal = match @hover.map(point => workshop.editor.target_at(point, mouse_reach)) {
   _ if winding.is_running => "default"
@@ -59,6 +67,11 @@ fn point_of(event: PointerEvent) -> Point {
 
 fn press(event: PointerEvent) {
   if event.button != 0 or (workshop.editor.is_dragging() and event.id != @pointer_id) { return }
+  if @shows_old_threading {
+    inspection.stop_tracing()
+    return
+  }
+
   @pointer_id = event.id
   reach = if event.touch { max(mouse_reach, finger_pixels * scale_of(event)) } else { mouse_reach }
   workshop.thread(it => it.press(point_of(event), reach))
@@ -88,7 +101,7 @@ fn animate(canvas: HTMLCanvasElement) {
     now = await Window.next_frame()
     _ = fit(canvas)
     paint_scene(pen, if is_still { 0.0 } else { now / 1000.0 })
-    if @hover is some(pointer) and not winding.is_running and not workshop.editor.is_dragging() {
+    if @hover is some(pointer) and @is_idle {
       paint_preview(pen, workshop.editor, pointer, mouse_reach)
     }
   }

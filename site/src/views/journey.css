@@ -1,6 +1,7 @@
 ol {
   display: flex;
-  flex-wrap: wrap;
+  overflow-x: auto;
+  scrollbar-width: thin;
   gap: 3px;
   margin: 0;
   padding: 0;
@@ -9,6 +10,7 @@ ol {
 
 li {
   display: grid;
+  flex-shrink: 0;
   place-content: center;
   height: 40px;
   margin: 0;

@@ -1,9 +1,28 @@
 // The strip under the dye house, which times each dip and airing.
+import ../inspection
 import ../rules/cloth { Speed, travel_time }
-import ../rules/course { Course }
+import ../rules/course { Course, Stretch }
+import ../rules/mill { Entry }
+import ../rules/verdict { show, to_tenths }
 import ../words
+import ../workshop
 
-pub view Journey(course: Course, speed: Speed) {
+pub view Journey() {
+  if inspection.bolt is some(bolt) and inspection.traced is some(patch) {
+    <Strip course={bolt.course} speed={bolt.speed} diary={bolt.diaries[patch]}/>
+  } else {
+    <Strip course={workshop.course} speed={workshop.speed} diary={[]}/>
+  }
+}
+
+// A traced patch's diary says what each stretch did to it. Otherwise the stretch's length is given.
+fn detail(stretch: Stretch, written: Entry?) -> Text {
+  entry = written else return words.meters(stretch.length())
+  if entry.vat_strength is some(strength) { return "strength {show(to_tenths(strength))}" }
+  "blue {show(to_tenths(entry.dye.blue))}"
+}
+
+view Strip(course: Course, speed: Speed, diary: [Entry]) {
   <ol id="journey" aria-label="Dips and airings">
     if course.dip_count() == 0 {
       <li class="nothing">"The cloth doesn’t go into a vat yet."</li>
@@ -18,7 +37,7 @@ pub view Journey(course: Course, speed: Speed) {
           <b>
             "{words.medium_name(stretch.medium)} {words.seconds(travel_time(stretch.length(), speed))}"
           </b>
-          <small>{words.meters(stretch.length())}</small>
+          <small>{detail(stretch, diary.get(index))}</small>
         </li>
       }
     }

@@ -1,5 +1,6 @@
 // The line of advice above the dye house, and the buttons for threading.
 import icons { Icon }
+import ../inspection
 import ../winding
 import ../words
 import ../workshop
@@ -53,9 +54,11 @@ pub view Toolbar() {
 view Hint() {
   complaint = words.complaint(workshop.editor, workshop.snags)
 
-  <p id="hint" role="status" class.complaint={complaint is not none}>
+  <p id="hint" role="status" class.complaint={complaint is not none and inspection.traced is none}>
     if winding.is_running {
       "The mill is running. Watch the green turn to blue."
+    } else if inspection.traced is not none {
+      "These are the colors that one spot of the bolt had on its way. Press the wall to go back."
     } else {
       {complaint else words.next_step(workshop.editor)}
     }

@@ -1,0 +1,56 @@
+// Following a patch of a finished bolt back through the mill.
+import ./cloth { Patch, patch_length, travel_time }
+import ./dye { Dye, Liquor }
+import ./mill { Mill }
+import ./verdict { is_streak }
+
+// The span that a drip fell from, and the one that it fell on.
+pub data Source { from: Size, onto: Size }
+
+pub fn source_of(mill: Mill, drip: Size) -> Source {
+  onto = mill.drips[drip].onto else panic("a drip that misses the cloth can't have stained it")
+  stations = mill.course.stations
+  Source { from: stations[mill.drips[drip].from].span, onto: stations[onto].span }
+}
+
+pub fn streaked_patches(mill: Mill) -> List<Int> {
+  var found = List<Int>()
+  for index, patch in mill.patches {
+    if patch.stains.any(is_streak) { found.push(index) }
+  }
+
+  found
+}
+
+// The vats as this patch last found them. One that it didn't visit was never weakened.
+pub fn liquors_met(mill: Mill, patch: Int) -> List<Liquor> {
+  var liquors = copy mill.liquors
+  for index in 0..mill.course.stretches.size { restore_vat(edit liquors, mill, patch, index) }
+  liquors
+}
+
+fn restore_vat(edit liquors: List<Liquor>, mill: Mill, patch: Int, stretch: Int) {
+  :vat(vat) = mill.course.stretches[stretch].medium else return
+  strength = mill.diaries[patch][stretch].vat_strength else return
+  liquors[vat].dye = strength * liquors[vat].volume
+}
+
+// How the patch looked at every station. Its diary only has the end of each stretch, so the
+// stations in between are worked out again.
+pub fn looks_along_course(mill: Mill, patch: Int) -> List<Dye> {
+  var looks = List<Dye>(), replayed = Patch {}, liquors = copy mill.liquors
+  time = travel_time(patch_length, mill.speed)
+  for index, stretch in mill.course.stretches {
+    restore_vat(edit liquors, mill, patch, index)
+    for place in stretch.start..stretch.end {
+      station = mill.course.stations[place]
+      replayed.dwell(station.medium, station.exposure(time), edit liquors)
+      if mill.drips.any(drip => drip.from == place) { replayed.ground.shed() }
+      looks.push(replayed.ground)
+    }
+
+    replayed.ground = mill.diaries[patch][index].dye
+  }
+
+  looks
+}

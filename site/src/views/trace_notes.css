@@ -1,0 +1,6 @@
+button { flex: 1 }
+
+.stain {
+  margin-top: 4px;
+  color: var(--fault);
+}
