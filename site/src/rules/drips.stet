@@ -19,7 +19,8 @@ pub fn find_drips(house: House, course: Course, speed: Speed) -> List<Drip> {
     airing = course.stretches[index]
     dry_from = min(airing.start + wet_seconds * speed / patch_length, airing.end)
     for from in airing.start + stations_between_drips..dry_from by stations_between_drips {
-      if not is_on_roller(course, from) { drips.push(let_fall(house, course, from)) }
+      drip = let_fall(house, course, from)
+      if not is_on_roller(course, from) and not is_trickle(course, drip) { drips.push(drip) }
     }
   }
 
@@ -31,6 +32,13 @@ fn is_on_roller(course: Course, index: Size) -> Bool {
   station.at.distance_to(Spot.of(course.path[station.span])) < roller_radius + 1.0
 }
 
+// On a span so steep that it overhangs only its own roller, the wet just runs down the cloth.
+fn is_trickle(course: Course, drip: Drip) -> Bool {
+  onto = drip.onto else return false
+  spans_on = course.stations[onto].span - course.stations[drip.from].span
+  spans_on == 0 or (spans_on == 1 and is_on_roller(course, onto))
+}
+
 // A drop falls straight down, and stops at the first thing that it meets.
 fn let_fall(house: House, course: Course, from: Size) -> Drip {
   source = course.stations[from]
@@ -38,7 +46,7 @@ fn let_fall(house: House, course: Course, from: Size) -> Drip {
   var drip = Drip { from, onto: none, lands_at: Spot { x, y: surface_below(house, source.at) } }
   for index in 1..course.stations.size {
     (before, here) = (course.stations[index - 1], course.stations[index])
-    if here.span == source.span or (before.at.x < x) == (here.at.x < x) { continue }
+    if from <= index <= from + 1 or (before.at.x < x) == (here.at.x < x) { continue }
     under = before.at.toward(here.at, (x - before.at.x) / (here.at.x - before.at.x))
     if source.at.y < under.y < drip.lands_at.y {
       drip = Drip { from, onto: index, lands_at: under }

@@ -1,4 +1,4 @@
-import ./geometry { Rect }
+import ./geometry { Point, Rect }
 import ./samples { one_dip, overhang, path_through, sample_house }
 
 // The span that each drip falls from, and the one that it falls on.
@@ -30,4 +30,12 @@ test "drops that miss the cloth fall straight into the vat, or to the floor" {
   drips = find_drips(sample_house(), course, 40)
   expect drips.all(drip => drip.onto is none and drip.lands_at.x == course.stations[drip.from].at.x)
   expect drips.first()?.lands_at.y == 342.0 and drips.last()?.lands_at.y == 452.0
+}
+
+test "a span that's nearly upright doesn't stain itself at its own roller" {
+  // The cloth leaves roller 3 at x = 530, and meets the far side of roller 4 at x = 520.
+  rollers = [Point(220, 410), Point(400, 200), Point(520, 200), Point(530, 320)]
+  course = Course(sample_house(), path_through(sample_house(), rollers))
+  drips = find_drips(sample_house(), course, 60)
+  expect drips.size > 5 and drips.all(drip => drip.onto is none)
 }
