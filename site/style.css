@@ -68,3 +68,17 @@ h1, h2, h3, p { margin: 0 }
 
 :where(.panel) button { background: #2b3b66 }
 :where(.panel) button:where(:hover) { background: #374b80 }
+
+.order-name {
+  display: grid;
+  line-height: 1.25;
+}
+
+.order-name .seals { font-size: 8px }
+
+#daybook {
+  grid-column: 1 / -1;
+  grid-template-columns: minmax(0, 1fr);
+  --background: var(--panel);
+  --card: var(--panel);
+}

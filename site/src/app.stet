@@ -5,10 +5,12 @@ import ./paint/color { color_of_shade }
 import ./rules/orders { Order }
 import ./views/bolt_table { BoltTable }
 import ./views/controls { Controls }
+import ./views/daybook { Daybook }
 import ./views/dye_house { DyeHouse }
 import ./views/journey { Journey }
 import ./views/order_card { OrderCard }
 import ./views/report { Report }
+import ./views/seals { Seals }
 import ./views/swatch { Swatch }
 import ./views/toolbar { Toolbar }
 import ./views/trace_notes { TraceNotes }
@@ -35,6 +37,7 @@ view Page() {
           <TraceNotes bolt={bolt}/>
         }
       </div>
+      if not workshop.attempts.is_empty() { <Daybook/> }
     </tabs.Panel>
     <tooltips.Tooltips/>
   </main>
@@ -50,7 +53,10 @@ view OrderTabs() {
   >
     view label(order) {
       <Swatch color={color_of_shade(order.shade)}/>
-      {order.title}
+      <span class="order-name">
+        {order.title}
+        if workshop.best_sale(order) is some(count) { <Seals count={count}/> }
+      </span>
     }
   </tabs.Tabs>
 }

@@ -2,6 +2,7 @@
 import ./inspection
 import ./rules/cloth { patch_length }
 import ./rules/mill { Mill }
+import ./rules/verdict { inspect }
 import ./workshop
 
 pub var mill: Mill? = none
@@ -29,6 +30,7 @@ pub fn stop() { @mill = none }
 pub fn finish() {
   var finished = @mill.take() else return
   finished.run_to_end()
+  workshop.record(inspect(finished))
   inspection.lay_out(finished)
 }
 

@@ -40,7 +40,7 @@ fn blue_at(points: F64) -> Color {
   paler.mix(deeper, (points - low) / (high - low))
 }
 
-pub fn color_of_shade(shade: Tenths) -> Color { blue_at(F64(shade) / 10.0) }
+pub fn color_of_shade(shade: Tenths) -> Color { blue_at(F64(max(shade, 0)) / 10.0) }
 
 // Loose dye lies over the blue as a green, which fades as the air turns it.
 pub fn color_of(dye: Dye) -> Color {

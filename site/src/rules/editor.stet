@@ -112,6 +112,12 @@ pub fn Editor.perform(edit self, change: Change) {
   if before != @threading { @history.record(before) }
 }
 
+pub fn Editor.replace_threading(edit self, other: Threading) {
+  @settle()
+  @selected = none
+  if other != @threading { @history.record(replace(edit @threading, other)) }
+}
+
 pub fn Editor.remove_selected(edit self) {
   if @selected is some(index) { @perform(:remove(index)) }
 }

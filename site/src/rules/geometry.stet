@@ -1,5 +1,6 @@
 // Points and straight lines, in whole centimeters so that "do these meet?" has an exact answer.
 // As on a canvas, x runs to the right and y runs down.
+import json { Json }
 
 pub const house_width = 900
 pub const house_height = 480
@@ -7,7 +8,7 @@ pub const house_height = 480
 pub type X = Int where 0 <= it <= house_width
 pub type Y = Int where 0 <= it <= house_height
 
-pub data Point { x: X, y: Y }
+pub data Point is Json { x: X, y: Y }
 pub data Segment { from: Point, to: Point }
 pub data Rect { left: X, top: Y, right: X, bottom: Y }
 

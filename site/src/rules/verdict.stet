@@ -1,4 +1,5 @@
 // What the customer makes of a finished bolt.
+import json { Json }
 import ./cloth { Patch, Stain }
 import ./dye { per_point }
 import ./mill { Mill }
@@ -15,7 +16,7 @@ const faintest_streak = per_point / 2
 // `fade` is the most that the ground color may vary along the bolt.
 pub data Terms { shade: Tenths, fade: Tenths, seconds: Int }
 
-pub data Findings { shade: Tenths, fade: Tenths, streaks: Int, seconds: Int }
+pub data Findings is Json { shade: Tenths, fade: Tenths, streaks: Int, seconds: Int }
 
 pub type Match = too_pale | exact | too_deep
 pub type Seal = level | clean | prompt

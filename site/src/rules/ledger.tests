@@ -1,0 +1,16 @@
+test "an account keeps its latest twelve bolts, and its best sale for good" {
+  var account = Account {}
+  findings = Findings { shade: 0, fade: 0, streaks: 0, seconds: 0 }
+  account.record(Plan {}, findings, 2)
+  for _ in 0..13 { account.record(Plan {}, findings, none) }
+  expect account.attempts.map(attempt => attempt.number)
+    == [14, 13, 12, 11, 10, 9, 8, 7, 6, 5, 4, 3]
+  expect account.best == 2
+}
+
+test "a saved plan that crosses itself, or has too many rollers, isn't threaded" {
+  crossed = Plan { rollers: [Point(400, 250), Point(400, 100), Point(200, 300)] }
+  crowded = Plan { rollers: List.filled_by(5, i => Point(100 + 50 * i, 100)) }
+  expect each(crossed, crowded).threading(:milk).rollers.is_empty()
+  expect crowded.threading(:perse).rollers == crowded.rollers
+}

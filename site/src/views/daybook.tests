@@ -1,0 +1,49 @@
+import test_tabs { css }
+import ../player { drag, dye_at, has_roller_at, open_mill, press_at, text_of, threaded_mill }
+
+with test_tabs
+
+test "the daybook lists each finished bolt, and can thread one again" {
+  tab = threaded_mill()
+  dye_at(tab, 29)
+  dye_at(tab, 10)
+  tab.click("Run the mill")
+  tab.click("Stop")
+  expect tab.texts(css("#daybook tbody tr")) == [
+    "2 10 cm/s 24.8 1.6 0 9:01 Sent back Thread again",
+    "1 29 cm/s 19.9 1.1 0 3:07 Sold Thread again",
+  ]
+  expect tab.count(css("[role=tab] .earned")) == 3
+
+  drag(tab, (450, 80), (500, 150))
+  tab.click("Thread again as for bolt 1")
+  expect has_roller_at(tab, 450, 80) and tab.value("Winding speed") == "29"
+  tab.click("Undo")
+  expect has_roller_at(tab, 500, 150)
+}
+
+test "each order keeps its own threading and speed, through a reload" {
+  tab = threaded_mill()
+  tab.type("Winding speed", "33")
+  tab.click("Azure")
+  press_at(tab, [(200, 250)])
+  tab.reload()
+  expect text_of(tab, "#spares") == "8 rollers left" and tab.value("Winding speed") == "20"
+  tab.click("Milk blue")
+  expect tab.value("Winding speed") == "33" and tab.is_enabled("Run the mill")
+}
+
+test "two tabs that run at once both get into the daybook" {
+  first = threaded_mill()
+  second = open_mill()
+  for tab in [first, second] { tab.click("Run the mill") }
+  for tab in [first, second] { tab.click("Skip to the bolt") }
+  expect first.count(css("#daybook tbody tr")) == 2
+}
+
+test "a damaged save doesn't stop the game" {
+  tab = open_mill()
+  tab.store(:local, "woad-mill", `{"accounts":{"milk":{"draft":{"speed":0}}}}`)
+  tab.reload()
+  expect tab.value("Winding speed") == "20"
+}
