@@ -1,12 +1,14 @@
 import widgets/tabs
 import widgets/tooltips
 import ./inspection
+import ./keyboard
 import ./paint/color { color_of_shade }
 import ./rules/orders { Order }
 import ./views/bolt_table { BoltTable }
 import ./views/controls { Controls }
 import ./views/daybook { Daybook }
 import ./views/dye_house { DyeHouse }
+import ./views/help { Help }
 import ./views/journey { Journey }
 import ./views/order_card { OrderCard }
 import ./views/report { Report }
@@ -17,10 +19,11 @@ import ./views/trace_notes { TraceNotes }
 import ./workshop
 
 view Page() {
-  <main class="dark">
+  <main class="dark" on.keydown={keyboard.press_key(event)}>
     <header>
       <h1>"Threading the Woad Mill"</h1>
       <OrderTabs/>
+      <Help/>
     </header>
     <tabs.Panel id="orders" class="workshop">
       <div class="floor">

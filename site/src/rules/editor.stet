@@ -118,6 +118,42 @@ pub fn Editor.replace_threading(edit self, other: Threading) {
   if other != @threading { @history.record(replace(edit @threading, other)) }
 }
 
+pub fn Editor.tie_or_untie(edit self) {
+  @perform(if @threading.is_tied { :untie } else { :tie })
+}
+
+// Hangs a roller without a pointer: halfway along the span after the chosen one, or else just past
+// the loose end.
+pub fn Editor.add_roller(edit self) {
+  index = @selected.map(chosen => chosen + 1) else @threading.rollers.size
+  path = @threading.path()
+  from = path[index]
+  if path.get(index + 1) is some(to) {
+    @perform(:insert(index, Point((from.x + to.x) / 2, (from.y + to.y) / 2)))
+    return
+  }
+
+  for (x, y) in [(60, 0), (0, -60), (-60, 0), (0, 60)] {
+    @perform(:insert(index, hanging_place(from.x + x, from.y + y)))
+    if @refusal is none { return }
+  }
+}
+
+// `step` is 1 for the next roller, and -1 for the one before.
+pub fn Editor.select_neighbor(edit self, step: Int) {
+  @settle()
+  count = @threading.rollers.size
+  if count == 0 { return }
+  from = @selected else (if step > 0 { count - 1 } else { 0 })
+  @selected = (from + step).floor_mod(count)
+}
+
+pub fn Editor.nudge(edit self, x: Int, y: Int) {
+  index = @selected else return
+  from = @threading.rollers[index]
+  @perform(:move(index, hanging_place(from.x + x, from.y + y)))
+}
+
 pub fn Editor.remove_selected(edit self) {
   if @selected is some(index) { @perform(:remove(index)) }
 }

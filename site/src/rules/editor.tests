@@ -70,6 +70,10 @@ type Step =
   | clear
   | undo
   | redo
+  | add
+  | next
+  | previous
+  | nudge(i8, i8)
 
 test "no run of steps loses track of the rollers, and all of it can be undone" (steps: List<Step>) {
   var editor = hook(stock: 5)
@@ -85,6 +89,10 @@ test "no run of steps loses track of the rollers, and all of it can be undone" (
       :clear => editor.perform(:clear)
       :undo => editor.undo()
       :redo => editor.redo()
+      :add => editor.add_roller()
+      :next => editor.select_neighbor(1)
+      :previous => editor.select_neighbor(-1)
+      :nudge(x, y) => editor.nudge(x, y)
     }
 
     expect editor.spare_rollers() >= 0

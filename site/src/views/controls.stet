@@ -20,12 +20,18 @@ pub view Controls() {
         if winding.is_running { "Stop" } else { "Run the mill" }
       </button>
       if winding.is_running {
-        <button on.click={winding.finish()}>
+        <button on.click={skip()}>
           <Icon name={icons.fast_forward}/>"Skip to the bolt"
         </button>
       }
     </div>
   </section>
+}
+
+// The button is about to go, so the focus moves on to the bolt.
+fn skip() {
+  winding.finish()
+  Window.focus("table")
 }
 
 view SpeedSlider() {

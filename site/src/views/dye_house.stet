@@ -46,7 +46,8 @@ pub view DyeHouse() {
     ></canvas>
     <canvas
       id="mill"
-      role="img"
+      role="application"
+      tabindex="0"
       aria-label="The dye house"
       style.cursor={@cursor}
       on.mount={await animate(element)}
@@ -55,6 +56,7 @@ pub view DyeHouse() {
       on.pointerup={if event.id == @pointer_id { workshop.thread(it => it.release()) }}
       on.pointercancel={if event.id == @pointer_id { workshop.thread(it => it.cancel()) }}
       on.pointerleave={@hover = none}
+      on.keydown={steer(event)}
     ></canvas>
   </div>
 }
@@ -82,6 +84,21 @@ fn move(event: PointerEvent) {
   if event.id == @pointer_id and workshop.editor.is_dragging() {
     workshop.thread(it => it.drag_to(point_of(event)))
   }
+}
+
+fn steer(event: KeyEvent) {
+  if workshop.editor.selected is none { return }
+  step = if event.shift { 20 } else { 2 }
+  match event.key {
+    "ArrowLeft" => workshop.thread(it => it.nudge(-step, 0))
+    "ArrowRight" => workshop.thread(it => it.nudge(step, 0))
+    "ArrowUp" => workshop.thread(it => it.nudge(0, -step))
+    "ArrowDown" => workshop.thread(it => it.nudge(0, step))
+    "Delete" => workshop.thread(it => it.remove_selected())
+    else => return
+  }
+
+  event.prevent_default()
 }
 
 fn keep_backdrop_painted(canvas: HTMLCanvasElement) {

@@ -13,10 +13,7 @@ pub view Toolbar() {
     <Hint/>
     <fieldset aria-label="Threading" disabled={winding.is_running}>
       <span id="spares">"{editor.spare_rollers().with_noun("roller", "rollers")} left"</span>
-      <button
-        class="ghost small tie"
-        on.click={workshop.thread(it => it.perform(if is_tied { :untie } else { :tie }))}
-      >
+      <button class="ghost small tie" on.click={workshop.thread(it => it.tie_or_untie())}>
         if is_tied { "Untie" } else { "Tie on" }
       </button>
       <Tool

@@ -1,0 +1,57 @@
+import widgets/dialog
+import widgets/shortcuts
+import ../keyboard
+import ../rules/drips { wet_seconds }
+
+pub view Help() {
+  var is_open = false
+
+  <button class="ghost" on.click={@is_open = true}>"How to dye"</button>
+  if @is_open {
+    <dialog.Dialog aria-label="How to dye" class="help" on.close={@is_open = false}>
+      <div class="columns">
+        <Lore/>
+        <Keys/>
+      </div>
+      <footer><button class="primary" on.click={@is_open = false}>"To the mill"</button></footer>
+    </dialog.Dialog>
+  }
+}
+
+view Lore() {
+  <section>
+    <h2 tabindex="-1" autofocus>"The way of woad"</h2>
+    <p>
+      <b>"Thread. "</b>
+      "The cloth visits your rollers in order, and may never cross itself. "
+      "Keep it clear of dark timber and the sides of the tubs."
+    </p>
+    <p>
+      <b>"Dip. "</b>
+      "Cloth soaks up most of what it can in six seconds, and never more than the vat’s strength. "
+      "Every meter weakens the vat, so the bolt fades toward its tail."
+    </p>
+    <p>
+      <b>"Air. "</b>
+      "It comes out green. Ten seconds of air turn nearly two thirds of that to blue, and thirty "
+      "turn almost all. Whatever is still green is lost in the rinse."
+    </p>
+    <p>
+      <b>"Mind the drips. "</b>
+      "Cloth drips for {wet_seconds} seconds after a vat. A red plumb line will land on other cloth."
+    </p>
+    <p>
+      <b>"Sell. "</b>
+      "Match the swatch with the bolt’s average shade. It then earns a seal each for being even, "
+      "clean and on time."
+    </p>
+  </section>
+}
+
+view Keys() {
+  <section>
+    <h2>"Keys"</h2>
+    <p>"The arrows move the chosen roller, and further with Shift."</p>
+    <shortcuts.Sheet commands={keyboard.commands}/>
+  </section>
+}
