@@ -5,6 +5,9 @@ import ../rules/geometry { Rect, house_height, house_width }
 import ../rules/house { House, floor_level, room }
 import ../rules/wrap { Spot }
 import ./pen { Pen, begin_picture, block, line, oval, scatter }
+import ./store { paint_store }
+
+const thickest_beam = 60
 
 pub fn paint_backdrop(pen: Pen, house: House) {
   begin_picture(pen, house_width)
@@ -19,7 +22,11 @@ pub fn paint_backdrop(pen: Pen, house: House) {
   paint_lamplight(pen)
   for opening in house.windows { paint_window(pen, opening) }
   paint_floor(pen)
-  for timber in house.timbers { paint_timber(pen, timber) }
+  for timber in house.timbers {
+    paint_timber(pen, timber)
+    if min(timber.width(), timber.height()) > thickest_beam { paint_store(pen, timber) }
+  }
+
   paint_timber(pen, Rect(0, 0, room.left, floor_level))
   paint_timber(pen, Rect(room.right, 0, house_width, floor_level))
   paint_timber(pen, Rect(0, 0, house_width, room.top))
