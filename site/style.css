@@ -82,3 +82,14 @@ h1, h2, h3, p { margin: 0 }
   --background: var(--panel);
   --card: var(--panel);
 }
+
+/* In one column, the controls go between the dye house and the bolt. */
+@media (width < 960px) {
+  main { padding-inline: 8px }
+  h1 { font-size: 1.2rem }
+  [role="tablist"] { order: 1; width: 100% }
+  .workshop { grid-template-columns: minmax(0, 1fr); gap: 8px }
+  .floor, .desk { display: contents }
+  #order { order: -1 }
+  #table, #report, #tracing, #daybook { order: 1 }
+}

@@ -3,10 +3,10 @@ import browser
 import ../rules/cloth { Patch, cloth_length, patch_count }
 import ../rules/dye { Dye }
 import ../rules/geometry { Rect }
-import ../rules/verdict { Tenths, is_streak, show }
+import ../rules/verdict { Tenths, is_streak }
 import ../rules/wrap { Spot }
 import ./color { Color, color_of, color_of_shade }
-import ./pen { Pen, begin_picture, block, disc, label, line, oval, polygon, scatter }
+import ./pen { Pen, begin_picture, block, caption_size, disc, label, line, oval, polygon, scatter }
 
 const table_width = 900
 const table_height = 150
@@ -33,7 +33,7 @@ pub fn paint_table(pen: Pen, shade: Tenths) {
   }
 
   paint_swatch(pen, color_of_shade(shade))
-  label(pen, "Swatch {show(shade)}", Spot(67, 138), 11.0, chalk)
+  label(pen, "swatch", Spot(67, 138), caption_size(pen), chalk)
   paint_ruler(pen)
 }
 
@@ -59,12 +59,12 @@ fn paint_ruler(pen: Pen) {
     tick = Spot(x_of(meter * patch_count / meters), 125)
     line(pen, [tick, tick.shifted(0, 4)], 1.0, chalk)
     if meter % 5 == 0 and 0 < meter < meters {
-      label(pen, "{meter} m", tick.shifted(0, 13), 10.0, chalk)
+      label(pen, "{meter} m", tick.shifted(0, 13), caption_size(pen), chalk)
     }
   }
 
-  label(pen, "head", Spot(138, 138), 10.0, chalk)
-  label(pen, "tail", Spot(862, 138), 10.0, chalk)
+  label(pen, "head", Spot(144, 138), caption_size(pen), chalk)
+  label(pen, "tail", Spot(862, 138), caption_size(pen), chalk)
 }
 
 pub fn paint_bolt(pen: Pen, patches: [Patch], unrolled: F64) {

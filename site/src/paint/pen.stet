@@ -70,23 +70,29 @@ pub fn polygon(pen: Pen, spots: [Spot], color: Str) {
   pen.fill()
 }
 
+fn font(size: F64) -> Text { "600 {size}px system-ui, sans-serif" }
+
 pub fn label(pen: Pen, text: Str, at: Spot, size: F64, color: Str) {
-  pen.font = "600 {size}px system-ui, sans-serif"
+  pen.font = font(size)
   pen.text_align = :center
   pen.text_baseline = :middle
   pen.fill_style = color
   pen.fill_text(text, at.x, at.y)
 }
 
+// Captions grow as the picture shrinks, so that they can still be read on a phone.
+pub fn caption_size(pen: Pen) -> F64 { (8500.0 / F64(pen.canvas.client_width)).clamp(11.0, 19.0) }
+
 // Words on a rounded plate.
 pub fn tag(pen: Pen, text: Str, at: Spot, color: Str, background: Str) {
-  pen.font = "600 11px system-ui, sans-serif"
+  size = caption_size(pen)
+  pen.font = font(size)
   width = pen.measure_text(text).width + 14.0
   pen.fill_style = background
   pen.begin_path()
-  pen.round_rect(at.x - width / 2.0, at.y - 9.5, width, 18, 5)
+  pen.round_rect(at.x - width / 2.0, at.y - size / 2.0 - 4.0, width, size + 7.0, 5)
   pen.fill()
-  label(pen, text, at, 11.0, color)
+  label(pen, text, at, size, color)
 }
 
 // A number from 0 to 1 that looks random, but is the same in every frame.

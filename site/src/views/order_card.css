@@ -70,3 +70,9 @@ b {
 }
 
 b.met { color: #28622a }
+
+@media (width < 960px) {
+  .paper { gap: 4px; padding: 10px 14px }
+  h2 { font-size: 1.2rem }
+  li { min-height: 1.6em }
+}

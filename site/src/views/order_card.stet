@@ -36,7 +36,7 @@ table advice(order: Order) -> Str {
 }
 
 pub view OrderCard(order: Order, findings: Findings?) {
-  <section class="paper light" aria-label="The order">
+  <section id="order" class="paper light" aria-label="The order">
     <h2><Swatch color={color_of_shade(order.shade)}/>{order.title}</h2>
     <blockquote>"“{letter(order)}”" <cite>{customer(order)}</cite></blockquote>
     <TermList terms={order.terms()} findings={findings}/>

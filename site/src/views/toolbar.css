@@ -34,3 +34,8 @@ fieldset {
 }
 
 .tie { width: 4.6em }
+
+@media (width < 700px) {
+  .toolbar { display: grid }
+  #spares { margin-inline-end: auto }
+}

@@ -8,7 +8,7 @@ import ../rules/verdict { show, to_tenths }
 import ../words
 
 pub view TraceNotes(bolt: Mill) {
-  <section class="panel" aria-label="Tracing">
+  <section id="tracing" class="panel" aria-label="Tracing">
     if not inspection.streaks.is_empty() {
       <div class="row">
         <button class="small" on.click={inspection.trace_previous_streak()}>
