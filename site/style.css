@@ -40,7 +40,7 @@ h1 {
 }
 
 h1, h2, h3 { font-family: var(--font-heading) }
-h1, h2, h3, p { margin: 0 }
+h1, h2, h3, p { margin-block: 0 }
 
 .workshop {
   display: grid;
@@ -79,9 +79,10 @@ h1, h2, h3, p { margin: 0 }
 #daybook {
   grid-column: 1 / -1;
   grid-template-columns: minmax(0, 1fr);
-  --background: var(--panel);
-  --card: var(--panel);
+  --border: #ffffff1c;
 }
+
+#daybook :is(th, td, tr) { background: var(--panel) }
 
 /* In one column, the controls go between the dye house and the bolt. */
 @media (width < 960px) {

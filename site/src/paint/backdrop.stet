@@ -4,7 +4,7 @@ import browser
 import ../rules/geometry { Rect, house_height, house_width }
 import ../rules/house { House, floor_level, room }
 import ../rules/wrap { Spot }
-import ./pen { Pen, begin_picture, block, line, oval, scatter }
+import ./pen { Pen, begin_picture, block, line, oval, polygon, scatter }
 import ./store { paint_store }
 
 const thickest_beam = 60
@@ -23,6 +23,7 @@ pub fn paint_backdrop(pen: Pen, house: House) {
   for opening in house.windows { paint_window(pen, opening) }
   paint_floor(pen)
   for timber in house.timbers {
+    if timber.width() > timber.height() { paint_brackets(pen, timber) }
     paint_timber(pen, timber)
     if min(timber.width(), timber.height()) > thickest_beam { paint_store(pen, timber) }
   }
@@ -119,6 +120,17 @@ fn paint_floor(pen: Pen) {
   for splash in 1..30 {
     at = Spot(900.0 * scatter(splash * 7), F64(floor_level) + 3.0)
     oval(pen, at, 6.0 + 16.0 * scatter(splash), 2.2, "#2c4c8c70")
+  }
+}
+
+fn paint_brackets(pen: Pen, shelf: Rect) {
+  for x in [shelf.left + 30, shelf.right - 30] {
+    top = Spot(F64(x), F64(shelf.bottom))
+    polygon(
+      pen,
+      [top.shifted(-9, 0), top.shifted(9, 0), top.shifted(4, 22), top.shifted(-4, 22)],
+      "#54382350",
+    )
   }
 }
 

@@ -24,7 +24,7 @@ pub fn paint_plumb_lines(pen: Pen, course: Course, drips: [Drip]) {
     source = course.stations[drip.from].at
     is_hit = drip.onto is not none
     dashed_line(pen, [source, drip.lands_at], 1.1, if is_hit { warning } else { "{drop_green}70" })
-    if is_hit { ring(pen, drip.lands_at, 8.0, 1.5, warning) }
+    if is_hit { ring(pen, drip.lands_at, 9.0, 2.5, warning) }
     paint_drop(pen, source.shifted(0, min(15.0, drip.lands_at.y - source.y)), 2.6)
   }
 }

@@ -2,6 +2,7 @@
 import browser
 import ../rules/editor { Editor, hanging_place }
 import ../rules/geometry { Point }
+import ../rules/house { floor_level, stave_thickness }
 import ../rules/snags { Snag }
 import ../rules/threading { Change, Crossing, Threading }
 import ../rules/wrap { Spot, wrap }
@@ -38,10 +39,12 @@ pub fn paint_selection(pen: Pen, roller: Point) {
 // The end of the cloth dangles from the last roller, and the rinse beckons.
 pub fn paint_loose_end(pen: Pen, threading: Threading, seconds: F64) {
   from = line_of(threading.path()).last() else Spot.of(threading.feed).shifted(22, 0)
-  dangling = List.filled_by(
-    9,
-    i => from.shifted(F64(i) * 0.5 * (seconds * 2.0 - F64(i) * 0.4).sin(), F64(i) * 5.0),
-  )
+  sag = (F64(floor_level - stave_thickness) - cloth_width - from.y).clamp(0.0, 40.0)
+  dangling = List.filled_by(9, link => {
+    share = F64(link) / 8.0
+    from.shifted(4.0 * share * (seconds * 2.0 - share * 3.0).sin(), sag * share)
+  })
+
   paint_plain_cloth(pen, dangling, cloth_width)
 
   tie_point = Spot.of(threading.finish[0])

@@ -36,10 +36,17 @@ fn paint_sack(pen: Pen, base: Spot, tone: F64) {
 fn paint_cat(pen: Pen, base: Spot) {
   head = base.shifted(19, -9)
   oval(pen, base.shifted(0, -11), 22.0, 11.0, ginger)
-  for x in [-10.0, -3.0, 4.0] { line(pen, [base.shifted(x, -20), base.shifted(x + 2.0, -14)], 2.0, "#a5642b") }
+  for x in [-10.0, -3.0, 4.0] {
+    line(pen, [base.shifted(x, -20), base.shifted(x + 2.0, -14)], 2.0, "#a5642b")
+  }
+
   disc(pen, head, 9.0, "#dc9a55")
   for side in [-1.0, 1.0] {
-    ear = [head.shifted(2.0 * side, -8), head.shifted(8.0 * side, -14), head.shifted(8.5 * side, -3)]
+    ear = [
+      head.shifted(2.0 * side, -8),
+      head.shifted(8.0 * side, -14),
+      head.shifted(8.5 * side, -3),
+    ]
     polygon(pen, ear, "#dc9a55")
     line(pen, [head.shifted(2.0 * side, 1), head.shifted(5.5 * side, 0)], 1.0, "#3a2412")
   }

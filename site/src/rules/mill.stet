@@ -58,7 +58,19 @@ pub fn Mill.patch_at(self, station: Int) -> Int? {
 // How many patches go to make each of a drip's drops. They differ, so that drips don't keep time.
 pub fn patches_per_drop(drip: Size) -> Int { 37 + drip * 11 % 23 }
 
+spec fn is_airing(course: Course, steps: Int, patch: Int) -> Bool {
+  station = steps - 1 - patch
+  0 <= station < course.stations.size and course.stations[station].medium == :air
+}
+
 pub fn Mill.advance(edit self) {
+  // In a running mill, only cloth that's in the air changes its blue.
+  claim @patches.size == old @patches.size
+  claim every index in 0..@patches.size {
+    is_airing(@course, @steps, index)
+      or @patches[index].ground.blue == (old @patches)[index].ground.blue
+  }
+
   if @is_finished() { return }
   started = @elapsed()
   @steps += 1

@@ -14,7 +14,7 @@ pub view Controls() {
       <button
         class.run={not winding.is_running}
         disabled={not winding.can_start}
-        on.click={winding.start_or_stop()}
+        on.click={if is_single(event) { winding.start_or_stop() }}
       >
         <Icon name={if winding.is_running { icons.square } else { icons.play }}/>
         if winding.is_running { "Stop" } else { "Run the mill" }
@@ -27,6 +27,9 @@ pub view Controls() {
     </div>
   </section>
 }
+
+// The second half of a double click on Run would otherwise land on Stop.
+fn is_single(click: PointerEvent) -> Bool { click.click_count < 2 }
 
 // The button is about to go, so the focus moves on to the bolt.
 fn skip() {

@@ -41,3 +41,9 @@ test "turning to another order stops the mill" {
   wait(1s)
   expect tab.is_disabled("Run the mill") and text_of(tab, "#spares") == "8 rollers left"
 }
+
+test "a double click starts the mill, and doesn't then stop or skip it" {
+  tab = threaded_mill()
+  tab.double_click("Run the mill")
+  expect tab.is_visible("Stop")
+}

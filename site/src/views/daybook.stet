@@ -33,7 +33,7 @@ pub view Daybook() {
 
   <section id="daybook" class="panel">
     <h2>"The daybook"</h2>
-    <data_table.Table table={@lines} label="Bolts dyed for this order" cards={false}>
+    <data_table.Table table={@lines} label="Bolts dyed for this order">
       view cell(line, field) {
         attempt = workshop.attempts.first_where(it => it.number == line.number) else return
         <Cell attempt={attempt} field={field}/>

@@ -1,4 +1,4 @@
-import test_tabs { BrowserTab, css }
+import test_tabs { BrowserTab, css, wait }
 import ../player {
   color_at, drag, dye_at, has_roller_at, in_pixels, open_mill, point, press_at, text_of,
   threaded_mill,
@@ -55,4 +55,24 @@ test "a streak is drawn where it's said to be, and pointing near it finds it" {
   tab.click("Previous streak")
   tab.point_at(css("#table"), in_pixels(tab, x - 4), 60.0)
   expect text_of(tab, "#trace") == said
+}
+
+fn has_red_in_row(tab: BrowserTab, y: Int) -> Bool {
+  wait(200ms)
+  scale = in_pixels(tab, 1)
+  for x in 240..380 {
+    color = tab.color_at(css("#mill"), F64(x) * scale, F64(y) * scale)
+    if color.a > 200 and color.r > 190 and color.g < 80 { return true }
+  }
+
+  false
+}
+
+test "a drip that will land on cloth is marked in red beforehand" {
+  tab = streaky_bolt()
+  expect has_red_in_row(tab, 306)
+
+  // Now the cloth leans forward instead, and drips into the vat.
+  drag(tab, (200, 60), (430, 60))
+  expect text_of(tab, "#hint").starts_with("Drag a roller") and not has_red_in_row(tab, 306)
 }
