@@ -86,8 +86,10 @@ pub proof fn no_meeting_is_missed(a: Segment, s: Int, b: Segment, t: Int, whole:
   require coincide(a, s, b, t, whole)
   claim a.meets(b)
 
-  // The shared point is in line with each segment, so the other's ends can't be on one side of it.
+  // The shared point is in line with a, so b's ends can't both be on one side of a.
   prove a.side_of(b.from) * (whole - t) + a.side_of(b.to) * t == 0
+
+  // The same holds the other way round.
   prove b.side_of(a.from) * (whole - s) + b.side_of(a.to) * s == 0
 
   ranges_overlap(a.side_of(b.from), a.side_of(b.to), t, 0, 0, s, whole)
@@ -103,7 +105,4 @@ proof fn ranges_overlap(a: Int, b: Int, s: Int, c: Int, d: Int, t: Int, whole: I
   require whole > 0 and 0 <= s <= whole and 0 <= t <= whole
   require a * (whole - s) + b * s == c * (whole - t) + d * t
   claim min(a, b) <= max(c, d) and min(c, d) <= max(a, b)
-
-  prove min(a, b) * whole <= a * (whole - s) + b * s <= max(a, b) * whole
-  prove min(c, d) * whole <= c * (whole - t) + d * t <= max(c, d) * whole
 }
