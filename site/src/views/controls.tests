@@ -47,3 +47,15 @@ test "a double click starts the mill, and doesn't then stop or skip it" {
   tab.double_click("Run the mill")
   expect tab.is_visible("Stop")
 }
+
+test "as the mill runs, its clock goes on and the vat turns from green to dun" {
+  tab = threaded_mill()
+  fresh = color_at(tab, 428, 400)
+  tab.click("Run the mill")
+  expect text_of(tab, "#estimate") == "0:00 of 4:31"
+
+  // At 20 cm/s, the run is shown 16 times faster than life, so this is about 106 seconds.
+  wait(6.6s)
+  expect text_of(tab, "#estimate").starts_with("1:4")
+  expect color_at(tab, 428, 400).b > fresh.b
+}

@@ -76,3 +76,13 @@ test "a drip that will land on cloth is marked in red beforehand" {
   drag(tab, (200, 60), (430, 60))
   expect text_of(tab, "#hint").starts_with("Drag a roller") and not has_red_in_row(tab, 306)
 }
+
+// Three drips hit, each time that 48, 59 and 47 patches have passed them. They land 67, 82 and 96
+// patches further back, so of the 800 patches they stain 733 / 48, 718 / 59 and 704 / 47.
+test "the streaks are counted, and a traced one lights up its own drip" {
+  tab = streaky_bolt()
+  expect tab.texts(css("#terms li"))[2] == "No streaks {15 + 12 + 14} ✗"
+  tab.click("Next streak")
+  (guilty, innocent) = (color_at(tab, 321, 292), color_at(tab, 272, 250))
+  expect guilty.a == 255 and guilty.r > guilty.g + 50 and innocent.a < 50
+}
