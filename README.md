@@ -47,6 +47,8 @@ Gestures, saving, and all that the page draws and says are only tested.
 - A bolt's shade is its average without the streaks. A stain of under half a point can be traced,
   but isn't counted as a streak.
 - Rinse water doesn't drip. The trough can be dipped into early, and washes out loose dye then too.
+- Cloth streams with water between its final rinse and the bolt, so a drop that lands there washes
+  off. It leaves no stain and no loose dye, and its plumb line isn't red.
 - The browser keeps each order's threading, its best sale and its last twelve bolts. If two tabs
   rethread one order, the later threading is kept.
 

@@ -23,6 +23,13 @@ pub fn Course.length(self) -> Length { @stations.size * patch_length }
 
 pub fn Course.dip_count(self) -> Int { @stretches.count(stretch => stretch.medium is :vat(_)) }
 
+// The last station that's under rinse water, if there's only air from there on. Cloth that isn't
+// tied on may have none.
+pub fn Course.final_rinse(self) -> Size? {
+  last_wet = try @stations.find_last_where(station => station.medium != :air)
+  if @stations[last_wet].medium == :rinse { last_wet } else { none }
+}
+
 // The positions of the stretches that can change the cloth. Air can't, unless it follows a dip.
 pub fn Course.telling_stretches(self) -> List<Int> {
   List.filled_by(@stretches.size, index => Int(index)).filter(index => {

@@ -9,7 +9,7 @@ pub const wet_seconds = 10
 
 const stations_between_drips = 9
 
-// `from` and `onto` are stations, and `onto` is none if the drops miss the cloth.
+// `from` and `onto` are stations, and `onto` is none if the drops stain no cloth.
 pub data Drip { from: Size, onto: Size?, lands_at: Spot }
 
 pub fn find_drips(house: House, course: Course, speed: Speed) -> List<Drip> {
@@ -51,6 +51,11 @@ fn let_fall(house: House, course: Course, from: Size) -> Drip {
     if source.at.y < under.y < drip.lands_at.y {
       drip = Drip { from, onto: index, lands_at: under }
     }
+  }
+
+  // Cloth streams with water from the final rinse to the bolt, so there a drop is washed off.
+  if drip.onto is some(onto) and course.final_rinse() is some(rinse) and onto >= rinse {
+    drip.onto = none
   }
 
   drip

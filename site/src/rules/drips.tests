@@ -1,4 +1,5 @@
 import ./geometry { Point, Rect }
+import ./orders { Order }
 import ./samples { one_dip, overhang, path_through, sample_house }
 
 // The span that each drip falls from, and the one that it falls on.
@@ -38,4 +39,28 @@ test "a span that's nearly upright doesn't stain itself at its own roller" {
   course = Course(sample_house(), path_through(sample_house(), rollers))
   drips = find_drips(sample_house(), course, 60)
   expect drips.size > 5 and drips.all(drip => drip.onto is none)
+}
+
+test "cloth that has had its final rinse stops a drop, but isn't stained by it" {
+  house = Order.azure.house()
+  rollers = [Point(400, 260), Point(650, 410), Point(700, 220), Point(840, 200)]
+  drip = find_drips(house, Course(house, path_through(house, rollers)), 50)[5]
+
+  // That's on the span that rises to the bolt, above the water at 392.
+  expect drip.lands_at.rounded() == Point(829, 369) and drip.onto is none
+}
+
+test "an early dip in the trough doesn't shelter the cloth from later drops" {
+  // The cloth goes through a wide trough, on to the vat, and back over the span between the two.
+  house = House { ..sample_house(), feed: Point(590, 290), trough: Rect(500, 380, 860, 452) }
+  rollers = [
+    Point(560, 420), Point(500, 290), Point(380, 290), Point(330, 410), Point(280, 200),
+    Point(620, 200),
+  ]
+  path = path_through(house, rollers)
+  is_tied = each(true, false)
+  course = Course(house, if is_tied { path[..] } else { path[..=rollers.size] })
+  stained = find_drips(house, course, 60).filter_map(drip => drip.onto)
+  expect course.stretches[1].medium == :rinse
+  expect Set.of(stained.map(onto => Int(course.stations[onto].span))).has(2)
 }

@@ -1,5 +1,6 @@
 import ./dye { in_points }
 import ./geometry { Rect }
+import ./orders { Order }
 import ./samples { one_dip, overhang, path_through, sample_house }
 
 fn finished(house: House, rollers: [Point], speed: Speed) -> Mill {
@@ -31,6 +32,17 @@ test "every patch leaves with just the blue that it had before the rinse" {
     aired = mill.diaries[index][2].dye
     expect aired.loose > 0 and patch.all_dye() == Dye { loose: 0, blue: aired.blue }
   }
+}
+
+test "a drop that lands after the rinse leaves nothing on the bolt" {
+  rollers = [Point(400, 260), Point(650, 410), Point(700, 220), Point(840, 200)]
+  mill = finished(Order.azure.house(), rollers, 50)
+  expect mill.patches.count(patch => patch.all_dye().loose > 0) == 0
+  for index, patch in mill.patches { expect patch.shade() == mill.diaries[index][2].dye.blue }
+
+  // The three drips that land before the rinse still stain.
+  stains = mill.patches.flat_map(patch => patch.stains)
+  expect Set.of(stains.map(stain => Int(stain.drip))) == Set.of([3, 4, 7])
 }
 
 test "the vat loses what the cloth takes, so the tail is paler than the head" {

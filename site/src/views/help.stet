@@ -38,7 +38,8 @@ view Lore() {
     </p>
     <p>
       <b>"Mind the drips. "</b>
-      "Cloth drips for {wet_seconds} seconds after a vat. A red plumb line will land on other cloth."
+      "Cloth drips for {wet_seconds} seconds after a vat. A red plumb line will stain other cloth. "
+      "Between the rinse and the bolt, a drop just washes off."
     </p>
     <p>
       <b>"Sell. "</b>
