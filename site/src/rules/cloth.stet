@@ -1,5 +1,5 @@
 // The cloth is a row of short patches, each of which is dyed by where it is and for how long.
-import ./dye { Amount, Dye, Liquor, Milliseconds }
+import ./dye { Amount, Dye, Liquor, Milliseconds, is_aired, is_rinsed, is_soaked }
 
 // Lengths are in centimeters, and speeds in centimeters a second.
 pub const patch_length = 5
@@ -20,6 +20,9 @@ pub fn travel_time(length: Length, speed: Speed) -> Milliseconds {
 
 pub type Medium = air | vat(index: Size) | rinse
 
+// A moment that a patch spends in one place. A breeze makes its time in the air count double.
+pub data Stay { medium: Medium, time: Milliseconds, is_breezy: Bool = false }
+
 // The dye that one drop left, and which of the run's drips it fell from.
 pub data Stain { drip: Size, dye: Dye }
 
@@ -33,23 +36,36 @@ pub fn Patch.all_dye(self) -> Dye {
   Dye { loose: @ground.loose + @stains.sum(stain => stain.dye.loose), blue: @shade() }
 }
 
-pub fn Patch.dwell(edit self, medium: Medium, time: Milliseconds, edit liquors: List<Liquor>) {
+// What a stay does to a stain. It does the same to the ground, except that a vat soaks that.
+pub spec fn is_weathered(before: Dye, after: Dye, stay: Stay) -> Bool {
+  match stay.medium {
+    :air => is_aired(before, after, if stay.is_breezy { 2 * stay.time } else { stay.time })
+    :rinse => is_rinsed(before, after)
+    :vat(_) => after == before
+  }
+}
+
+// Each stain that was there before is still there, and has only been weathered.
+pub spec fn keeps_stains(before: Patch, after: Patch, stay: Stay) -> Bool {
+  before.stains.size <= after.stains.size and every i, stain in before.stains {
+    after.stains[i].drip == stain.drip and is_weathered(stain.dye, after.stains[i].dye, stay)
+  }
+}
+
+pub fn Patch.dwell(edit self, stay: Stay, edit liquors: List<Liquor>) {
   // Nothing but the air makes blue, and the rinse leaves nothing else.
-  claim if medium != :air { @ground.blue == old @ground.blue }
-  claim @stains.size == old @stains.size
-  claim if medium != :air {
-    every i in 0..@stains.size { @stains[i].dye.blue == (old @stains)[i].dye.blue }
+  claim @stains.size == old @stains.size and keeps_stains(old self, self, stay)
+  claim match stay.medium {
+    :vat(index) => is_soaked(old @ground, @ground, (old liquors)[index].strength(), stay.time)
+    else => is_weathered(old @ground, @ground, stay) and liquors == old liquors
   }
 
-  claim if medium == :rinse {
-    @ground.loose == 0 and every stain in @stains { stain.dye.loose == 0 }
-  }
-
-  match medium {
-    :vat(index) => @ground.soak(edit liquors[index], time)
+  match stay.medium {
+    :vat(index) => @ground.soak(edit liquors[index], stay.time)
     :air => {
-      @ground.air(time)
-      for edit stain in @stains { stain.dye.air(time) }
+      exposure = if stay.is_breezy { stay.time * 2 } else { stay.time }
+      @ground.air(exposure)
+      for edit stain in @stains { stain.dye.air(exposure) }
     }
     :rinse => {
       @ground.rinse()

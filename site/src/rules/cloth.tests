@@ -5,7 +5,7 @@ fn shade_after(steps: [(Medium, Int)]) -> F64 {
   var patch = Patch {}
   var liquors: List<Liquor> = [Liquor { dye: 30 * per_point * 100_000, volume: 100_000 }]
   for (medium, seconds) in steps {
-    for _ in 0..seconds * 10 { patch.dwell(medium, 100, edit liquors) }
+    for _ in 0..seconds * 10 { patch.dwell(Stay { medium, time: 100 }, edit liquors) }
   }
 
   in_points(patch.shade())
@@ -31,7 +31,7 @@ test "two short dips go deeper than the longest single one" {
 test "a stain needs air too" {
   var patch = Patch { stains: [Stain { drip: 0, dye: Dye { loose: 1000 } }] }
   var liquors = List<Liquor>()
-  patch.dwell(:air, 2500, edit liquors)
-  patch.dwell(:rinse, 100, edit liquors)
+  patch.dwell(Stay { medium: :air, time: 2500 }, edit liquors)
+  patch.dwell(Stay { medium: :rinse, time: 100 }, edit liquors)
   expect patch.all_dye() == Dye { loose: 0, blue: 200 }
 }

@@ -1,5 +1,5 @@
 // A threaded path, measured out into the places where a patch of cloth can be.
-import ./cloth { Length, Medium, patch_length }
+import ./cloth { Length, Medium, Stay, patch_length }
 import ./dye { Milliseconds }
 import ./geometry { Point }
 import ./house { House }
@@ -12,9 +12,8 @@ pub data Stretch { medium: Medium, start: Size, end: Size }
 
 pub data Course { path: List<Point>, stations: List<Station> = [], stretches: List<Stretch> = [] }
 
-// A breeze makes time count double.
-pub fn Station.exposure(self, time: Milliseconds) -> Milliseconds {
-  if @is_breezy { time * 2 } else { time }
+pub fn Station.stay(self, time: Milliseconds) -> Stay {
+  Stay { medium: @medium, time, is_breezy: @is_breezy }
 }
 
 pub fn Stretch.length(self) -> Length { (@end - @start) * patch_length }

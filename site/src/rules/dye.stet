@@ -25,8 +25,29 @@ pub fn Liquor.strength(self) -> Amount { @dye / @volume }
 
 pub data Dye { loose: Amount = 0, blue: Amount = 0 }
 
+// Whether `part` is to `whole` as `time` is to `time + pace`, rounded down.
+pub spec fn is_portion(part: Int, whole: Int, time: Int, pace: Int) -> Bool {
+  0 <= part <= whole and part * (time + pace) <= whole * time < (part + 1) * (time + pace)
+}
+
+// A dip makes no blue, and brings the loose dye toward the vat's strength at a pace of 3 seconds.
+pub spec fn is_soaked(before: Dye, after: Dye, strength: Int, time: Int) -> Bool {
+  after.blue == before.blue
+    and is_portion(after.loose - before.loose, max(strength - before.loose, 0), time, 3000)
+}
+
+// Air makes blue only out of loose dye, at a pace of 10 seconds.
+pub spec fn is_aired(before: Dye, after: Dye, time: Int) -> Bool {
+  after.blue + after.loose == before.blue + before.loose
+    and is_portion(after.blue - before.blue, before.loose, time, 10_000)
+}
+
+pub spec fn is_rinsed(before: Dye, after: Dye) -> Bool {
+  after.loose == 0 and after.blue == before.blue
+}
+
 pub fn Dye.soak(edit self, edit liquor: Liquor, time: Milliseconds) {
-  claim @blue == old @blue
+  claim is_soaked(old self, self, old liquor.strength(), time)
 
   // The vat loses just what the cloth gains.
   claim @loose >= old @loose and @loose + liquor.dye == old @loose + old liquor.dye
@@ -41,7 +62,7 @@ pub fn Dye.soak(edit self, edit liquor: Liquor, time: Milliseconds) {
 }
 
 pub fn Dye.air(edit self, time: Milliseconds) {
-  claim @blue >= old @blue and @blue + @loose == old @blue + old @loose
+  claim is_aired(old self, self, time)
   claim if time == 0 { @blue == old @blue }
 
   turned = portion(@loose, time, airing_time)
@@ -59,7 +80,7 @@ pub fn Dye.shed(edit self) -> ignorable Amount {
 }
 
 pub fn Dye.rinse(edit self) {
-  claim @loose == 0 and @blue == old @blue
+  claim is_rinsed(old self, self)
 
   @loose = 0
 }

@@ -86,7 +86,7 @@ pub fn Mill.run_to_end(edit self) {
 fn Mill.dwell(edit self, time: Milliseconds) {
   for index in max(@steps - @course.stations.size, 0)..min(@steps, @patches.size) {
     station = @course.stations[@steps - 1 - index]
-    @patches[index].dwell(station.medium, station.exposure(time), edit @liquors)
+    @patches[index].dwell(station.stay(time), edit @liquors)
   }
 }
 

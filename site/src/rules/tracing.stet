@@ -44,7 +44,7 @@ pub fn looks_along_course(mill: Mill, patch: Int) -> List<Dye> {
     restore_vat(edit liquors, mill, patch, index)
     for place in stretch.start..stretch.end {
       station = mill.course.stations[place]
-      replayed.dwell(station.medium, station.exposure(time), edit liquors)
+      replayed.dwell(station.stay(time), edit liquors)
       if mill.drips.any(drip => drip.from == place) { replayed.ground.shed() }
       looks.push(replayed.ground)
     }
