@@ -3,14 +3,39 @@ import ./cloth { Length, Medium, Stay, patch_length }
 import ./dye { Milliseconds }
 import ./geometry { Point }
 import ./house { House }
-import ./wrap { Bend, Spot, wrap }
+import ./wrap { Bend, Spot, takes_spans_in_turn, wrap }
 
 pub data Station { at: Spot, span: Size, medium: Medium, is_breezy: Bool }
 
 // One dip, airing or rinse. It covers the stations from `start` up to, but not including, `end`.
 pub data Stretch { medium: Medium, start: Size, end: Size }
 
-pub data Course { path: List<Point>, stations: List<Station> = [], stretches: List<Stretch> = [] }
+pub type Course {
+  pub readonly path: List<Point>,
+  pub readonly stations: List<Station> = [],
+  pub readonly stretches: List<Stretch> = [],
+}
+  // The stretches lie end to end, from the first station to the last.
+  claim every i, stretch in @stretches {
+    stretch.start == (if i == 0 { 0 } else { @stretches[i - 1].end })
+      and stretch.start < stretch.end <= @stations.size
+  }
+  claim (@stretches.last()?.end else 0) == @stations.size
+  claim every stretch in @stretches {
+    every place in stretch.start..stretch.end { @stations[place].medium == stretch.medium }
+  }
+
+// The cloth never goes back to a span that it has left.
+pub spec fn is_in_order(stations: [Station]) -> Bool {
+  every later in 0..stations.size {
+    every earlier in 0..later { stations[earlier].span <= stations[later].span }
+  }
+}
+
+// A station is on one of the path's spans, and in whatever the house has at that spot.
+pub spec fn is_placed(station: Station, house: House, spans: Int) -> Bool {
+  station.span < spans and station.medium == house.medium_at(station.at.rounded())
+}
 
 pub fn Station.stay(self, time: Milliseconds) -> Stay {
   Stay { medium: @medium, time, is_breezy: @is_breezy }
@@ -37,9 +62,22 @@ pub fn Course.telling_stretches(self) -> List<Int> {
 }
 
 pub fn Course.new(house: House, path: [Point]) -> Course {
+  claim result.path == path and is_in_order(result.stations)
+  claim every station in result.stations { is_placed(station, house, path.size - 1) }
+
   marks = mark_centimeters(house, wrap(path))
   var course = Course { path }, first = 0
   for index, mark in marks {
+    invariant 0 <= first <= index and course.path == path and is_in_order(course.stations)
+    invariant every i in first..min(index + 1, marks.size) {
+      marks[i].medium == marks[first].medium
+    }
+
+    invariant every station in course.stations {
+      is_placed(station, house, path.size - 1)
+        and (first == marks.size or station.span <= marks[first].span)
+    }
+
     if marks.get(index + 1)?.medium != mark.medium {
       course.add_stretch(marks[first..=index])
       first = index + 1
@@ -51,6 +89,18 @@ pub fn Course.new(house: House, path: [Point]) -> Course {
 
 // Each stretch is rounded to whole patches by itself, so that lengthening one can't alter another.
 fn Course.add_stretch(edit self, marks: [Station]) {
+  proved require marks.size > 0 and every mark in marks { mark.medium == marks[0].medium }
+  proved require is_in_order(@stations) and is_in_order(marks)
+  proved require every station in @stations { station.span <= marks[0].span }
+  claim @path == old @path and is_in_order(@stations)
+  claim every i, station in @stations {
+    if i < old @stations.size {
+      identical(station, (old @stations)[i])
+    } else {
+      any mark in marks { identical(station, mark) }
+    }
+  }
+
   count = max((marks.size + patch_length / 2) / patch_length, 1)
   @stretches.push(Stretch {
     medium: marks[0].medium,
@@ -64,11 +114,21 @@ fn Course.add_stretch(edit self, marks: [Station]) {
 }
 
 fn mark_centimeters(house: House, bends: [Bend]) -> List<Station> {
+  proved require takes_spans_in_turn(bends)
+  claim is_in_order(result)
+  claim every mark in result { is_placed(mark, house, (bends.last()?.span else -1) + 1) }
+
   var marks = List<Station>(), along = 0.5
   for index in 1..bends.size {
+    invariant is_in_order(marks)
+    invariant every mark in marks { is_placed(mark, house, bends[index - 1].span + 1) }
+
     (from, to) = (bends[index - 1], bends[index])
     length = from.at.distance_to(to.at)
     while along < length {
+      invariant is_in_order(marks)
+      invariant every mark in marks { is_placed(mark, house, from.span + 1) }
+
       marks.push(station_at(house, from.at.toward(to.at, along / length), from.span))
       along += 1.0
     }

@@ -31,13 +31,39 @@ pub fn Spot.toward(self, other: Spot, share: F64) -> Spot {
   Spot { x: @x + (other.x - @x) * share, y: @y + (other.y - @y) * share }
 }
 
+// The line starts on the first span, and never goes back to one or skips one.
+pub spec fn takes_spans_in_turn(bends: [Bend]) -> Bool {
+  every later in 0..bends.size {
+    bends[later].span <= (if later == 0 { 0 } else { bends[later - 1].span + 1 })
+      and every earlier in 0..later { bends[earlier].span <= bends[later].span }
+  }
+}
+
 pub fn wrap(path: [Point]) -> List<Bend> {
+  claim takes_spans_in_turn(result)
+  claim if path.size < 2 { result.is_empty() } else { result.last()?.span == path.size - 2 }
+
   var bends = List<Bend>()
   if path.size < 2 { return bends }
 
   for index, center in path {
+    invariant takes_spans_in_turn(bends)
+    invariant if index == 0 {
+      bends.is_empty()
+    } else {
+      bends.last()?.span == min(index - 1, path.size - 2)
+    }
+
     radius = signed_radius(path, index)
-    for heading in headings_round(path, index) {
+    spec before = bends
+    for done, heading in headings_round(path, index) {
+      invariant takes_spans_in_turn(bends)
+      invariant if done == 0 {
+        identical(bends, before)
+      } else {
+        bends.last()?.span == min(index, path.size - 2)
+      }
+
       at = Spot {
         x: F64(center.x) + radius * heading.sin(),
         y: F64(center.y) - radius * heading.cos(),
@@ -58,6 +84,8 @@ pub fn signed_radius(path: [Point], index: Int) -> F64 {
 
 // The directions that the cloth passes through while it's touching this point's roller.
 fn headings_round(path: [Point], index: Int) -> List<F64> {
+  claim result.size > 0
+
   if index == 0 { return [bearing(path, 0) + lean(path, 0)] }
   arriving = bearing(path, index - 1) + lean(path, index - 1)
   if index == path.size - 1 { return [arriving] }
