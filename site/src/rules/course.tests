@@ -1,5 +1,7 @@
 import ./geometry { Rect }
-import ./samples { one_dip, overhang, path_through, sample_house }
+import ./orders { Order }
+import ./samples { one_dip, overhang, path_through, random_path, sample_house }
+import ./threading { span }
 
 test "a course is measured along the cloth" {
   course = Course(sample_house(), path_through(sample_house(), one_dip()))
@@ -14,17 +16,66 @@ test "a course is measured along the cloth" {
   expect course.stretches.sum(stretch => stretch.length()) == course.length()
 }
 
-test "the stations touch every roller, in the threaded order" {
-  path = path_through(sample_house(), each(one_dip(), overhang()))
+fn rollers_touched(course: Course) -> List<Point> {
   var touched = List<Point>()
-  for station in Course(sample_house(), path).stations {
-    for point in path {
+  for station in course.stations {
+    for point in course.path {
       is_touching = station.at.distance_to(Spot.of(point)) < 11.0
       if is_touching and touched.last() != point { touched.push(point) }
     }
   }
 
-  expect touched == path
+  touched
+}
+
+test "the stations touch every roller, in the threaded order" {
+  path = path_through(sample_house(), each(one_dip(), overhang()))
+  expect rollers_touched(Course(sample_house(), path)) == path
+}
+
+test "a roller is touched whether it's in line, nearly so, or at the tip of a hairpin" {
+  last = each(Point(500, 100), Point(500, 101), Point(500, 99), Point(90, 130), Point(90, 70))
+  path: List<Point> = [Point(60, 100), Point(300, 100), last]
+  expect rollers_touched(Course(sample_house(), path)) == path
+}
+
+test "in any room, any cloth that can run follows its path" (order: Order, seed: u32) {
+  set_time_limit(120s)
+  path = random_path(order, seed)
+  course = Course(order.house(), path)
+  expect rollers_touched(course) == path
+  expect Set.of(course.stations.map(station => station.span)).size == path.size - 1
+  for index, station in course.stations {
+    // It's no further from its own span than a roller's rim is, and the cloth has no gaps.
+    expect span(path, station.span).distance_to(station.at.rounded()) < 11.0
+    expect index == 0 or station.at.distance_to(course.stations[index - 1].at) < 7.5
+  }
+}
+
+// Walks the taut line in steps of about a millimeter, and says how far it goes in each medium.
+fn paced_out(house: House, path: [Point]) -> List<(Medium, F64)> {
+  var lengths = List<(Medium, F64)>()
+  line = wrap(path).map(bend => bend.at)
+  for index in 1..line.size {
+    length = line[index - 1].distance_to(line[index])
+    paces = (length * 10.0).to_int_clamped(1)
+    for pace in 0..paces {
+      spot = line[index - 1].toward(line[index], F64(pace) / F64(paces))
+      medium = house.medium_at(spot.rounded())
+      if lengths.last()?.0 != medium { lengths.push((medium, 0.0)) }
+      lengths[lengths.size - 1].1 += length / F64(paces)
+    }
+  }
+
+  lengths
+}
+
+test "every dip and airing is measured to within 5 cm" (order: Order, seed: u32) {
+  set_time_limit(120s)
+  path = random_path(order, seed)
+  (stretches, paced) = (Course(order.house(), path).stretches, paced_out(order.house(), path))
+  expect stretches.map(stretch => stretch.medium) == paced.map(pair => pair.0)
+  for index, stretch in stretches { expect F64(stretch.length()).is_near(paced[index].1, 5.0) }
 }
 
 test "only cloth in front of a window is in the breeze" {

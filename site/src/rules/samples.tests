@@ -1,8 +1,14 @@
-// A house and a path for other tests, laid out so that its lengths can be worked out by hand.
+// Houses and paths for other tests.
+import random
+import ./cloth { Speed }
+import ./editor { hanging_place }
 import ./geometry { Point, Rect }
 import ./house { House, Vat }
+import ./orders { Order }
+import ./snags { find_snags }
+import ./threading { Change }
 
-// The vat's surface is at 342.
+// This is laid out so that its lengths can be worked out by hand. The vat's surface is at 342.
 pub fn sample_house() -> House {
   House {
     feed: Point(60, 100),
@@ -28,4 +34,70 @@ pub fn overhang() -> List<Point> {
     Point(60, 260), Point(330, 300), Point(380, 410), Point(420, 230), Point(200, 180),
     Point(700, 100),
   ]
+}
+
+// A speed and a threading that earn all three seals.
+pub fn solution(order: Order) -> (Speed, List<(Int, Int)>) {
+  match order {
+    :milk => (29, [(200, 240), (300, 415), (450, 80)])
+    :watchet => (29, [(200, 220), (260, 415), (350, 50), (440, 415), (540, 50), (610, 250)])
+    :plunket => (
+      40,
+      [
+        (400, 400), (525, 430), (500, 150), (590, 345), (560, 205), (840, 430), (790, 30),
+        (215, 150),
+      ],
+    )
+    :azure => (
+      31,
+      [
+        (115, 220), (520, 420), (365, 35), (545, 65), (560, 430), (595, 30), (600, 430), (680, 60),
+        (725, 410),
+      ],
+    )
+    :coventry => (
+      35,
+      [
+        (100, 315), (200, 430), (245, 205), (310, 420), (305, 105), (570, 210), (470, 420),
+        (640, 395), (640, 225), (690, 325),
+      ],
+    )
+    :mazarine => (
+      35,
+      [
+        (125, 330), (170, 430), (335, 410), (355, 30), (425, 430), (460, 40), (845, 30), (835, 200),
+        (640, 190), (705, 100), (540, 120), (605, 435),
+      ],
+    )
+    :perse => (
+      26,
+      [
+        (275, 320), (300, 360), (480, 400), (320, 85), (535, 425), (475, 115), (580, 60),
+        (625, 430), (625, 85), (820, 430), (750, 125), (585, 30), (325, 45), (155, 180),
+      ],
+    )
+  }
+}
+
+// A path that the mill would run: the order's solution, after up to 300 tries at changing it. A few
+// leave it with several dips, and many leave nothing of the solution.
+pub fn random_path(order: Order, seed: u32) -> List<Point> {
+  house = order.house()
+  var rng = random.new(seed), threading = house.unthreaded()
+  threading.rethread(solution(order).1.map(((x, y)) => Point(x, y)), true)
+  for _ in 0..rng.below(300) {
+    count = threading.rollers.size
+    at = hanging_place(rng.below(900), rng.below(480))
+    change: Change = match rng.below(8) {
+      0 if count > 1 => :remove(rng.below(count))
+      1..=4 if count < order.rollers => :insert(rng.below(count + 1), at)
+      else => :move(rng.below(count), at)
+    }
+
+    var changed = copy threading
+    changed.apply(change) catch _ { continue }
+    if find_snags(house, changed.path()).is_empty() { threading = changed }
+  }
+
+  threading.path()
 }

@@ -1,3 +1,6 @@
+import ./orders { Order }
+import ./samples { random_path }
+
 test "cloth goes round the outside of a roller, whichever way it turns" {
   end_y = each(0, 200)
   bends = wrap([Point(0, 100), Point(100, 100), Point(100, end_y)])
@@ -15,3 +18,15 @@ test "a right angle adds a quarter of the roller's girth" {
 }
 
 expect wrap([Point(5, 5)]).is_empty()
+
+test "taut cloth has no kinks, and doesn't cut through a roller" (order: Order, seed: u32) {
+  set_time_limit(120s)
+  path = random_path(order, seed)
+  line = wrap(path).map(bend => bend.at)
+  for index in 2..line.size {
+    (a, b, c) = (line[index - 2], line[index - 1], line[index])
+    onward = (b.x - a.x) * (c.x - b.x) + (b.y - a.y) * (c.y - b.y)
+    expect onward > 0.0
+    expect path.all(axle => b.toward(c, 0.5).distance_to(Spot.of(axle)) > 9.5)
+  }
+}
