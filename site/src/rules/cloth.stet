@@ -36,6 +36,16 @@ pub fn Patch.all_dye(self) -> Dye {
   Dye { loose: @ground.loose + @stains.sum(stain => stain.dye.loose), blue: @shade() }
 }
 
+// Whether all of a patch's dye is blue, with none loose in its ground or its stains.
+pub spec fn is_fast(patch: Patch) -> Bool {
+  patch.ground.loose == 0 and every stain in patch.stains { stain.dye.loose == 0 }
+}
+
+pub spec fn are_no_stronger(before: [Liquor], after: [Liquor]) -> Bool {
+  after.size == before.size
+    and every i in 0..before.size { after[i].strength() <= before[i].strength() }
+}
+
 // What a stay does to a stain. It does the same to the ground, except that a vat soaks that.
 pub spec fn is_weathered(before: Dye, after: Dye, stay: Stay) -> Bool {
   match stay.medium {
@@ -55,6 +65,7 @@ pub spec fn keeps_stains(before: Patch, after: Patch, stay: Stay) -> Bool {
 pub fn Patch.dwell(edit self, stay: Stay, edit liquors: List<Liquor>) {
   // Nothing but the air makes blue, and the rinse leaves nothing else.
   claim @stains.size == old @stains.size and keeps_stains(old self, self, stay)
+  claim are_no_stronger(old liquors, liquors)
   claim match stay.medium {
     :vat(index) => is_soaked(old @ground, @ground, (old liquors)[index].strength(), stay.time)
     else => is_weathered(old @ground, @ground, stay) and liquors == old liquors

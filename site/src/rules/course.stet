@@ -50,6 +50,12 @@ pub fn Course.dip_count(self) -> Int { @stretches.count(stretch => stretch.mediu
 // The last station that's under rinse water, if there's only air from there on. Cloth that isn't
 // tied on may have none.
 pub fn Course.final_rinse(self) -> Size? {
+  claim if result is some(rinse) {
+    rinse < @stations.size
+      and @stations[rinse].medium == :rinse
+      and every later in rinse + 1..@stations.size { @stations[later].medium == :air }
+  }
+
   last_wet = try @stations.find_last_where(station => station.medium != :air)
   if @stations[last_wet].medium == :rinse { last_wet } else { none }
 }

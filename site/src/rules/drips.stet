@@ -12,7 +12,14 @@ const stations_between_drips = 9
 // `from` and `onto` are stations, and `onto` is none if the drops stain no cloth.
 pub data Drip { from: Size, onto: Size?, lands_at: Spot }
 
+// Whatever this drip stains still has the final rinse ahead of it.
+pub spec fn lands_before_rinse(drip: Drip, course: Course) -> Bool {
+  if drip.onto is some(onto) and course.final_rinse() is some(rinse) { onto < rinse } else { true }
+}
+
 pub fn find_drips(house: House, course: Course, speed: Speed) -> List<Drip> {
+  claim every drip in result { lands_before_rinse(drip, course) }
+
   var drips = List<Drip>()
   for index in 1..course.stretches.size {
     if course.stretches[index - 1].medium is not :vat(_) { continue }
@@ -41,6 +48,8 @@ fn is_trickle(course: Course, drip: Drip) -> Bool {
 
 // A drop falls straight down, and stops at the first thing that it meets.
 fn let_fall(house: House, course: Course, from: Size) -> Drip {
+  claim lands_before_rinse(result, course)
+
   source = course.stations[from]
   x = source.at.x
   var drip = Drip { from, onto: none, lands_at: Spot { x, y: surface_below(house, source.at) } }

@@ -1,8 +1,11 @@
 // One run of the mill. A plain leader is threaded first, and draws the cloth in behind it, so every
 // patch makes the whole journey. At each step, every patch moves on by one station.
-import ./cloth { Patch, Speed, Stain, cloth_length, patch_count, patch_length, travel_time }
-import ./course { Course }
-import ./drips { Drip, find_drips }
+import ./cloth {
+  Patch, Speed, Stain, Stay, are_no_stronger, cloth_length, is_fast, is_weathered, keeps_stains,
+  patch_count, patch_length, travel_time,
+}
+import ./course { Course, Station }
+import ./drips { Drip, find_drips, lands_before_rinse }
 import ./dye { Amount, Dye, Liquor, Milliseconds }
 import ./geometry { Point }
 import ./house { House }
@@ -22,9 +25,34 @@ pub type Mill {
   // The dye that has gathered at each drip, and hasn't yet fallen.
   beads: List<Amount>,
 }
+  claim @patches.size == patch_count and @steps <= @course.stations.size + patch_count
+  claim every drip in @drips { lands_before_rinse(drip, @course) }
+  // Every stain can be traced to a drip that lands on cloth.
+  claim every patch in @patches {
+    every stain in patch.stains {
+      stain.drip < @drips.size and @drips[stain.drip].onto is not none
+    }
+  }
+  // From the final rinse on, the cloth has no loose dye.
+  claim @course.final_rinse() is some(rinse)
+    and every index, patch in @patches { place_of(index, @steps) < rinse or is_fast(patch) }
+
+// The station that a patch is at. Below 0 it's on the feed reel, and past the last it's on the
+// bolt.
+spec fn place_of(patch: Int, steps: Int) -> Int { steps - 1 - patch }
+
+// The harm that must never happen: a customer getting cloth whose dye would wash out.
+pub proof fn finished_bolt_is_fast(mill: Mill) {
+  require mill.is_finished()
+  claim mill.patches.size == 800 and every patch in mill.patches { is_fast(patch) }
+}
 
 pub fn Mill.new(house: House, path: [Point], speed: Speed) -> Mill {
+  claim result.course.path == path and result.speed == speed and result.steps == 0
+  claim every patch in result.patches { patch.ground == Dye {} and patch.stains.is_empty() }
+
   course = Course(house, path)
+  if course.final_rinse() is none { panic("the cloth isn't tied on through the rinse") }
   drips = find_drips(house, course, speed)
   Mill {
     beads: List.filled(drips.size, 0),
@@ -50,13 +78,56 @@ pub fn run_time(course: Course, speed: Speed) -> Milliseconds {
 }
 
 // Which patch is at a station, or none if the leader is there.
-pub fn Mill.patch_at(self, station: Int) -> Int? {
-  index = @steps - 1 - station
-  if 0 <= index < @patches.size { index } else { none }
+pub fn Mill.patch_at(self, station: Int) -> Int? { patch_after(@steps, station) }
+
+fn patch_after(steps: Size, station: Int) -> Int? {
+  index = steps - 1 - station
+  if 0 <= index < patch_count { index } else { none }
 }
 
 // How many patches go to make each of a drip's drops. They differ, so that drips don't keep time.
 pub fn patches_per_drop(drip: Size) -> Int { 37 + drip * 11 % 23 }
+
+// What a stay does to the ground, in vats that are no stronger than these.
+spec fn is_dyed(before: Dye, after: Dye, stay: Stay, liquors: [Liquor]) -> Bool {
+  :vat(vat) = stay.medium else return is_weathered(before, after, stay)
+  after.blue == before.blue
+    and vat < liquors.size
+    and before.loose <= after.loose <= max(before.loose, liquors[vat].strength())
+}
+
+// The first half of a step: a patch stays at its station, if it's at one.
+spec fn has_dwelt(
+  before: Patch,
+  after: Patch,
+  station: Station?,
+  time: Milliseconds,
+  liquors: [Liquor],
+) -> Bool {
+  here = station else return identical(after, before)
+  is_dyed(before.ground, after.ground, here.stay(time), liquors)
+    and after.stains.size == before.stains.size
+    and keeps_stains(before, after, here.stay(time))
+}
+
+// The second half: it loses loose dye only where a drip falls from, and is stained only where one
+// lands. A new stain names that drip, and has no blue yet.
+spec fn has_dripped(before: Patch, after: Patch, place: Int, drips: [Drip]) -> Bool {
+  after.ground.blue == before.ground.blue
+    and after.ground.loose <= before.ground.loose
+    and (after.ground.loose == before.ground.loose or any drip in drips { drip.from == place })
+    and before.stains.size <= after.stains.size
+    and every i, stain in after.stains {
+      if i < before.stains.size {
+        stain == before.stains[i]
+      } else {
+        stain.dye.blue == 0
+          and stain.drip < drips.size
+          and drips[stain.drip].onto is some(onto)
+          and onto == place
+      }
+    }
+}
 
 spec fn is_airing(course: Course, steps: Int, patch: Int) -> Bool {
   station = steps - 1 - patch
@@ -71,35 +142,86 @@ pub fn Mill.advance(edit self) {
       or @patches[index].ground.blue == (old @patches)[index].ground.blue
   }
 
+  claim identical(@course, old @course) and identical(@drips, old @drips) and @speed == old @speed
+  claim if old @is_finished() { identical(self, old self) } else { @steps == old @steps + 1 }
+  claim are_no_stronger(old @liquors, @liquors)
+
+  // Each patch dwells for as long as the step takes on the clock, and then drips. That's all.
+  claim old @is_finished() or every index in 0..patch_count {
+    place = place_of(index, @steps)
+    any between: Patch {
+      has_dwelt(
+        (old @patches)[index],
+        between,
+        @course.stations.get(place),
+        @elapsed() - old @elapsed(),
+        old @liquors,
+      ) and has_dripped(between, @patches[index], place, @drips)
+    }
+  }
+
   if @is_finished() { return }
   started = @elapsed()
   @steps += 1
-  @dwell(@elapsed() - started)
-  @shed_drops()
+  time = travel_time(@steps * patch_length, @speed) - started
+  dwell(edit @patches, edit @liquors, @course.stations, @steps, time)
+  shed_drops(edit @patches, edit @beads, @drips, @steps)
   @write_diaries()
 }
 
 pub fn Mill.run_to_end(edit self) {
+  claim @is_finished() and identical(@course, old @course) and @speed == old @speed
+  claim terminates
+
   while not @is_finished() { @advance() }
 }
 
-fn Mill.dwell(edit self, time: Milliseconds) {
-  for index in max(@steps - @course.stations.size, 0)..min(@steps, @patches.size) {
-    station = @course.stations[@steps - 1 - index]
-    @patches[index].dwell(station.stay(time), edit @liquors)
+fn dwell(
+  edit patches: List<Patch>,
+  edit liquors: List<Liquor>,
+  stations: [Station],
+  steps: Size,
+  time: Milliseconds,
+) {
+  claim patches.size == old patches.size and are_no_stronger(old liquors, liquors)
+  claim every i in 0..patches.size {
+    has_dwelt((old patches)[i], patches[i], stations.get(place_of(i, steps)), time, old liquors)
+  }
+
+  for index in max(steps - stations.size, 0)..min(steps, patches.size) {
+    invariant patches.size == old patches.size and are_no_stronger(old liquors, liquors)
+    invariant every i in 0..patches.size {
+      if i < index {
+        has_dwelt((old patches)[i], patches[i], stations.get(place_of(i, steps)), time, old liquors)
+      } else {
+        identical(patches[i], (old patches)[i])
+      }
+    }
+
+    patches[index].dwell(stations[steps - 1 - index].stay(time), edit liquors)
   }
 }
 
-fn Mill.shed_drops(edit self) {
-  for index, drip in @drips {
-    source = @patch_at(drip.from) else continue
-    @beads[index] += @patches[source].ground.shed()
+fn shed_drops(edit patches: List<Patch>, edit beads: List<Amount>, drips: [Drip], steps: Size) {
+  claim patches.size == old patches.size
+  claim every i in 0..patches.size {
+    has_dripped((old patches)[i], patches[i], place_of(i, steps), drips)
+  }
+
+  for index, drip in drips {
+    invariant patches.size == old patches.size
+    invariant every i in 0..patches.size {
+      has_dripped((old patches)[i], patches[i], place_of(i, steps), drips)
+    }
+
+    source = patch_after(steps, drip.from) else continue
+    beads[index] += patches[source].ground.shed()
     if (source + 1) % patches_per_drop(index) != 0 { continue }
 
-    drop = Dye { loose: replace(edit @beads[index], 0) }
+    drop = Dye { loose: replace(edit beads[index], 0) }
     onto = drip.onto else continue
-    target = @patch_at(onto) else continue
-    @patches[target].stains.push(Stain { drip: index, dye: drop })
+    target = patch_after(steps, onto) else continue
+    patches[target].stains.push(Stain { drip: index, dye: drop })
   }
 }
 

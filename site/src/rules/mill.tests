@@ -1,7 +1,7 @@
 import ./dye { in_points }
 import ./geometry { Rect }
 import ./orders { Order }
-import ./samples { one_dip, overhang, path_through, sample_house }
+import ./samples { one_dip, overhang, path_through, random_path, sample_house }
 
 fn finished(house: House, rollers: [Point], speed: Speed) -> Mill {
   var mill = Mill(house, path_through(house, rollers), speed)
@@ -43,6 +43,14 @@ test "a drop that lands after the rinse leaves nothing on the bolt" {
   // The three drips that land before the rinse still stain.
   stains = mill.patches.flat_map(patch => patch.stains)
   expect Set.of(stains.map(stain => Int(stain.drip))) == Set.of([3, 4, 7])
+}
+
+// The mill checks this as it starts, and its proofs rest on it.
+test "in any room, cloth that's tied on ends with a rinse, and then air" (order: Order, seed: u32) {
+  set_time_limit(120s)
+  course = Course(order.house(), random_path(order, seed))
+  expect course.stretches.map(stretch => stretch.medium) is [.., :air, :rinse, :air]
+  expect course.final_rinse() == course.stretches[course.stretches.size - 2].end - 1
 }
 
 test "the vat loses what the cloth takes, so the tail is paler than the head" {
