@@ -18,6 +18,14 @@ pub fn travel_time(length: Length, speed: Speed) -> Milliseconds {
   length * 1000 / speed
 }
 
+// How long the cloth takes to move on by one patch, once it has made this many steps. It varies by
+// a millisecond, so that rounding never builds up.
+pub fn step_time(steps: Size, speed: Speed) -> Milliseconds {
+  claim result == (steps + 1) * 5000 / speed - steps * 5000 / speed
+
+  travel_time((steps + 1) * patch_length, speed) - travel_time(steps * patch_length, speed)
+}
+
 pub type Medium = air | vat(index: Size) | rinse
 
 // A moment that a patch spends in one place. A breeze makes its time in the air count double.
@@ -27,7 +35,12 @@ pub data Stay { medium: Medium, time: Milliseconds, is_breezy: Bool = false }
 pub data Stain { drip: Size, dye: Dye }
 
 // Stains are kept apart from the ground color, so that each can be traced to its drip.
-pub data Patch { ground: Dye = Dye {}, stains: List<Stain> = [] }
+pub data Patch {
+  ground: Dye = Dye {},
+  stains: List<Stain> = [],
+  // Every stay that has acted on this patch, in order. Only proofs have this.
+  stays: ProofOnly<List<Stay>> = proof_only([]),
+}
 
 pub fn Patch.shade(self) -> Int { @ground.blue + @stains.sum(stain => stain.dye.blue) }
 
@@ -65,12 +78,13 @@ pub spec fn keeps_stains(before: Patch, after: Patch, stay: Stay) -> Bool {
 pub fn Patch.dwell(edit self, stay: Stay, edit liquors: List<Liquor>) {
   // Nothing but the air makes blue, and the rinse leaves nothing else.
   claim @stains.size == old @stains.size and keeps_stains(old self, self, stay)
-  claim are_no_stronger(old liquors, liquors)
+  claim are_no_stronger(old liquors, liquors) and @stays == old @stays + [stay]
   claim match stay.medium {
     :vat(index) => is_soaked(old @ground, @ground, (old liquors)[index].strength(), stay.time)
     else => is_weathered(old @ground, @ground, stay) and liquors == old liquors
   }
 
+  @stays = proof_only(@stays + [stay])
   match stay.medium {
     :vat(index) => @ground.soak(edit liquors[index], stay.time)
     :air => {

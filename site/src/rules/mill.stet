@@ -2,7 +2,7 @@
 // patch makes the whole journey. At each step, every patch moves on by one station.
 import ./cloth {
   Patch, Speed, Stain, Stay, are_no_stronger, cloth_length, is_fast, is_weathered, keeps_stains,
-  patch_count, patch_length, travel_time,
+  patch_count, patch_length, step_time, travel_time,
 }
 import ./course { Course, Station }
 import ./drips { Drip, find_drips, lands_before_rinse }
@@ -27,6 +27,13 @@ pub type Mill {
 }
   claim @patches.size == patch_count and @steps <= @course.stations.size + patch_count
   claim every drip in @drips { lands_before_rinse(drip, @course) }
+  // Each patch has stayed once at every station that it has reached, in order, for one step's time.
+  claim every index, patch in @patches {
+    patch.stays.size == (place_of(index, @steps) + 1).clamp(0, @course.stations.size)
+      and every place, stay in patch.stays {
+        stay == @course.stations[place].stay(step_time(index + place, @speed))
+      }
+  }
   // Every stain can be traced to a drip that lands on cloth.
   claim every patch in @patches {
     every stain in patch.stains {
@@ -45,6 +52,30 @@ spec fn place_of(patch: Int, steps: Int) -> Int { steps - 1 - patch }
 pub proof fn finished_bolt_is_fast(mill: Mill) {
   require mill.is_finished()
   claim mill.patches.size == 800 and every patch in mill.patches { is_fast(patch) }
+}
+
+// Every patch of a finished bolt has been through every stretch, and was in that dye, air or water
+// for the stretch's length over the speed, to within a millisecond.
+pub proof fn time_follows_from_length(mill: Mill, patch: Int, index: Int) {
+  require mill.is_finished() and 0 <= patch < patch_count
+  require 0 <= index < mill.course.stretches.size
+
+  spec stretch = mill.course.stretches[index]
+  spec stays = mill.patches[patch].stays[stretch.start..stretch.end]
+
+  claim every stay in stays { stay.medium == stretch.medium }
+  claim (stays.sum(stay => stay.time) * mill.speed - stretch.length() * 1000).abs() < mill.speed
+
+  stays_add_up(mill, patch, stretch.start, stretch.end)
+}
+
+// A run of stays takes as long as the clock says, since each begins when the one before it ends.
+proof fn stays_add_up(mill: Mill, patch: Int, start: Int, end: Int) {
+  require 0 <= patch < patch_count and 0 <= start <= end <= mill.patches[patch].stays.size
+  claim mill.patches[patch].stays[start..end].sum(stay => stay.time)
+    == (patch + end) * 5000 / mill.speed - (patch + start) * 5000 / mill.speed
+
+  if start < end { stays_add_up(mill, patch, start, end - 1) }
 }
 
 pub fn Mill.new(house: House, path: [Point], speed: Speed) -> Mill {
@@ -106,6 +137,7 @@ spec fn has_dwelt(
 ) -> Bool {
   here = station else return identical(after, before)
   is_dyed(before.ground, after.ground, here.stay(time), liquors)
+    and after.stays == before.stays + [here.stay(time)]
     and after.stains.size == before.stains.size
     and keeps_stains(before, after, here.stay(time))
 }
@@ -113,7 +145,8 @@ spec fn has_dwelt(
 // The second half: it loses loose dye only where a drip falls from, and is stained only where one
 // lands. A new stain names that drip, and has no blue yet.
 spec fn has_dripped(before: Patch, after: Patch, place: Int, drips: [Drip]) -> Bool {
-  after.ground.blue == before.ground.blue
+  after.stays == before.stays
+    and after.ground.blue == before.ground.blue
     and after.ground.loose <= before.ground.loose
     and (after.ground.loose == before.ground.loose or any drip in drips { drip.from == place })
     and before.stains.size <= after.stains.size
@@ -161,9 +194,8 @@ pub fn Mill.advance(edit self) {
   }
 
   if @is_finished() { return }
-  started = @elapsed()
+  time = step_time(@steps, @speed)
   @steps += 1
-  time = travel_time(@steps * patch_length, @speed) - started
   dwell(edit @patches, edit @liquors, @course.stations, @steps, time)
   shed_drops(edit @patches, edit @beads, @drips, @steps)
   @write_diaries()

@@ -26,6 +26,54 @@ test "the head's shade follows from the lengths and the speed" {
   expect mill.elapsed() == (mill.course.length() + 4000) * 1000 / mill.speed
 }
 
+// The share that's still to go after so many seconds. It's e^(−seconds / pace), as compounded once
+// in every 5 cm.
+fn share_left(seconds: F64, pace: F64, speed: Speed) -> F64 {
+  step = 5.0 / F64(speed)
+  (1.0 + step / pace).pow(-seconds / step)
+}
+
+test "in any room, each dip and airing does what its length and the speed predict" (
+  order: Order,
+  seed: u32,
+  speed: Speed,
+) {
+  set_time_limit(120s)
+  house = order.house()
+  var mill = Mill(house, random_path(order, seed), speed)
+
+  // As above, the vats are too vast to weaken, and nothing drips.
+  mill.liquors =
+    house.vats.map(vat => Liquor { dye: vat.strength * 10_000 * 100_000_000, volume: 100_000_000 })
+  mill.drips.clear()
+  mill.run_to_end()
+
+  var loose = 0.0, blue = 0.0
+  for index, stretch in mill.course.stretches {
+    seconds = seconds_in(mill, index)
+    match stretch.medium {
+      :vat(vat) => loose += max(F64(house.vats[vat].strength) - loose, 0.0)
+        * (1.0 - share_left(seconds, 3.0, speed))
+      :air => {
+        spots =
+          mill.course.stations[stretch.start..stretch.end].map(station => station.at.rounded())
+        breezy = F64(5 * spots.count(spot => house.windows.any(it => it.has(spot)))) / F64(speed)
+        left = loose * share_left(seconds - breezy, 10.0, speed) * share_left(breezy, 5.0, speed)
+        blue += loose - left
+        loose = left
+      }
+      :rinse => loose = 0.0
+    }
+
+    for patch in [0, 401, 799] {
+      dye = mill.diaries[patch][index].dye
+      expect in_points(dye.loose).is_near(loose, 0.03) and in_points(dye.blue).is_near(blue, 0.03)
+    }
+  }
+
+  expect mill.patches.all(patch => in_points(patch.shade()).is_near(blue, 0.03))
+}
+
 test "every patch leaves with just the blue that it had before the rinse" {
   mill = finished(sample_house(), overhang(), 50)
   for index, patch in mill.patches {
@@ -91,5 +139,9 @@ test "a finished mill stays as it is" {
   mill = finished(sample_house(), one_dip(), 30)
   var again = copy mill
   again.advance()
-  expect again == mill
+  expect (again.course, again.speed, again.drips) == (mill.course, mill.speed, mill.drips)
+  expect (again.steps, again.liquors, again.beads) == (mill.steps, mill.liquors, mill.beads)
+  expect again.diaries == mill.diaries
+  expect again.patches.map(it => (it.ground, it.stains))
+    == mill.patches.map(it => (it.ground, it.stains))
 }
