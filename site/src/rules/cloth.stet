@@ -54,6 +54,14 @@ pub spec fn is_fast(patch: Patch) -> Bool {
   patch.ground.loose == 0 and every stain in patch.stains { stain.dye.loose == 0 }
 }
 
+pub spec fn dye_in(patch: Patch) -> Int {
+  patch.ground.loose
+    + patch.ground.blue
+    + patch.stains.sum(stain => stain.dye.loose + stain.dye.blue)
+}
+
+pub spec fn dye_in_vats(liquors: [Liquor]) -> Int { liquors.sum(liquor => liquor.dye) }
+
 pub spec fn are_no_stronger(before: [Liquor], after: [Liquor]) -> Bool {
   after.size == before.size
     and every i in 0..before.size { after[i].strength() <= before[i].strength() }
@@ -79,6 +87,7 @@ pub fn Patch.dwell(edit self, stay: Stay, edit liquors: List<Liquor>) {
   // Nothing but the air makes blue, and the rinse leaves nothing else.
   claim @stains.size == old @stains.size and keeps_stains(old self, self, stay)
   claim are_no_stronger(old liquors, liquors) and @stays == old @stays + [stay]
+  claim dye_in(self) + dye_in_vats(liquors) <= dye_in(old self) + dye_in_vats(old liquors)
   claim match stay.medium {
     :vat(index) => is_soaked(old @ground, @ground, (old liquors)[index].strength(), stay.time)
     else => is_weathered(old @ground, @ground, stay) and liquors == old liquors

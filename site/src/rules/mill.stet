@@ -1,8 +1,8 @@
 // One run of the mill. A plain leader is threaded first, and draws the cloth in behind it, so every
 // patch makes the whole journey. At each step, every patch moves on by one station.
 import ./cloth {
-  Patch, Speed, Stain, Stay, are_no_stronger, cloth_length, is_fast, is_weathered, keeps_stains,
-  patch_count, patch_length, step_time, travel_time,
+  Patch, Speed, Stain, Stay, are_no_stronger, cloth_length, dye_in, dye_in_vats, is_fast,
+  is_weathered, keeps_stains, patch_count, patch_length, step_time, travel_time,
 }
 import ./course { Course, Station }
 import ./drips { Drip, find_drips, lands_before_rinse }
@@ -162,6 +162,8 @@ spec fn has_dripped(before: Patch, after: Patch, place: Int, drips: [Drip]) -> B
     }
 }
 
+spec fn Mill.total_dye(self) -> Int { dye_in_vats(@liquors) + @patches.sum(dye_in) + @beads.sum() }
+
 spec fn is_airing(course: Course, steps: Int, patch: Int) -> Bool {
   station = steps - 1 - patch
   0 <= station < course.stations.size and course.stations[station].medium == :air
@@ -177,7 +179,9 @@ pub fn Mill.advance(edit self) {
 
   claim identical(@course, old @course) and identical(@drips, old @drips) and @speed == old @speed
   claim if old @is_finished() { identical(self, old self) } else { @steps == old @steps + 1 }
-  claim are_no_stronger(old @liquors, @liquors)
+
+  // No dye comes from nowhere, and no vat gets stronger.
+  claim @total_dye() <= old @total_dye() and are_no_stronger(old @liquors, @liquors)
 
   // Each patch dwells for as long as the step takes on the clock, and then drips. That's all.
   claim old @is_finished() or every index in 0..patch_count {
@@ -203,6 +207,7 @@ pub fn Mill.advance(edit self) {
 
 pub fn Mill.run_to_end(edit self) {
   claim @is_finished() and identical(@course, old @course) and @speed == old @speed
+  claim @total_dye() <= old @total_dye() and are_no_stronger(old @liquors, @liquors)
   claim terminates
 
   while not @is_finished() { @advance() }
@@ -216,12 +221,16 @@ fn dwell(
   time: Milliseconds,
 ) {
   claim patches.size == old patches.size and are_no_stronger(old liquors, liquors)
+  claim patches.sum(dye_in) + dye_in_vats(liquors)
+    <= (old patches).sum(dye_in) + dye_in_vats(old liquors)
   claim every i in 0..patches.size {
     has_dwelt((old patches)[i], patches[i], stations.get(place_of(i, steps)), time, old liquors)
   }
 
   for index in max(steps - stations.size, 0)..min(steps, patches.size) {
     invariant patches.size == old patches.size and are_no_stronger(old liquors, liquors)
+    invariant patches.sum(dye_in) + dye_in_vats(liquors)
+      <= (old patches).sum(dye_in) + dye_in_vats(old liquors)
     invariant every i in 0..patches.size {
       if i < index {
         has_dwelt((old patches)[i], patches[i], stations.get(place_of(i, steps)), time, old liquors)
@@ -236,12 +245,14 @@ fn dwell(
 
 fn shed_drops(edit patches: List<Patch>, edit beads: List<Amount>, drips: [Drip], steps: Size) {
   claim patches.size == old patches.size
+  claim patches.sum(dye_in) + beads.sum() <= (old patches).sum(dye_in) + (old beads).sum()
   claim every i in 0..patches.size {
     has_dripped((old patches)[i], patches[i], place_of(i, steps), drips)
   }
 
   for index, drip in drips {
     invariant patches.size == old patches.size
+    invariant patches.sum(dye_in) + beads.sum() <= (old patches).sum(dye_in) + (old beads).sum()
     invariant every i in 0..patches.size {
       has_dripped((old patches)[i], patches[i], place_of(i, steps), drips)
     }
