@@ -38,6 +38,9 @@ pub spec fn is_placed(station: Station, house: House, spans: Int) -> Bool {
 }
 
 pub fn Station.stay(self, time: Milliseconds) -> Stay {
+  // The mill's claims call this too, so they wouldn't notice a slip here.
+  claim result.medium == @medium and result.time == time and result.is_breezy == @is_breezy
+
   Stay { medium: @medium, time, is_breezy: @is_breezy }
 }
 

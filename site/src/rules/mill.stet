@@ -61,12 +61,21 @@ pub proof fn time_follows_from_length(mill: Mill, patch: Int, index: Int) {
   require 0 <= index < mill.course.stretches.size
 
   spec stretch = mill.course.stretches[index]
+  spec centimeters = 5 * (stretch.end - stretch.start)
   spec stays = mill.patches[patch].stays[stretch.start..stretch.end]
 
+  claim stretch.length() == centimeters
   claim every stay in stays { stay.medium == stretch.medium }
-  claim (stays.sum(stay => stay.time) * mill.speed - stretch.length() * 1000).abs() < mill.speed
+  claim (stays.sum(stay => stay.time) * mill.speed - centimeters * 1000).abs() < mill.speed
 
   stays_add_up(mill, patch, stretch.start, stretch.end)
+}
+
+// A run takes the time that was promised for it, which is the course and 40 m over the speed.
+pub proof fn run_takes_its_time(mill: Mill) {
+  require mill.is_finished()
+  claim mill.elapsed() == run_time(mill.course, mill.speed)
+  claim mill.elapsed() == (5 * mill.course.stations.size + 4000) * 1000 / mill.speed
 }
 
 // A run of stays takes as long as the clock says, since each begins when the one before it ends.
@@ -100,7 +109,11 @@ pub fn Mill.new(house: House, path: [Point], speed: Speed) -> Mill {
 // The run ends when the tail has left the last station.
 pub fn Mill.total_steps(self) -> Int { @course.stations.size + patch_count }
 
-pub fn Mill.is_finished(self) -> Bool { @steps >= @total_steps() }
+pub fn Mill.is_finished(self) -> Bool {
+  claim result == (place_of(799, @steps) >= @course.stations.size)
+
+  @steps >= @total_steps()
+}
 
 pub fn Mill.elapsed(self) -> Milliseconds { travel_time(@steps * patch_length, @speed) }
 
@@ -210,7 +223,11 @@ pub fn Mill.run_to_end(edit self) {
   claim @total_dye() <= old @total_dye() and are_no_stronger(old @liquors, @liquors)
   claim terminates
 
-  while not @is_finished() { @advance() }
+  while not @is_finished() {
+    decreases @total_steps() - @steps
+
+    @advance()
+  }
 }
 
 fn dwell(

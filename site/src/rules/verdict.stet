@@ -27,7 +27,30 @@ pub fn show(tenths: Tenths) -> Text { (F64(tenths) / 10.0).to_fixed(1) }
 
 pub fn is_streak(stain: Stain) -> Bool { stain.dye.blue >= faintest_streak }
 
-pub fn inspect(mill: Mill) -> Findings { measure(mill.patches, mill.elapsed().ceil_div(1000)) }
+pub fn inspect(mill: Mill) -> Findings {
+  // The shade is the average blue of the 800 patches' ground, to the nearest tenth of a point.
+  claim -500 * 800
+    <= mill.patches.sum(patch => patch.ground.blue) - result.shade * 1000 * 800
+    < 500 * 800
+
+  // No two patches differ by more than the fade, and some two differ by that much.
+  claim every a in mill.patches {
+    every b in mill.patches { a.ground.blue - b.ground.blue < result.fade * 1000 + 500 }
+  }
+
+  claim any a in mill.patches {
+    any b in mill.patches { a.ground.blue - b.ground.blue >= result.fade * 1000 - 500 }
+  }
+
+  // A bolt passes as clean just when it has no stain of half a point or more.
+  claim (result.streaks == 0) == every patch in mill.patches {
+    every stain in patch.stains { stain.dye.blue < 5000 }
+  }
+
+  claim (result.seconds - 1) * 1000 < mill.elapsed() <= result.seconds * 1000
+
+  measure(mill.patches, mill.elapsed().ceil_div(1000))
+}
 
 fn measure(patches: [Patch], seconds: Int) -> Findings {
   grounds = patches.map(patch => Int(patch.ground.blue))
@@ -71,6 +94,12 @@ pub fn Terms.is_met(self, seal: Seal, findings: Findings) -> Bool {
 pub fn Terms.award(self, findings: Findings) -> Int? {
   // However well it's made otherwise, nobody is sold the wrong blue.
   claim (result is none) == (@compare(findings) != :exact)
+  claim if result is some(seals) {
+    seals
+      == Int(findings.fade <= @fade)
+        + Int(findings.streaks == 0)
+        + Int(findings.seconds <= @seconds)
+  }
 
   if @compare(findings) != :exact { return none }
   Seal.all.count(seal => @is_met(seal, findings))
