@@ -100,6 +100,24 @@ pub proof fn no_meeting_is_missed(a: Segment, s: Int, b: Segment, t: Int, whole:
   ranges_overlap(a.from.y, a.to.y, s, b.from.y, b.to.y, t, whole)
 }
 
+// If two segments that are joined end to start share any other point, the second folds back.
+pub proof fn no_fold_is_missed(a: Segment, s: Int, b: Segment, t: Int, whole: Int) {
+  require a.to == b.from and coincide(a, s, b, t, whole) and (s < whole or t > 0)
+  claim a.folds_back(b.to)
+
+  opposed(a.to.x - a.from.x, a.to.y - a.from.y, whole - s, b.to.x - b.from.x, b.to.y - b.from.y, t)
+}
+
+// If m steps of (x, y) are undone by n steps of (u, v), those two are in line and opposed.
+proof fn opposed(x: Int, y: Int, m: Int, u: Int, v: Int, n: Int) {
+  require m >= 0 and n >= 0 and m + n > 0 and x * m + u * n == 0 and y * m + v * n == 0
+  claim x * v - y * u == 0 and x * u + y * v <= 0
+
+  prove (x * v - y * u) * m == 0 and (x * v - y * u) * n == 0
+  prove (x * u + y * v) * m == -(u * u + v * v) * n
+  prove (x * u + y * v) * n == -(x * x + y * y) * m
+}
+
 // If some blend of a and b equals a blend of c and d, then those two ranges overlap.
 proof fn ranges_overlap(a: Int, b: Int, s: Int, c: Int, d: Int, t: Int, whole: Int) {
   require whole > 0 and 0 <= s <= whole and 0 <= t <= whole

@@ -1,6 +1,6 @@
 // The way that the cloth is threaded: from the feed roll, round each roller in turn, and, once it's
 // tied on, through the fixed rollers of the rinse to the bolt.
-import ./geometry { Point, Segment, coincide, no_meeting_is_missed }
+import ./geometry { Point, Segment, coincide, no_fold_is_missed, no_meeting_is_missed }
 
 // The two spans that would have met.
 pub data Crossing { first: Segment, second: Segment }
@@ -87,19 +87,21 @@ pub type Change =
   | clear
 
 pub fn Threading.apply(edit self, change: Change) {
-  spec was = old @rollers
-  claim if fails { identical(self, old self) }
-
   // No change disturbs the order of the other rollers.
-  claim if succeeds {
-    match change {
-      :insert(index, at) => @rollers == was[..index] + [at] + was[index..]
-      :move(index, to) => @rollers == was[..index] + [to] + was[index + 1..]
-      :remove(index) => @rollers == was[..index] + was[index + 1..]
-      :tie | :untie => @rollers == was
-      :clear => @rollers.is_empty()
-    }
+  spec was = old @rollers
+  spec wanted = match change {
+    :insert(index, at) => was[..index] + [at] + was[index..]
+    :move(index, to) => was[..index] + [to] + was[index + 1..]
+    :remove(index) => was[..index] + was[index + 1..]
+    :tie | :untie => was
+    :clear => []
   }
+
+  spec ends_tied = change == :tie or (old @is_tied and change != :untie and change != :clear)
+
+  claim succeeds == never_crosses([@feed] + wanted + (if ends_tied { @finish } else { [] }))
+  claim if fails { identical(self, old self) }
+  claim if succeeds { @rollers == wanted and @is_tied == ends_tied }
 
   var rollers = copy @rollers, is_tied = @is_tied
   match change {
@@ -134,5 +136,26 @@ pub proof fn spans_share_no_point(
 
   if coincide(span(path, earlier), s, span(path, later), t, whole) {
     no_meeting_is_missed(span(path, earlier), s, span(path, later), t, whole)
+  }
+}
+
+// Nor do neighbors share any point but the roller between them.
+pub proof fn neighbors_share_only_their_roller(
+  threading: Threading,
+  earlier: Int,
+  s: Int,
+  t: Int,
+  whole: Int,
+) {
+  spec path = threading.path()
+
+  require 0 <= earlier < path.size - 2
+  require coincide(span(path, earlier), s, span(path, earlier + 1), t, whole)
+
+  claim s == whole and t == 0
+
+  prove not clash(path, earlier, earlier + 1)
+  if s < whole or t > 0 {
+    no_fold_is_missed(span(path, earlier), s, span(path, earlier + 1), t, whole)
   }
 }
