@@ -1,6 +1,6 @@
 import ./geometry { Point, Rect }
 import ./orders { Order }
-import ./samples { one_dip, overhang, path_through, sample_house }
+import ./samples { one_dip, overhang, path_through, random_path, sample_house }
 
 // The span that each drip falls from, and the one that it falls on.
 fn hits(house: House, speed: Speed) -> List<(Int, Int)> {
@@ -63,4 +63,48 @@ test "an early dip in the trough doesn't shelter the cloth from later drops" {
   stained = find_drips(house, course, 60).filter_map(drip => drip.onto)
   expect course.stretches[1].medium == :rinse
   expect Set.of(stained.map(onto => Int(course.stations[onto].span))).has(2)
+}
+
+// The heights at which the cloth passes under a spot.
+fn cloth_under(course: Course, spot: Spot) -> List<F64> {
+  var heights = List<F64>()
+  for index in 1..course.stations.size {
+    (a, b) = (course.stations[index - 1].at, course.stations[index].at)
+    share = (spot.x - a.x) / (b.x - a.x)
+    height = a.y + share * (b.y - a.y)
+    if 0.0 < share < 1.0 and height > spot.y { heights.push(height) }
+  }
+
+  heights
+}
+
+test "in any room, drops fall from wet cloth to the first thing below" (
+  order: Order,
+  seed: u32,
+  speed: Speed,
+) {
+  set_time_limit(120s)
+  house = order.house()
+  course = Course(house, random_path(order, seed))
+  for drip in find_drips(house, course, speed) {
+    source = course.stations[drip.from].at
+    last_wet = course.stations[..=drip.from].find_last_where(it => it.medium != :air)
+      else panic("dry cloth drips")
+    expect course.stations[last_wet].medium is :vat(_) and 5 * (drip.from - last_wet) <= 10 * speed
+    expect drip.lands_at.x.is_near(source.x, 0.001) and source.y < drip.lands_at.y <= 452.0
+
+    heights = cloth_under(course, source)
+    expect heights.all(height => height > drip.lands_at.y - 0.001)
+    for solid in house.solids() {
+      expect not (F64(solid.left) < source.x < F64(solid.right)
+        and source.y < F64(solid.top) < drip.lands_at.y)
+    }
+
+    if drip.onto is some(onto) {
+      expect course.stations[onto].at.distance_to(drip.lands_at) < 7.5
+    } else if heights.any(height => height < drip.lands_at.y + 0.001) {
+      rinsed = course.stations[course.stretches[course.stretches.size - 1].start..]
+      expect rinsed.any(station => station.at.distance_to(drip.lands_at) < 7.5)
+    }
+  }
 }
