@@ -17,6 +17,14 @@ pub fn threaded_mill() -> BrowserTab {
   tab
 }
 
+// The cloth comes up from roller 3 and leans back, first of all over the span that went down to it.
+pub fn dripping_mill() -> BrowserTab {
+  tab = open_mill()
+  press_at(tab, [(150, 240), (310, 325), (410, 420), (200, 60)])
+  tab.click("Tie on")
+  tab
+}
+
 pub fn in_pixels(tab: BrowserTab, length: Int) -> F64 {
   F64(length) * tab.bounding_box(css("#mill")).width / 900.0
 }

@@ -13,6 +13,12 @@ pub var creep = 0.0
 pub live is_running = @mill is not none
 pub live can_start = workshop.editor.threading.is_tied and workshop.snags.is_empty()
 
+// A run is recorded under the threading and the speed that the page has, so it has to be using
+// them.
+tested claim if @mill is some(running) {
+  running.course.path == workshop.path and running.speed == workshop.speed and @can_start
+}
+
 pub fn start_or_stop() {
   if @is_running { stop() } else { start() }
 }

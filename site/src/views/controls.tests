@@ -1,4 +1,4 @@
-import test_tabs { wait }
+import test_tabs { BrowserTab, wait }
 import ../player {
   chalk_marks, color_at, drag, has_roller_at, open_mill, press_at, text_of, threaded_mill,
 }
@@ -58,4 +58,28 @@ test "as the mill runs, its clock goes on and the vat turns from green to dun" {
   wait(6.6s)
   expect text_of(tab, "#estimate").starts_with("1:4")
   expect color_at(tab, 428, 400).b > fresh.b
+}
+
+fn seconds_on_clock(tab: BrowserTab) -> Int {
+  shown = text_of(tab, "#estimate")
+  (some(minutes), some(seconds)) =
+    (shown[..1].to_int(), shown[2..4].to_int()) else panic("the clock isn't showing")
+  60 * minutes + seconds
+}
+
+test "the clock keeps the mill's time, which at 20 cm/s is 16 seconds in each of ours" {
+  tab = threaded_mill()
+  tab.click("Run the mill")
+  wait(600ms)
+  started = seconds_on_clock(tab)
+  wait(5s)
+  expect seconds_on_clock(tab) == started + 80
+}
+
+test "the estimate is marked as late only if it's past the order's 3:30" {
+  tab = threaded_mill()
+  tab.type("Winding speed", "25")
+  expect text_of(tab, "#estimate.late") == "takes 3:37"
+  tab.type("Winding speed", "26")
+  expect text_of(tab, "#estimate:not(.late)") == "takes 3:28"
 }

@@ -1,5 +1,5 @@
 import test_tabs
-import ../player { open_mill, press_at, text_of }
+import ../player { dye_at, open_mill, press_at, text_of }
 
 with test_tabs
 
@@ -17,4 +17,14 @@ test "the strip's times are its lengths over the speed" {
 
   // That's 40 m of cloth, and about 15.75 m of path.
   expect text_of(tab, "#pace") == "50 cm/s" and text_of(tab, "#estimate") == "takes 1:52"
+}
+
+test "the strip names the vat that the cloth goes into, and gives that vat's strength" {
+  tab = open_mill()
+  tab.click("Azure")
+  press_at(tab, [(400, 260), (650, 410), (700, 220), (840, 200)])
+  tab.click("Tie on")
+  dye_at(tab, 50)
+  tab.press("left")
+  expect text_of(tab, "#journey .dip") == "Vat B 5.5 s strength 22.0"
 }

@@ -1,5 +1,5 @@
 import test_tabs { css, wait }
-import ../player { color_at, dye_at, open_mill, text_of, threaded_mill }
+import ../player { color_at, dripping_mill, dye_at, open_mill, text_of, threaded_mill }
 
 with test_tabs
 
@@ -52,4 +52,18 @@ test "cloth that misses the vat comes out undyed" {
   tab.click("Tie on")
   dye_at(tab, 20)
   expect text_of(tab, "#report h2") == "Sent back: 20.0 too pale"
+}
+
+test "a streaky bolt of the right shade sells for two seals, and the daybook agrees" {
+  tab = dripping_mill()
+  dye_at(tab, 35)
+  [shade, fade, streaks, time] =
+    tab.texts(css("#terms b")).map(mark => Text(mark.cut(' ').0)) else panic("there are four terms")
+  expect text_of(tab, "#terms b:not(.met)") == "{streaks} ✗"
+  expect text_of(tab, "#report h2") == "Sold: a true match"
+  expect text_of(tab, "#daybook tbody tr")
+    == "1 35 cm/s {shade} {fade} {streaks} {time} Sold Thread again"
+  for place in ["#report", "#daybook", "[role=tab]"] {
+    expect tab.count(css("{place} .earned")) == 2
+  }
 }

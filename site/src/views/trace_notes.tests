@@ -1,16 +1,12 @@
 import test_tabs { BrowserTab, css, wait }
 import ../player {
-  color_at, drag, dye_at, has_roller_at, in_pixels, open_mill, point, press_at, text_of,
-  threaded_mill,
+  color_at, drag, dripping_mill, dye_at, has_roller_at, in_pixels, point, text_of, threaded_mill,
 }
 
 with test_tabs
 
-// The cloth comes up from roller 3 and leans back, first of all over the span that went down to it.
 fn streaky_bolt() -> BrowserTab {
-  tab = open_mill()
-  press_at(tab, [(150, 240), (310, 325), (410, 420), (200, 60)])
-  tab.click("Tie on")
+  tab = dripping_mill()
   dye_at(tab, 20)
   tab
 }
@@ -85,4 +81,31 @@ test "the streaks are counted, and a traced one lights up its own drip" {
   tab.click("Next streak")
   (guilty, innocent) = (color_at(tab, 321, 292), color_at(tab, 272, 250))
   expect guilty.a == 255 and guilty.r > guilty.g + 50 and innocent.a < 50
+}
+
+// A drop is 1/120 of the loose dye of 48 patches. They left the vat with 25 points, and 4.7 s of
+// air has left them 15.5, so it holds 6.2. The next drip's 59 patches have 12.3 left, which makes
+// 6.1.
+test "a trace gives the ground's shade, and what each drop added to it" {
+  tab = streaky_bolt()
+  tab.click("Next streak")
+  expect tab.texts(css("#trace p")) == [
+    "At 5.70 m, the shade is 24.3. Weaker liquor left it 0.2 paler than the head.",
+    "A drop fell from between rollers 3 and 4, landed between rollers 2 and 3, and added 6.2.",
+  ]
+  tab.click("Next streak")
+  expect text_of(tab, "#trace .stain")
+    == "A drop fell from between rollers 3 and 4, landed between rollers 1 and 2, and added 6.1."
+
+  // Both of those drips hit patch 258, which is 4 × 48 + 66 and 3 × 59 + 81.
+  tab.point_at(css("#table"), in_pixels(tab, 122 + 258 * 750 / 800), 60.0)
+  expect tab.count(css("#trace .stain")) == 2
+}
+
+test "a trace is timed at its bolt's speed, even after the speed has been changed" {
+  tab = streaky_bolt()
+  tab.type("Winding speed", "50")
+  expect text_of(tab, "#journey b") == "Vat A 4.4 s | Air 21.0 s | Rinse 2.0 s"
+  tab.click("Next streak")
+  expect text_of(tab, "#journey b") == "Vat A 11.0 s | Air 52.5 s | Rinse 5.0 s"
 }
