@@ -48,6 +48,7 @@ test "cloth that has had its final rinse stops a drop, but isn't stained by it" 
 
   // That's on the span that rises to the bolt, above the water at 392.
   expect drip.lands_at.rounded() == Point(829, 369) and drip.onto is none
+  check_falls(house, path_through(house, rollers), 50)
 }
 
 test "an early dip in the trough doesn't shelter the cloth from later drops" {
@@ -78,14 +79,8 @@ fn cloth_under(course: Course, spot: Spot) -> List<F64> {
   heights
 }
 
-test "in any room, drops fall from wet cloth to the first thing below" (
-  order: Order,
-  seed: u32,
-  speed: Speed,
-) {
-  set_time_limit(120s)
-  house = order.house()
-  course = Course(house, random_path(order, seed))
+fn check_falls(house: House, path: [Point], speed: Speed) {
+  course = Course(house, path)
   for drip in find_drips(house, course, speed) {
     source = course.stations[drip.from].at
     last_wet = course.stations[..=drip.from].find_last_where(it => it.medium != :air)
@@ -107,4 +102,13 @@ test "in any room, drops fall from wet cloth to the first thing below" (
       expect rinsed.any(station => station.at.distance_to(drip.lands_at) < 7.5)
     }
   }
+}
+
+test "in any room, drops fall from wet cloth to the first thing below" (
+  order: Order,
+  seed: u32,
+  speed: Speed,
+) {
+  set_time_limit(120s)
+  check_falls(order.house(), random_path(order, seed), speed)
 }
