@@ -30,6 +30,10 @@ test "both spans of a crossing are marked in red, and the new one even before it
   expect colors_along(tab, (370, 130), (350, 150)).any(is_red)
   expect not colors_along(tab, (120, 250), (140, 250)).any(is_red)
   press_at(tab, [(200, 300)])
+
+  // The pointer moves off, since its preview would mark the new span too.
+  point(tab, 600, 100)
+  expect colors_along(tab, (370, 130), (350, 150)).any(is_red)
   expect colors_along(tab, (120, 250), (140, 250)).any(is_red)
 }
 

@@ -1,0 +1,132 @@
+#!/usr/bin/env python3
+"""Plants one display mistake at a time in a copy of the project, and checks that a page test fails.
+
+It takes about ten minutes. Give it a word to try only the mistakes that have that in their names.
+"""
+import shutil
+import subprocess
+import sys
+import tempfile
+from pathlib import Path
+
+# Under each file of tests are the mistakes that it must catch: a name, a file, right and wrong.
+MISTAKES = {
+    "scene.tests": [
+        ("every trace lights the first streak's drip", "paint/retraced.stet",
+         "bolt.drips[stain.drip]", "bolt.drips[min(stain.drip, 1)]"),
+        ("every vat is drawn as the first", "paint/tubs.stet",
+         "liquors[index].strength()", "liquors[min(index, 0)].strength()"),
+        ("a vat's caption never changes", "paint/tubs.stet",
+         "{strength.to_fixed(1)}", "{F64(vat.strength).to_fixed(1)}"),
+        ("every trace shows the head's vats", "scene.stet",
+         "liquors_met(bolt, patch)", "liquors_met(bolt, 0)"),
+        ("every trace shows the head's colors", "paint/retraced.stet",
+         "looks_along_course(bolt, patch)", "looks_along_course(bolt, 0)"),
+        ("running cloth shows no stains", "paint/running.stet",
+         "mill.patches[index].all_dye()", "mill.patches[index].ground"),
+        ("the feed reel never empties", "paint/running.stet",
+         "max(patch_count - mill.steps, 0)", "patch_count"),
+        ("snags aren't marked", "scene.stet",
+         "workshop.path, workshop.snags)", "workshop.path, [])"),
+        ("only one span of a crossing is marked", "paint/marks.stet",
+         "[crossing.first, crossing.second]", "[crossing.first]"),
+        ("drops never fall", "paint/drops.stet",
+         "fallen * fallen", "min(fallen, 0.0)"),
+        ("a crossing isn't red until it's pressed", "paint/marks.stet",
+         "color = warning", "color = ink"),
+    ],
+    "views/bolt_table.tests": [
+        ("the glass is at the wrong end of the bolt", "paint/bolt.stet",
+         "x_of(patch) - 9.0", "x_of(patch_count - patch) - 9.0"),
+        ("a single streak has no tick", "paint/bolt.stet",
+         "patch.stains.any(is_streak)", "patch.stains.count(is_streak) > 1"),
+    ],
+    "views/controls.tests": [
+        ("the clock runs twice as fast", "views/controls.stet",
+         "mill.elapsed() / 1000", "mill.elapsed() / 500"),
+        ("the clock runs 2% slow", "views/controls.stet",
+         "mill.elapsed() / 1000", "mill.elapsed() / 1024"),
+        ("a running mill's vats stay fresh", "scene.stet",
+         "workshop.house, mill.liquors,",
+         "workshop.house, workshop.house.vats.map(vat => vat.fresh_liquor()),"),
+        ("a vat turns from dun to green", "paint/tubs.stet",
+         "spent_liquor.mix(strong_liquor,", "strong_liquor.mix(spent_liquor,"),
+        ("early is marked as late", "views/controls.stet",
+         "seconds > workshop.order.seconds", "seconds < workshop.order.seconds"),
+    ],
+    "views/journey.tests": [
+        ("every vat is called A", "words.stet",
+         "vat_letter(index)", "vat_letter(min(index, 0))"),
+    ],
+    "views/report.tests": [
+        ("the daybook shows no streaks", "views/daybook.stet",
+         '"{found.streaks}"', '"0"'),
+        ("one seal too many is shown", "views/seals.stet",
+         "place < count", "place <= count"),
+        ("two seals are called faultless", "views/report.stet",
+         "seals == 3", "seals >= 2"),
+    ],
+    "views/trace_notes.tests": [
+        ("two streaks on one patch count as one", "rules/verdict.stet",
+         "patches.sum(patch => patch.stains.count(is_streak))",
+         "patches.count(patch => patch.stains.any(is_streak))"),
+        ("the order's streak count stops at 1", "views/order_card.stet",
+         '"{findings.streaks}"', '"{min(findings.streaks, 1)}"'),
+        ("a trace lights a drip that hit nothing", "paint/retraced.stet",
+         "bolt.drips[stain.drip]", "bolt.drips[min(stain.drip, 0)]"),
+        ("a drop is said to add twice what it did", "views/trace_notes.stet",
+         "to_tenths(stain.dye.blue)", "to_tenths(stain.dye.blue * 2)"),
+        ("a traced shade includes its stains", "views/trace_notes.stet",
+         "to_tenths(bolt.patches[index].ground.blue)", "to_tenths(bolt.patches[index].shade())"),
+        ("a trace is timed at the slider's speed", "views/journey.stet",
+         "speed={bolt.speed}", "speed={workshop.speed}"),
+    ],
+}
+
+
+def run_tests(project, tests):
+    run = subprocess.run(
+        ["stet", "test", f"site/src/{tests}"], cwd=project, capture_output=True, text=True
+    )
+    if run.returncode == 0:
+        return "passed"
+
+    # A mistake that doesn't compile shows nothing about the tests.
+    if "| expect " not in run.stdout + run.stderr:
+        sys.exit(run.stdout + run.stderr)
+    return "failed"
+
+
+def is_caught(project, tests, file, right, wrong):
+    if run_tests(project, tests) == "failed":
+        sys.exit(f"{tests} fails with no mistake planted.")
+
+    path = project / "site/src" / file
+    source = path.read_text()
+    if source.count(right) != 1:
+        sys.exit(f"{file} no longer has just one `{right}`.")
+
+    path.write_text(source.replace(right, wrong))
+    outcome = run_tests(project, tests)
+    path.write_text(source)
+    return outcome == "failed"
+
+
+def main(word=""):
+    missed = 0
+    with tempfile.TemporaryDirectory() as folder:
+        project = Path(folder) / "mill"
+        unneeded = shutil.ignore_patterns(".git", "tmp", "out", "dist", "node_modules")
+        shutil.copytree(Path(__file__).resolve().parents[1], project, symlinks=True, ignore=unneeded)
+        for tests, mistakes in MISTAKES.items():
+            for name, *edit in mistakes:
+                if word in name:
+                    caught = is_caught(project, tests, *edit)
+                    print("caught" if caught else "MISSED", name, flush=True)
+                    missed += not caught
+
+    return 1 if missed else 0
+
+
+if __name__ == "__main__":
+    sys.exit(main(*sys.argv[1:]))
