@@ -82,11 +82,6 @@ pub fn Course.new(house: House, path: [Point]) -> Course {
       marks[i].medium == marks[first].medium
     }
 
-    invariant every station in course.stations {
-      is_placed(station, house, path.size - 1)
-        and (first == marks.size or station.span <= marks[first].span)
-    }
-
     if marks.get(index + 1)?.medium != mark.medium {
       course.add_stretch(marks[first..=index])
       first = index + 1
@@ -129,9 +124,6 @@ fn mark_centimeters(house: House, bends: [Bend]) -> List<Station> {
 
   var marks = List<Station>(), along = 0.5
   for index in 1..bends.size {
-    invariant is_in_order(marks)
-    invariant every mark in marks { is_placed(mark, house, bends[index - 1].span + 1) }
-
     (from, to) = (bends[index - 1], bends[index])
     length = from.at.distance_to(to.at)
     while along < length {

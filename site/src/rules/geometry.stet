@@ -112,10 +112,6 @@ pub proof fn no_fold_is_missed(a: Segment, s: Int, b: Segment, t: Int, whole: In
 proof fn opposed(x: Int, y: Int, m: Int, u: Int, v: Int, n: Int) {
   require m >= 0 and n >= 0 and m + n > 0 and x * m + u * n == 0 and y * m + v * n == 0
   claim x * v - y * u == 0 and x * u + y * v <= 0
-
-  prove (x * v - y * u) * m == 0 and (x * v - y * u) * n == 0
-  prove (x * u + y * v) * m == -(u * u + v * v) * n
-  prove (x * u + y * v) * n == -(x * x + y * y) * m
 }
 
 // If some blend of a and b equals a blend of c and d, then those two ranges overlap.

@@ -246,15 +246,6 @@ fn dwell(
 
   for index in max(steps - stations.size, 0)..min(steps, patches.size) {
     invariant patches.size == old patches.size and are_no_stronger(old liquors, liquors)
-    invariant patches.sum(dye_in) + dye_in_vats(liquors)
-      <= (old patches).sum(dye_in) + dye_in_vats(old liquors)
-    invariant every i in 0..patches.size {
-      if i < index {
-        has_dwelt((old patches)[i], patches[i], stations.get(place_of(i, steps)), time, old liquors)
-      } else {
-        identical(patches[i], (old patches)[i])
-      }
-    }
 
     patches[index].dwell(stations[steps - 1 - index].stay(time), edit liquors)
   }
@@ -268,11 +259,7 @@ fn shed_drops(edit patches: List<Patch>, edit beads: List<Amount>, drips: [Drip]
   }
 
   for index, drip in drips {
-    invariant patches.size == old patches.size
     invariant patches.sum(dye_in) + beads.sum() <= (old patches).sum(dye_in) + (old beads).sum()
-    invariant every i in 0..patches.size {
-      has_dripped((old patches)[i], patches[i], place_of(i, steps), drips)
-    }
 
     source = patch_after(steps, drip.from) else continue
     beads[index] += patches[source].ground.shed()

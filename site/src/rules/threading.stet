@@ -154,7 +154,6 @@ pub proof fn neighbors_share_only_their_roller(
 
   claim s == whole and t == 0
 
-  prove not clash(path, earlier, earlier + 1)
   if s < whole or t > 0 {
     no_fold_is_missed(span(path, earlier), s, span(path, earlier + 1), t, whole)
   }

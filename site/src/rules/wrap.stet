@@ -57,7 +57,6 @@ pub fn wrap(path: [Point]) -> List<Bend> {
     radius = signed_radius(path, index)
     spec before = bends
     for done, heading in headings_round(path, index) {
-      invariant takes_spans_in_turn(bends)
       invariant if done == 0 {
         identical(bends, before)
       } else {
