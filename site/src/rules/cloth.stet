@@ -87,11 +87,15 @@ pub fn Patch.dwell(edit self, stay: Stay, edit liquors: List<Liquor>) {
   // Nothing but the air makes blue, and the rinse leaves nothing else.
   claim @stains.size == old @stains.size and keeps_stains(old self, self, stay)
   claim are_no_stronger(old liquors, liquors) and @stays == old @stays + [stay]
-  claim dye_in(self) + dye_in_vats(liquors) <= dye_in(old self) + dye_in_vats(old liquors)
   claim match stay.medium {
     :vat(index) => is_soaked(old @ground, @ground, (old liquors)[index].strength(), stay.time)
     else => is_weathered(old @ground, @ground, stay) and liquors == old liquors
   }
+
+  // Dye only moves between the vats and the cloth, until the rinse takes some.
+  spec total = dye_in(old self) + dye_in_vats(old liquors)
+  claim dye_in(self) + dye_in_vats(liquors) <= total
+  claim stay.medium == :rinse or dye_in(self) + dye_in_vats(liquors) == total
 
   @stays = proof_only(@stays + [stay])
   match stay.medium {

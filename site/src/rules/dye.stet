@@ -21,7 +21,11 @@ pub fn in_points(amount: Int) -> F64 { F64(amount) / F64(per_point) }
 pub data Liquor { dye: Amount, volume: Volume }
 
 // The most loose dye that cloth can take up from this liquor.
-pub fn Liquor.strength(self) -> Amount { @dye / @volume }
+pub fn Liquor.strength(self) -> Amount {
+  claim result * @volume <= @dye < (result + 1) * @volume
+
+  @dye / @volume
+}
 
 pub data Dye { loose: Amount = 0, blue: Amount = 0 }
 

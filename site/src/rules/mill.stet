@@ -44,8 +44,7 @@ pub type Mill {
   claim @course.final_rinse() is some(rinse)
     and every index, patch in @patches { place_of(index, @steps) < rinse or is_fast(patch) }
 
-// The station that a patch is at. Below 0 it's on the feed reel, and past the last it's on the
-// bolt.
+// A patch's station. Below 0 it's on the feed reel, and past the last one it's on the bolt.
 spec fn place_of(patch: Int, steps: Int) -> Int { steps - 1 - patch }
 
 // The harm that must never happen: a customer getting cloth whose dye would wash out.
