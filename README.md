@@ -29,15 +29,21 @@ even, free of streaks and on time. "How to dye" on the page has the rates and th
 
 | Rule | Proved | Only tested |
 |-|-|-|
-| A path that crosses itself is refused | In any threading, measured from axle to axle, spans that aren't neighbors share no point. A change is refused just when the crossing check finds a clash, and then nothing changes. | That the check refuses nothing needlessly, and catches a span that folds back on its neighbor. That unsnagged cloth doesn't cross as it's drawn, round the rollers' rims. |
-| The cloth visits the rollers in the threaded order | The path is the feed reel, the rollers in order and, once tied on, the rinse. Adding, moving or removing one leaves the others in order. | That the measured cloth follows this path. |
-| Time follows from length and speed | A length's time is that length over the speed, to a millisecond. | Measuring the lengths, to 5 cm. That a run gives the shade that those times predict. |
-| Only aired dye survives the rinse | Nothing but air changes the blue in a patch of cloth or its stains, and the rinse takes all the loose dye and none of the blue. At each step of a run, only cloth that's in the air changes its ground blue. | That all of the cloth goes through the rinse, and how fast it airs. |
-| Deep shades need repeated dips, and vats weaken | A dip never raises the cloth's loose dye past the vat's strength, and the vat loses just what the cloth gains. | How fast cloth soaks, and that the tail comes out paler. |
-| Wet spans drip on those below, and streaks can be traced | | Where drops land, which patches they stain, and what the trace says. |
-| The blue has to be exact | A bolt sells just when its measured shade is within one point. Recording a worse bolt never lowers an order's best. | Measuring the bolt, and its seals. That each order can earn all three. |
+| A path that crosses itself is refused | In any threading, measured from axle to axle, no two spans share a point, except for the roller between neighbors. A threading refuses a change just when the crossing check finds a clash, and then nothing changes. | That the check refuses nothing needlessly. That unsnagged cloth doesn't cross as it's drawn, round the rollers' rims. |
+| The cloth visits the rollers in the threaded order | The path is the feed reel, the rollers in order and, once tied on, the rinse. Adding, moving or removing one leaves the others in order. The path is measured into stations, whose span numbers never go back, and every patch of a finished bolt has been at each station once, in order. | Where the stations lie: that each is on the span that it's numbered for, that no span is left out, and that they touch every roller in turn. |
+| Time follows from length and speed | Every patch of a finished bolt was in each dip, airing and rinse for its measured length over the speed, to a millisecond. A run takes its course and 40 m over the speed. | Measuring the lengths, to 5 cm, and telling which spots are in a vat, the rinse or a breeze. That a whole run gives the shade that those times predict. |
+| Only aired dye survives the rinse | A finished bolt has no loose dye, in its ground or its stains. Cloth starts undyed, and a drop lands with no blue. After that only air changes the blue. At each step it turns the share of the loose dye that the step's time sets, and a breeze doubles that time. The rinse takes all the loose dye and none of the blue. | That cloth which is tied on ends with a rinse, and then only air. The proof rests on that, so it's also checked at the start of every run. |
+| Deep shades need repeated dips, and vats weaken | Each step of a dip brings the loose dye toward the vat's strength, by the share that its time sets and never past it, and the vat loses just what the cloth gains. No vat gets stronger, and a run makes no dye out of nothing. | How much a fresh vat holds, and that the tail comes out paler. That the ground is no deeper than its dips' strengths add up to. |
+| Wet spans drip on those below, and streaks can be traced | A patch is stained only while it's at the station where a drip lands. The stain names that drip from then on, and is never lost. | That cloth drips at all, where the drops land, how often and with how much dye. The diaries, and what a trace says. |
+| The blue has to be exact | A bolt's shade is its ground's average blue, and its fade is the widest gap between two patches, each to the nearest tenth. It sells just when that shade is within one point. It then has one seal each for meeting the order's fade, meeting its time, and having no stain of half a point or more. Recording a worse bolt never lowers an order's best. | The number of streaks, if there are any. That each order can earn all three seals. |
 
-Gestures, saving, and all that the page draws and says are only tested.
+The proofs are about calls that return, so they don't rule out a panic. The tests of stations,
+lengths, shades, drips and diaries run on generated threadings in all seven rooms.
+
+Gestures, snags, saving, and all that the page draws and says are only tested. So is that a run uses
+the threading and the speed that the page shows. `slow/plant_mistakes.py` checks the page tests, by
+planting 28 display mistakes in a copy of the project, one at a time. The tests catch them all. They
+can't read words that are drawn on a canvas, so of a vat's caption they see only that it changes.
 
 ## Where the brief was silent
 
