@@ -1,5 +1,8 @@
-import test_tabs
-import ./player { open_mill, text_of, threaded_mill }
+import json
+import random
+import test_tabs { BrowserTab }
+import ./player { drag, open_mill, point, text_of, threaded_mill }
+import ./rules/geometry { Point }
 
 with test_tabs
 
@@ -10,4 +13,80 @@ test "pressing Escape in a tab that was left open doesn't erase another tab's th
   left_open.press("escape")
   working.reload()
   expect text_of(working, "#spares") == "1 roller left"
+}
+
+// Makes one gesture on the page, and the same one on a model of its editor.
+fn gesture(tab: BrowserTab, edit model: Editor, kind: Int, from: Point, to: Point) {
+  match kind {
+    0 | 1 => {
+      drag(tab, (from.x, from.y), (to.x, to.y))
+      model.press(from, 20.0)
+      model.drag_to(to)
+      model.release()
+    }
+    2 => {
+      point(tab, from.x, from.y)
+      tab.pointer_down()
+      point(tab, to.x, to.y)
+      tab.press("escape")
+      tab.pointer_up()
+      model.cancel()
+    }
+    3 => {
+      tab.press("n")
+      model.select_neighbor(1)
+    }
+    4 => {
+      tab.press("backspace")
+      model.remove_selected()
+    }
+    5 => {
+      tab.press("t")
+      model.tie_or_untie()
+    }
+    6 => {
+      tab.press("ctrl+z")
+      model.undo()
+    }
+    7 => {
+      tab.press("ctrl+shift+z")
+      model.redo()
+    }
+    else => {
+      for key in ["r", "r", "escape"] { tab.press(key) }
+      model.cancel()
+    }
+  }
+}
+
+fn saved_as(draft: Plan) -> Text {
+  var ledger = Ledger {}
+  ledger.open(:milk).draft = draft
+  json.encode(ledger)
+}
+
+test "whatever a player does, a tab saves what it changed, and keeps the rest of another's work" {
+  set_time_limit(120s)
+  tab = open_mill()
+  theirs = Plan { rollers: [Point(333, 111)], is_tied: true, speed: 57 }
+  places = [Point(200, 100), Point(400, 60), Point(500, 200), Point(300, 200)]
+  var rng = random.new(1), model = Editor(Order.milk.house().unthreaded(), 4)
+  for step in 0..80 {
+    tab.store(:local, "woad-mill", saved_as(theirs))
+    before = copy model.threading
+    var expected = copy theirs
+    if step % 8 == 7 {
+      expected.speed = 30 + step / 8
+      tab.type("Winding speed", "{expected.speed}")
+    } else {
+      gesture(tab, edit model, rng.below(9), places[rng.below(4)], places[rng.below(4)])
+    }
+
+    if model.threading != before {
+      expected.rollers = model.threading.rollers
+      expected.is_tied = model.threading.is_tied
+    }
+
+    expect tab.stored(:local, "woad-mill") == saved_as(expected)
+  }
 }
