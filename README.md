@@ -56,7 +56,7 @@ can't read words that are drawn on a canvas, so of a vat's caption they see only
 - Cloth streams with water between its final rinse and the bolt, so a drop that lands there washes
   off. It leaves no stain and no loose dye, and its plumb line isn't red.
 - The browser keeps each order's threading, its best sale and its last twelve bolts. If two tabs
-  rethread one order, the later threading is kept.
+  rethread one order, the later threading is kept, and likewise the later speed.
 
 ## The code
 

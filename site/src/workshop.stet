@@ -50,30 +50,34 @@ fn load(chosen: Order) {
   @speed = draft.speed
 }
 
-// Every change to the threading comes through here.
+// Every change to the threading comes through here. Another tab may have saved since this one
+// loaded, so only what has changed is saved.
 pub fn thread(change: fn(edit Editor)) {
   if winding.is_running { return }
   inspection.stop_tracing()
+  before = @editor.settled_threading()
   change(edit @editor)
-  if not @editor.is_dragging() { save_draft() }
+  (current, after) = (@order, @editor.settled_threading())
+  if after == before { return }
+  @saved.change(it => {
+    edit draft = it.open(current).draft
+    draft.rollers = after.rollers
+    draft.is_tied = after.is_tied
+  })
 }
 
 pub fn set_speed(chosen: Speed) {
   if winding.is_running { return }
   inspection.stop_tracing()
   @speed = chosen
-  save_draft()
+  current = @order
+  @saved.change(it => it.open(current).draft.speed = chosen)
 }
 
 pub fn restore(earlier: Plan) {
   threading = earlier.threading(@order)
   thread(it => it.replace_threading(threading))
   set_speed(earlier.speed)
-}
-
-fn save_draft() {
-  (current, draft) = (@order, @plan)
-  @saved.change(it => it.open(current).draft = draft)
 }
 
 pub fn record(findings: Findings) {

@@ -35,6 +35,9 @@ pub fn Editor.is_dragging(self) -> Bool { @drag is not none }
 pub fn Editor.can_undo(self) -> Bool { @history.can_undo() }
 pub fn Editor.can_redo(self) -> Bool { @history.can_redo() }
 
+// A drag can still be canceled, so it doesn't count until it's let go.
+pub fn Editor.settled_threading(self) -> Threading { @drag?.before else @threading }
+
 pub fn hanging_place(x: Int, y: Int) -> Point {
   Point(
     x.clamp(room.left + wall_gap, room.right - wall_gap),
