@@ -1,6 +1,8 @@
 // Houses and paths for other tests.
 import random
 import ./cloth { Speed }
+import ./course { Course }
+import ./drips { find_drips }
 import ./editor { hanging_place }
 import ./geometry { Point, Rect }
 import ./house { House, Vat }
@@ -100,4 +102,15 @@ pub fn random_path(order: Order, seed: u32) -> List<Point> {
   }
 
   threading.path()
+}
+
+// Most paths drip on nothing. Of thirty, this is the one that's dripped on most as it nears the
+// rinse, where a stain has the least time to air.
+pub fn streaky_path(order: Order, seed: u32, speed: Speed) -> List<Point> {
+  house = order.house()
+  paths = List.filled_by(30, index => random_path(order, seed +% u32(index)))
+  paths.max_by(path => {
+    course = Course(house, path)
+    find_drips(house, course, speed).sum(drip => 100 * (drip.onto else 0) / course.stations.size)
+  }) else panic("there are thirty paths")
 }

@@ -1,7 +1,8 @@
+import ./cloth { Speed }
 import ./dye { Dye }
 import ./geometry { Point }
 import ./orders { Order }
-import ./samples { path_through }
+import ./samples { path_through, streaky_path }
 
 const terms = Terms { shade: 300, fade: 20, seconds: 100 }
 const perfect = Findings { shade: 300, fade: 20, streaks: 0, seconds: 100 }
@@ -46,4 +47,29 @@ test "one drop doesn't change what the rinse is said to have taken from the bolt
   mill.run_to_end()
   expect not mill.patches[400].stains.is_empty() and mill.patches[401].stains.is_empty()
   expect rinsed_out(mill) == to_tenths(mill.diaries[401][2].dye.loose)
+}
+
+// Runs the mill, and adds up the loose dye that each patch's ground takes into the water.
+fn check_rinsed_out(take mill: Mill) {
+  var lost = 0
+  while not mill.is_finished() {
+    for stretch in mill.course.stretches {
+      if stretch.medium == :rinse and mill.patch_at(stretch.start - 1) is some(patch) {
+        lost += mill.patches[patch].ground.loose
+      }
+    }
+
+    mill.advance()
+  }
+
+  expect rinsed_out(mill) == to_tenths(lost / 800)
+}
+
+test "in any room, the rinse's take is the ground's average, as the shade is" (
+  order: Order,
+  seed: u32,
+  speed: Speed,
+) {
+  set_time_limit(120s)
+  check_rinsed_out(Mill(order.house(), streaky_path(order, seed, speed), speed))
 }
