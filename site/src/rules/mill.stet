@@ -11,7 +11,8 @@ import ./geometry { Point }
 import ./house { House }
 
 // How a patch was when it left a stretch, and if that was a dip, how strong the vat was then.
-pub data Entry { dye: Dye, vat_strength: Amount? }
+// `dye` is its ground and its stains together.
+pub data Entry { dye: Dye, ground: Dye, vat_strength: Amount? }
 
 pub type Mill {
   pub readonly course: Course,
@@ -275,6 +276,7 @@ fn Mill.write_diaries(edit self) {
   for stretch in @course.stretches {
     index = @patch_at(stretch.end - 1) else continue
     vat_strength = if stretch.medium is :vat(vat) { some(@liquors[vat].strength()) } else { none }
-    @diaries[index].push(Entry { dye: @patches[index].all_dye(), vat_strength })
+    patch = @patches[index]
+    @diaries[index].push(Entry { dye: patch.all_dye(), ground: patch.ground, vat_strength })
   }
 }

@@ -62,15 +62,17 @@ fn measure(patches: [Patch], seconds: Int) -> Findings {
   }
 }
 
-// How much loose dye the middle of the cloth took into the rinse, and so lost.
+// How much loose dye the cloth took into the rinse, and so lost. Like the shade, it's the average
+// of the ground.
 pub fn rinsed_out(mill: Mill) -> Tenths {
-  diary = mill.diaries[mill.diaries.size / 2]
   var lost = 0
-  for index in 1..diary.size {
-    if mill.course.stretches[index].medium == :rinse { lost += diary[index - 1].dye.loose }
+  for index in 1..mill.course.stretches.size {
+    if mill.course.stretches[index].medium == :rinse {
+      lost += mill.diaries.sum(diary => diary[index - 1].ground.loose)
+    }
   }
 
-  to_tenths(lost)
+  to_tenths(lost / mill.diaries.size)
 }
 
 pub fn Terms.compare(self, findings: Findings) -> Match {
