@@ -85,6 +85,16 @@ test "each streak lights up its own drip, and no other" {
   }
 }
 
+test "a traced streak is plain until its drop lands, and stained from there on" {
+  tab = dripping_mill()
+  dye_at(tab, 20)
+
+  // The third streak's drop lands at x = 273, on the way down to the vat.
+  for _ in 0..3 { tab.click("Next streak") }
+  expect color_at(tab, 240, 276).b == 218
+  expect color_at(tab, 287, 301).b < 190
+}
+
 test "drops are seen to fall, and to stain cloth that hasn't reached the vat" {
   set_time_limit(120s)
   tab = dripping_mill()
