@@ -1,6 +1,7 @@
 import ./cloth { Speed }
+import ./course { Stretch }
 import ./orders { Order }
-import ./samples { overhang, path_through, random_path, sample_house }
+import ./samples { overhang, path_through, random_path, sample_house, streaky_path }
 
 fn streaky_bolt() -> Mill {
   var mill = Mill(sample_house(), path_through(sample_house(), overhang()), 35)
@@ -21,6 +22,52 @@ test "a patch's replay agrees with its diary, to a fifth of a point" {
   for index, stretch in mill.course.stretches {
     (replayed, written) = (looks[stretch.end - 1], mill.diaries[patch][index].dye)
     expect (replayed.blue - written.blue).abs() + (replayed.loose - written.loose).abs() < 2000
+  }
+}
+
+// How these patches really look at each station, as the mill runs.
+fn watch(take mill: Mill, patches: [Int]) -> List<List<Dye>> {
+  var seen = List.filled(patches.size, List<Dye>())
+  while not mill.is_finished() {
+    mill.advance()
+    for index, patch in patches {
+      if patch < mill.steps <= patch + mill.course.stations.size {
+        seen[index].push(mill.patches[patch].all_dye())
+      }
+    }
+  }
+
+  seen
+}
+
+// A dip is replayed at the strength that it ended with. While a patch passes through, each of the
+// dips takes at most a patch's worth of liquor at every step.
+fn weakening_during(stretch: Stretch, fresh: Mill) -> Int {
+  :vat(vat) = stretch.medium else return 0
+  liquor = fresh.liquors[vat]
+  (stretch.end - stretch.start + 1) * fresh.course.dip_count() * liquor.strength() / liquor.volume
+}
+
+test "in any room, a trace has the colors that its patch had at every station" (
+  order: Order,
+  seed: u32,
+  speed: Speed,
+) {
+  set_time_limit(120s)
+  fresh = Mill(order.house(), streaky_path(order, seed, speed), speed)
+  var mill = copy fresh
+  mill.run_to_end()
+  patches = streaked_patches(mill) + [0, Int(seed) % 800, 799]
+  for index, seen in watch(fresh, patches) {
+    looks = looks_along_course(mill, patches[index])
+    expect looks.size == seen.size
+    for stretch in mill.course.stretches {
+      leeway = weakening_during(stretch, fresh)
+      for place in stretch.start..stretch.end {
+        expect looks[place].blue == seen[place].blue
+        expect (looks[place].loose - seen[place].loose).abs() <= leeway
+      }
+    }
   }
 }
 
