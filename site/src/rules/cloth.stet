@@ -31,8 +31,9 @@ pub type Medium = air | vat(index: Size) | rinse
 // A moment that a patch spends in one place. A breeze makes its time in the air count double.
 pub data Stay { medium: Medium, time: Milliseconds, is_breezy: Bool = false }
 
-// The dye that one drop left, and which of the run's drips it fell from.
-pub data Stain { drip: Size, dye: Dye }
+// Which of the run's drips a drop fell from, how much loose dye it landed with, and what has become
+// of that.
+pub data Stain { drip: Size, drop: Amount, dye: Dye }
 
 // Stains are kept apart from the ground color, so that each can be traced to its drip.
 pub data Patch {
@@ -79,7 +80,7 @@ pub spec fn is_weathered(before: Dye, after: Dye, stay: Stay) -> Bool {
 // Each stain that was there before is still there, and has only been weathered.
 pub spec fn keeps_stains(before: Patch, after: Patch, stay: Stay) -> Bool {
   before.stains.size <= after.stains.size and every i, stain in before.stains {
-    after.stains[i].drip == stain.drip and is_weathered(stain.dye, after.stains[i].dye, stay)
+    after.stains[i].drip == stain.drip and after.stains[i].drop == stain.drop and is_weathered(stain.dye, after.stains[i].dye, stay)
   }
 }
 

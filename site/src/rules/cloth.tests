@@ -29,7 +29,7 @@ test "two short dips go deeper than the longest single one" {
 }
 
 test "a stain needs air too" {
-  var patch = Patch { stains: [Stain { drip: 0, dye: Dye { loose: 1000 } }] }
+  var patch = Patch { stains: [Stain { drip: 0, drop: 1000, dye: Dye { loose: 1000 } }] }
   var liquors = List<Liquor>()
   patch.dwell(Stay { medium: :air, time: 2500 }, edit liquors)
   patch.dwell(Stay { medium: :rinse, time: 100 }, edit liquors)

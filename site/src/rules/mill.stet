@@ -168,6 +168,7 @@ spec fn has_dripped(before: Patch, after: Patch, place: Int, drips: [Drip]) -> B
         stain == before.stains[i]
       } else {
         stain.dye.blue == 0
+          and stain.dye.loose == stain.drop
           and stain.drip < drips.size
           and drips[stain.drip].onto is some(onto)
           and onto == place
@@ -265,10 +266,10 @@ fn shed_drops(edit patches: List<Patch>, edit beads: List<Amount>, drips: [Drip]
     beads[index] += patches[source].ground.shed()
     if (source + 1) % patches_per_drop(index) != 0 { continue }
 
-    drop = Dye { loose: replace(edit beads[index], 0) }
+    drop = replace(edit beads[index], 0)
     onto = drip.onto else continue
     target = patch_after(steps, onto) else continue
-    patches[target].stains.push(Stain { drip: index, dye: drop })
+    patches[target].stains.push(Stain { drip: index, drop, dye: Dye { loose: drop } })
   }
 }
 

@@ -1,5 +1,5 @@
 // Following a patch of a finished bolt back through the mill.
-import ./cloth { Patch, patch_length, travel_time }
+import ./cloth { Patch, Stain, step_time }
 import ./dye { Dye, Liquor }
 import ./mill { Mill }
 import ./verdict { is_streak }
@@ -39,17 +39,22 @@ fn restore_vat(edit liquors: List<Liquor>, mill: Mill, patch: Int, stretch: Int)
 // stations in between are worked out again.
 pub fn looks_along_course(mill: Mill, patch: Int) -> List<Dye> {
   var looks = List<Dye>(), replayed = Patch {}, liquors = copy mill.liquors
-  time = travel_time(patch_length, mill.speed)
   for index, stretch in mill.course.stretches {
     restore_vat(edit liquors, mill, patch, index)
     for place in stretch.start..stretch.end {
       station = mill.course.stations[place]
-      replayed.dwell(station.stay(time), edit liquors)
+      replayed.dwell(station.stay(step_time(patch + place, mill.speed)), edit liquors)
       if mill.drips.any(drip => drip.from == place) { replayed.ground.shed() }
-      looks.push(replayed.ground)
+      for stain in mill.patches[patch].stains {
+        if mill.drips[stain.drip].onto == place {
+          replayed.stains.push(Stain { ..stain, dye: Dye { loose: stain.drop } })
+        }
+      }
+
+      looks.push(replayed.all_dye())
     }
 
-    replayed.ground = mill.diaries[patch][index].dye
+    replayed.ground = mill.diaries[patch][index].ground
   }
 
   looks

@@ -9,8 +9,8 @@ const perfect = Findings { shade: 300, fade: 20, streaks: 0, seconds: 100 }
 
 test "a bolt is measured by its ground color, and its visible stains are counted" {
   stains: List<Stain> = [
-    Stain { drip: 0, dye: Dye { blue: 90_000 } },
-    Stain { drip: 1, dye: Dye { blue: 4999 } },
+    Stain { drip: 0, drop: 99_000, dye: Dye { blue: 90_000 } },
+    Stain { drip: 1, drop: 99_000, dye: Dye { blue: 4999 } },
   ]
   patches = [
     Patch { ground: Dye { blue: 320_000, loose: 50_000 } },
