@@ -1,5 +1,5 @@
-import test_tabs { BrowserTab }
-import ../player { color_at, dripping_mill, dye_at }
+import test_tabs { BrowserTab, css }
+import ../player { color_at, dripping_mill, dye_at, in_pixels, open_mill, press_at, text_of }
 
 with test_tabs
 
@@ -16,4 +16,31 @@ test "a streak has a chalk tick above it, and the glass round it once it's trace
   expect not is_marked(tab, 232, 125)
   tab.click("Next streak")
   expect is_marked(tab, 232, 125)
+}
+
+// Three drips land just before the rinse, and one of them leaves only faint stains.
+const over_the_rinse = [(400, 260), (650, 410), (700, 220), (840, 200)]
+
+fn faintly_stained_bolt() -> BrowserTab {
+  tab = open_mill()
+  tab.click("Azure")
+  press_at(tab, over_the_rinse)
+  tab.click("Tie on")
+  dye_at(tab, 50)
+  tab
+}
+
+fn point_at_patch(tab: BrowserTab, patch: Int) {
+  tab.point_at(
+    css("#table"),
+    in_pixels(tab, 1) * (122.0 + (F64(patch) + 0.5) * 750.0 / 800.0),
+    60.0,
+  )
+}
+
+// Patch 27 has a faint stain, and patch 30 has a streak.
+test "a faint stain beside a streak can be traced" {
+  tab = faintly_stained_bolt()
+  point_at_patch(tab, 27)
+  expect text_of(tab, "#trace .stain").ends_with("added 0.1.")
 }
