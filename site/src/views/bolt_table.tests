@@ -1,5 +1,9 @@
 import test_tabs { BrowserTab, css }
 import ../player { color_at, dripping_mill, dye_at, in_pixels, open_mill, press_at, text_of }
+import ../rules/geometry { Point }
+import ../rules/mill { Mill }
+import ../rules/orders { Order }
+import ../rules/samples { path_through }
 
 with test_tabs
 
@@ -43,4 +47,29 @@ test "a faint stain beside a streak can be traced" {
   tab = faintly_stained_bolt()
   point_at_patch(tab, 27)
   expect text_of(tab, "#trace .stain").ends_with("added 0.1.")
+}
+
+test "every stain on a bolt can be traced, both by pointing and by keys alone" {
+  set_time_limit(120s)
+  house = Order.azure.house()
+  var mill = Mill(house, path_through(house, over_the_rinse.map(((x, y)) => Point(x, y))), 50)
+  mill.run_to_end()
+
+  tab = faintly_stained_bolt()
+  uses_keys = each(false, true)
+  var reached = 0
+  for index, patch in mill.patches {
+    if patch.stains.is_empty() { continue }
+    if uses_keys {
+      for _ in 0..(index - reached) / 20 { tab.press("right") }
+      for _ in 0..(index - reached) % 20 + 1 { tab.press("up") }
+      tab.press("down")
+    } else {
+      point_at_patch(tab, index)
+    }
+
+    reached = index
+    expect tab.attribute(css("#table"), "aria-valuenow") == "{index}"
+    expect tab.count(css("#trace .stain")) == patch.stains.size
+  }
 }
