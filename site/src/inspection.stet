@@ -1,11 +1,10 @@
 // The finished bolt that's on the table. It stays there while the player rethreads.
 import ./rules/cloth { patch_count }
 import ./rules/mill { Mill }
-import ./rules/tracing { streaked_patches }
+import ./rules/tracing { nearby_stain, streaked_patches }
 import ./rules/verdict { inspect }
 
 const unrolling_milliseconds = 1500.0
-const streak_reach = 8
 
 // The finished run, which has the cloth and all that happened to it.
 pub var bolt: Mill? = none
@@ -60,11 +59,7 @@ pub fn stop_tracing() {
   @hovered = none
 }
 
-// A streak is too narrow to point at exactly, so one that's close is taken instead of the patch.
-pub fn nearby_streak(patch: Int) -> Int {
-  nearest = @streaks.min_by(streak => (streak - patch).abs()) else return patch
-  if (nearest - patch).abs() <= streak_reach { nearest } else { patch }
-}
+pub fn patch_meant(pointed: Int) -> Int { nearby_stain(@bolt else return pointed, pointed) else pointed }
 
 pub fn trace_next_streak() {
   from = @traced else -1

@@ -4,6 +4,8 @@ import ./dye { Dye, Liquor }
 import ./mill { Mill }
 import ./verdict { is_streak }
 
+const stain_reach = 8
+
 // The span that a drip fell from, and the one that it fell on.
 pub data Source { from: Size, onto: Size }
 
@@ -20,6 +22,17 @@ pub fn streaked_patches(mill: Mill) -> List<Int> {
   }
 
   found
+}
+
+// A stain is too narrow to point at exactly, so this finds the nearest that's close to a patch.
+pub fn nearby_stain(mill: Mill, pointed: Int) -> Int? {
+  for distance in 0..=stain_reach {
+    for index in [pointed - distance, pointed + distance] {
+      if mill.patches.get(index) is some(patch) and not patch.stains.is_empty() { return index }
+    }
+  }
+
+  none
 }
 
 // The vats as this patch last found them. One that it didn't visit was never weakened.

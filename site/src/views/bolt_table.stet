@@ -31,16 +31,18 @@ pub view BoltTable() {
     aria-valuenow={patch}
     aria-valuetext={words.meters(patch * patch_length)}
     on.mount={await keep_painted(element)}
-    on.pointerdown={inspection.pin(inspection.nearby_streak(patch_under(event.x / event.width)))}
+    on.pointerdown={inspection.pin(inspection.patch_meant(patch_under(event.x / event.width)))}
     on.pointermove={move(event)}
     on.pointerleave={inspection.hover(none)}
     on.keydown.left.prevent={inspection.pin(patch - patches_per_key)}
     on.keydown.right.prevent={inspection.pin(patch + patches_per_key)}
+    on.keydown.down.prevent={inspection.pin(patch - 1)}
+    on.keydown.up.prevent={inspection.pin(patch + 1)}
   ></canvas>
 }
 
 fn move(event: PointerEvent) {
-  patch = inspection.nearby_streak(patch_under(event.x / event.width))
+  patch = inspection.patch_meant(patch_under(event.x / event.width))
   if event.touch or event.pressure > 0.0 { inspection.pin(patch) } else { inspection.hover(patch) }
 }
 

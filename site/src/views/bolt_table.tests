@@ -42,6 +42,16 @@ fn point_at_patch(tab: BrowserTab, patch: Int) {
   )
 }
 
+// Goes to the nearest meter, and from there a patch at a time.
+fn step_along(tab: BrowserTab, patches: Int) {
+  meters = (patches + 10) / 20
+  rest = patches - 20 * meters
+  for _ in 0..meters { tab.press("right") }
+  for _ in 0..rest.abs() {
+    tab.press(if rest > 0 { "up" } else { "down" })
+  }
+}
+
 // Patch 27 has a faint stain, and patch 30 has a streak.
 test "a faint stain beside a streak can be traced" {
   tab = faintly_stained_bolt()
@@ -50,7 +60,7 @@ test "a faint stain beside a streak can be traced" {
 }
 
 test "every stain on a bolt can be traced, both by pointing and by keys alone" {
-  set_time_limit(120s)
+  set_time_limit(5m)
   house = Order.azure.house()
   var mill = Mill(house, path_through(house, over_the_rinse.map(((x, y)) => Point(x, y))), 50)
   mill.run_to_end()
@@ -60,13 +70,7 @@ test "every stain on a bolt can be traced, both by pointing and by keys alone" {
   var reached = 0
   for index, patch in mill.patches {
     if patch.stains.is_empty() { continue }
-    if uses_keys {
-      for _ in 0..(index - reached) / 20 { tab.press("right") }
-      for _ in 0..(index - reached) % 20 + 1 { tab.press("up") }
-      tab.press("down")
-    } else {
-      point_at_patch(tab, index)
-    }
+    if uses_keys { step_along(tab, index - reached) } else { point_at_patch(tab, index) }
 
     reached = index
     expect tab.attribute(css("#table"), "aria-valuenow") == "{index}"

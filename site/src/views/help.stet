@@ -52,7 +52,10 @@ view Lore() {
 view Keys() {
   <section>
     <h2>"Keys"</h2>
-    <p>"The arrows move the chosen roller, and further with Shift."</p>
+    <p>
+      "The arrows move the chosen roller, and further with Shift. "
+      "On the bolt, left and right go a meter, and up and down go 5 cm."
+    </p>
     <shortcuts.Sheet commands={keyboard.commands}/>
   </section>
 }
