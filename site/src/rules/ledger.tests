@@ -14,3 +14,8 @@ test "a saved plan that crosses itself, or has too many rollers, isn't threaded"
   expect each(crossed, crowded).threading(:milk).rollers.is_empty()
   expect crowded.threading(:perse).rollers == crowded.rollers
 }
+
+test "a saved plan that goes under the floor isn't threaded" {
+  tunnel = Plan { rollers: [Point(100, 470), Point(600, 470)], is_tied: true }
+  expect tunnel.threading(:milk).rollers.is_empty()
+}
