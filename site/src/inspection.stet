@@ -59,7 +59,9 @@ pub fn stop_tracing() {
   @hovered = none
 }
 
-pub fn patch_meant(pointed: Int) -> Int { nearby_stain(@bolt else return pointed, pointed) else pointed }
+pub fn patch_meant(pointed: Int) -> Int {
+  nearby_stain(@bolt else return pointed, pointed) else pointed
+}
 
 pub fn trace_next_streak() {
   from = @traced else -1

@@ -80,7 +80,9 @@ pub spec fn is_weathered(before: Dye, after: Dye, stay: Stay) -> Bool {
 // Each stain that was there before is still there, and has only been weathered.
 pub spec fn keeps_stains(before: Patch, after: Patch, stay: Stay) -> Bool {
   before.stains.size <= after.stains.size and every i, stain in before.stains {
-    after.stains[i].drip == stain.drip and after.stains[i].drop == stain.drop and is_weathered(stain.dye, after.stains[i].dye, stay)
+    after.stains[i].drip == stain.drip
+      and after.stains[i].drop == stain.drop
+      and is_weathered(stain.dye, after.stains[i].dye, stay)
   }
 }
 
