@@ -38,6 +38,8 @@ pub fn Editor.can_redo(self) -> Bool { @history.can_redo() }
 // A drag can still be canceled, so it doesn't count until it's let go.
 pub fn Editor.settled_threading(self) -> Threading { @drag?.before else @threading }
 
+pub fn can_hang_at(point: Point) -> Bool { hanging_place(point.x, point.y) == point }
+
 pub fn hanging_place(x: Int, y: Int) -> Point {
   Point(
     x.clamp(room.left + wall_gap, room.right - wall_gap),

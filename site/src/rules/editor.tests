@@ -95,7 +95,7 @@ test "no run of steps loses track of the rollers, and all of it can be undone" (
       :nudge(x, y) => editor.nudge(x, y)
     }
 
-    expect editor.spare_rollers() >= 0
+    expect editor.spare_rollers() >= 0 and editor.threading.rollers.all(can_hang_at)
     if editor.selected is some(index) { expect index < editor.threading.rollers.size }
   }
 

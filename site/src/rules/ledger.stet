@@ -1,9 +1,10 @@
 // What's kept between visits: each order's threading, its latest bolts and its best sale.
 import json { Json }
 import ./cloth { Speed }
+import ./editor { can_hang_at }
 import ./geometry { Point }
 import ./orders { Order }
-import ./threading { Threading }
+import ./threading { Threading, never_crosses }
 import ./verdict { Findings }
 
 const bolts_kept = 12
@@ -35,6 +36,16 @@ pub fn Account.record(edit self, plan: Plan, findings: Findings, seals: Int?) {
 
 // A saved plan could have been written by hand. One that breaks the rules is left unthreaded.
 pub fn Plan.threading(self, order: Order) -> Threading {
+  // A plan is threaded just when a player could have threaded it.
+  spec ending = if @is_tied { result.finish } else { [] }
+  claim if @rollers.size <= order.rollers
+      and @rollers.all(can_hang_at)
+      and never_crosses([result.feed] + @rollers + ending) {
+    result.rollers == @rollers and result.is_tied == @is_tied
+  } else {
+    result.rollers.is_empty() and not result.is_tied
+  }
+
   var threading = order.house().unthreaded()
   if @rollers.size <= order.rollers {
     _ = threading.rethread(@rollers, @is_tied) catch _ {}

@@ -32,7 +32,7 @@ fn clash(path: [Point], earlier: Int, later: Int) -> Bool {
   span(path, earlier).meets(span(path, later))
 }
 
-spec fn never_crosses(path: [Point]) -> Bool {
+pub spec fn never_crosses(path: [Point]) -> Bool {
   every later in 0..path.size - 1 {
     every earlier in 0..later { not clash(path, earlier, later) }
   }
