@@ -47,7 +47,7 @@ pub fn Plan.threading(self, order: Order) -> Threading {
   }
 
   var threading = order.house().unthreaded()
-  if @rollers.size <= order.rollers {
+  if @rollers.size <= order.rollers and @rollers.all(can_hang_at) {
     _ = threading.rethread(@rollers, @is_tied) catch _ {}
   }
 
