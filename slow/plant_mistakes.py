@@ -11,6 +11,18 @@ from pathlib import Path
 
 # Under each file of tests are the mistakes that it must catch: a name, a file, right and wrong.
 MISTAKES = {
+    "app.tests": [
+        ("the swatch stays as the last order's", "views/bolt_table.stet",
+         "restart on workshop.order, ", "restart on "),
+        ("every order has the first swatch", "views/bolt_table.stet",
+         "workshop.order.shade", "min(workshop.order.shade, 200)"),
+        ("every order lists the first one's terms", "views/order_card.stet",
+         "terms={order.terms()}", "terms={Order.milk.terms()}"),
+        ("every order's report is by the first one's terms", "views/report.stet",
+         "match order.terms()", "match Order.milk.terms()"),
+        ("every order's seals are by the first one's terms", "workshop.stet",
+         "current.terms()", "Order.milk.terms()"),
+    ],
     "scene.tests": [
         ("every trace lights the first streak's drip", "paint/retraced.stet",
          "bolt.drips[stain.drip]", "bolt.drips[min(stain.drip, 1)]"),

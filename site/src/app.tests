@@ -1,5 +1,9 @@
+import json
 import test_tabs { css, open_tab, wait }
-import ./player { chalk_marks, dye_at, in_pixels, open_mill, text_of }
+import ./player { chalk_marks, color_at, dye_at, in_pixels, open_mill, text_of }
+import ./rules/geometry { Point }
+import ./rules/ledger { Ledger, Plan }
+import ./rules/samples { solution }
 
 with test_tabs
 
@@ -29,6 +33,36 @@ test "an order can be filled by finger on a phone, where nothing spills sideways
   dye_at(tab, 29)
   expect text_of(tab, "#report h2") == "Sold, and faultless"
   expect not tab.overflows_horizontally(css("html"))
+}
+
+test "each order has its own swatch, and its bolt is judged by its own terms" {
+  set_time_limit(5m)
+  var ledger = Ledger {}
+  for order in Order.all {
+    (speed, places) = solution(order)
+    ledger.open(order).draft = Plan {
+      rollers: places.map(((x, y)) => Point(x, y)),
+      is_tied: true,
+      speed,
+    }
+  }
+
+  tab = open_mill()
+  tab.store(:local, "woad-mill", json.encode(ledger))
+  for index, shade in [20, 36, 44, 53, 62, 76, 94] {
+    // A reload clears the table, so that only the change of order can repaint the swatch.
+    tab.reload()
+    wait(200ms)
+    tab.click(css("[role=tab]:nth-child({index + 1})"))
+    swatch = color_at(tab, 90, 81, canvas: "#table")
+    dye_at(tab, solution(Order.all[index]).0)
+    expect (color_at(tab, 499, 81, canvas: "#table").g - swatch.g).abs() <= 5
+    expect text_of(tab, "#terms li").starts_with("Shade {shade}.0, within 1.0")
+    expect text_of(tab, "#report h2") == "Sold, and faultless"
+      and tab.count(css("#terms .met")) == 4
+    expect tab.count(css("#daybook .earned")) == 3
+    expect tab.count(css("[role=tab] .earned")) == 3 * (index + 1)
+  }
 }
 
 test "the page survives random use" {
