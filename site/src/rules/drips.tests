@@ -81,6 +81,7 @@ fn cloth_under(course: Course, spot: Spot) -> List<F64> {
 
 fn check_falls(house: House, path: [Point], speed: Speed) {
   course = Course(house, path)
+  stops = house.solids() + (house.vats.map(vat => vat.tub) + [house.trough]).map(liquid_in)
   for drip in find_drips(house, course, speed) {
     source = course.stations[drip.from].at
     last_wet = course.stations[..=drip.from].find_last_where(it => it.medium != :air)
@@ -90,16 +91,16 @@ fn check_falls(house: House, path: [Point], speed: Speed) {
 
     heights = cloth_under(course, source)
     expect heights.all(height => height > drip.lands_at.y - 0.001)
-    for solid in house.solids() {
-      expect not (F64(solid.left) < source.x < F64(solid.right)
-        and source.y < F64(solid.top) < drip.lands_at.y)
-    }
+    tops = stops.filter(it => F64(it.left) <= source.x <= F64(it.right)).map(it => F64(it.top))
+    expect not tops.any(top => source.y < top < drip.lands_at.y)
 
     if drip.onto is some(onto) {
       expect course.stations[onto].at.distance_to(drip.lands_at) < 7.5
     } else if heights.any(height => height < drip.lands_at.y + 0.001) {
       rinsed = course.stations[course.stretches[course.stretches.size - 1].start..]
       expect rinsed.any(station => station.at.distance_to(drip.lands_at) < 7.5)
+    } else {
+      expect drip.lands_at.y == 452.0 or tops.any(top => top == drip.lands_at.y)
     }
   }
 }
@@ -111,4 +112,31 @@ test "in any room, drops fall from wet cloth to the first thing below" (
 ) {
   set_time_limit(120s)
   check_falls(order.house(), random_path(order, seed), speed)
+}
+
+test "in any room, cloth drips every 45 cm for ten seconds after each dip" (
+  order: Order,
+  seed: u32,
+  speed: Speed,
+) {
+  set_time_limit(120s)
+  course = Course(order.house(), random_path(order, seed))
+  drips = find_drips(order.house(), course, speed)
+  var since_dip: Int? = none
+  for index, station in course.stations {
+    if station.medium != :air {
+      since_dip = if station.medium == :rinse { none } else { some(0) }
+      continue
+    }
+
+    carried = since_dip else continue
+    since_dip = carried + 5
+    is_due = 0 < carried < 10 * speed and carried % 45 == 0
+    is_dripping = drips.any(drip => drip.from == index)
+
+    // On or over one of its own span's rollers, the wet may just run down the cloth.
+    axles = course.path[station.span..=station.span + 1]
+    may_trickle = axles.any(axle => (F64(axle.x) - station.at.x).abs() < 11.0)
+    expect is_dripping == is_due or (is_due and may_trickle)
+  }
 }
