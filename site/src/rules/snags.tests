@@ -1,4 +1,6 @@
 import random
+import ./editor { hanging_place }
+import ./orders { Order }
 import ./samples { one_dip, path_through, sample_house }
 import ./wrap { Spot }
 
@@ -18,6 +20,38 @@ test "cloth can't pass through a timber" {
 test "cloth can't graze a roller that isn't its own" {
   path = [Point(60, 100), Point(400, 100), Point(400, 200), Point(200, 125)]
   expect find_snags(sample_house(), path) == [Snag { span: 0, on: :roller(Point(200, 125)) }]
+}
+
+fn is_inside(rect: Rect, spot: Spot, depth: F64) -> Bool {
+  F64(rect.left) + depth < spot.x < F64(rect.right) - depth
+    and F64(rect.top) + depth < spot.y < F64(rect.bottom) - depth
+}
+
+// A tub is wood, apart from a hollow that's open at the top and has 8 cm walls.
+fn is_in_wood(house: House, spot: Spot, depth: F64) -> Bool {
+  tubs = house.vats.map(vat => vat.tub) + [house.trough]
+  house.timbers.any(timber => is_inside(timber, spot, depth)) or tubs.any(tub => {
+    hollow = Rect(tub.left + 8, 0, tub.right - 8, tub.bottom - 8)
+    is_inside(tub, spot, depth) and not is_inside(hollow, spot, -depth)
+  })
+}
+
+test "in any room, a span scrapes if it goes into wood, and not if it stays clear" (
+  order: Order,
+  seed: u32,
+) {
+  house = order.house()
+  var rng = random.new(seed)
+  path = List.filled_by(2, _ => hanging_place(rng.below(900), rng.below(480)))
+  if path[0] == path[1] { return }
+
+  line = wrap(path)
+  spots = List.filled_by(1001, step => line[0].at.toward(line[1].at, F64(step) / 1000.0))
+  if find_snags(house, path).is_empty() {
+    expect not spots.any(spot => is_in_wood(house, spot, 1.0))
+  } else {
+    expect spots.any(spot => is_in_wood(house, spot, -1.0))
+  }
 }
 
 fn straddles(from: Spot, to: Spot, a: Spot, b: Spot) -> Bool {

@@ -1,7 +1,8 @@
 import ./cloth { Speed }
 import ./course { Stretch }
+import ./geometry { Point }
 import ./orders { Order }
-import ./samples { overhang, path_through, random_path, sample_house, streaky_path }
+import ./samples { overhang, path_through, random_path, sample_house, solution, streaky_path }
 
 fn streaky_bolt() -> Mill {
   var mill = Mill(sample_house(), path_through(sample_house(), overhang()), 35)
@@ -75,6 +76,18 @@ test "the tail finds the vat at its weakest" {
   mill = streaky_bolt()
   expect liquors_met(mill, 799)[0].strength() == mill.liquors[0].strength()
   expect liquors_met(mill, 0)[0].strength() > 298_000
+}
+
+test "a trace shows each of two vats as its patch found that one" {
+  house = Order.coventry.house()
+  var mill =
+    Mill(house, path_through(house, solution(:coventry).1.map(((x, y)) => Point(x, y))), 35)
+  mill.run_to_end()
+  expect liquors_met(mill, 799).map(it => it.strength()) == mill.liquors.map(it => it.strength())
+
+  // Both start at 34.
+  expect mill.liquors.all(it => it.strength() < 330_000)
+  expect liquors_met(mill, 0).all(it => 330_000 < it.strength() < 340_000)
 }
 
 test "in any room, a patch's diary accounts for all of its blue" (
