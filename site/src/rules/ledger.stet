@@ -28,6 +28,11 @@ pub fn Account.record(edit self, plan: Plan, findings: Findings, seals: Int?) {
   // A worse bolt never costs the player seals that they've earned.
   claim (@best else -1) == max(old @best else -1, seals else -1)
 
+  // The bolt goes at the top of the daybook, and only one that's past the twelfth drops off.
+  claim @attempts.size == min(old @attempts.size + 1, 12)
+  claim @attempts[0].plan == plan and @attempts[0].findings == findings
+  claim @attempts[1..] == (old @attempts)[..@attempts.size - 1] and @draft == old @draft
+
   number = (@attempts.first()?.number else 0) + 1
   @attempts.insert(0, Attempt { number, plan, findings })
   @attempts.truncate(bolts_kept)

@@ -90,6 +90,7 @@ proof fn stays_add_up(mill: Mill, patch: Int, start: Int, end: Int) {
 pub fn Mill.new(house: House, path: [Point], speed: Speed) -> Mill {
   claim result.course.path == path and result.speed == speed and result.steps == 0
   claim every patch in result.patches { patch.ground == Dye {} and patch.stains.is_empty() }
+  claim every bead in result.beads { bead == 0 }
 
   course = Course(house, path)
   if course.final_rinse() is none { panic("the cloth isn't tied on through the rinse") }

@@ -102,6 +102,7 @@ pub fn Threading.apply(edit self, change: Change) {
   claim succeeds == never_crosses([@feed] + wanted + (if ends_tied { @finish } else { [] }))
   claim if fails { identical(self, old self) }
   claim if succeeds { @rollers == wanted and @is_tied == ends_tied }
+  claim @feed == old @feed and @finish == old @finish
 
   var rollers = copy @rollers, is_tied = @is_tied
   match change {
