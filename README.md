@@ -12,6 +12,20 @@ one has been tried only in Chromium.
     stet prove          # proves the claims
     stet release        # writes the site to site/dist
 
+## Open questions
+
+1. **Should all wet cloth that hangs over a span stain it?** Cloth drips only at every 45 cm, so a
+   short overhang can fit between two drips and stay clean. The tests' faultless threadings for
+   Plunket, Mazarine and Perse all have one. Closer drips would need those orders solving again.
+2. **Should rollers and reels stop a drop?** It falls through them, and may stain the span beneath.
+   The cloth that's wound on the feed reel and the bolt is never stained.
+3. **Should a drop that lands after the final rinse spoil the bolt?** It washes off, so that span is
+   safe to drip on. Otherwise a bolt could be sold with loose dye on it.
+4. **Should an order's best threading be kept for good?** Its seals are, but the threading leaves
+   the daybook after twelve more bolts.
+5. **Should Undo reach further?** It doesn't bring back a speed, and it's emptied by a reload or a
+   change of order. Nor does it bring back a threading that another tab has replaced.
+
 ## How to play
 
 1. **Thread.** Press on the wall to hang each roller, and on the rinse to tie on. Drag a roller to
@@ -33,17 +47,18 @@ even, free of streaks and on time. "How to dye" on the page has the rates and th
 | The cloth visits the rollers in the threaded order | The path is the feed reel, the rollers in order and, once tied on, the rinse. Adding, moving or removing one leaves the others in order. The path is measured into stations, whose span numbers never go back, and every patch of a finished bolt has been at each station once, in order. | Where the stations lie: that each is on the span that it's numbered for, that no span is left out, and that they touch every roller in turn. |
 | Time follows from length and speed | Every patch of a finished bolt was in each dip, airing and rinse for its measured length over the speed, to a millisecond. A run takes its course and 40 m over the speed. | Measuring the lengths, to 5 cm, and telling which spots are in a vat, the rinse or a breeze. That a whole run gives the shade that those times predict. |
 | Only aired dye survives the rinse | A finished bolt has no loose dye, in its ground or its stains. Cloth starts undyed, and a drop lands with no blue. After that only air changes the blue. At each step it turns the share of the loose dye that the step's time sets, and a breeze doubles that time. The rinse takes all the loose dye and none of the blue. | That cloth which is tied on ends with a rinse, and then only air. The proof rests on that, so it's also checked at the start of every run. |
-| Deep shades need repeated dips, and vats weaken | Each step of a dip brings the loose dye toward the vat's strength, by the share that its time sets and never past it, and the vat loses just what the cloth gains. No vat gets stronger, and a run makes no dye out of nothing. | How much a fresh vat holds, and that the tail comes out paler. That the ground is no deeper than its dips' strengths add up to. |
-| Wet spans drip on those below, and streaks can be traced | A patch is stained only while it's at the station where a drip lands. The stain names that drip from then on, and is never lost. | That cloth drips at all, where the drops land, how often and with how much dye. The diaries, and what a trace says. |
-| The blue has to be exact | A bolt's shade is its ground's average blue, and its fade is the widest gap between two patches, each to the nearest tenth. It sells just when that shade is within one point. It then has one seal each for meeting the order's fade, meeting its time, and having no stain of half a point or more. Recording a worse bolt never lowers an order's best. | The number of streaks, if there are any. That each order can earn all three seals. |
+| Deep shades need repeated dips, and vats weaken | Each step of a dip brings the loose dye toward the vat's strength, by the share that its time sets and never past it, and the vat loses just what the cloth gains. No vat gets stronger, and a run makes no dye out of nothing. | How much a fresh vat holds, that a run takes nothing else out of it, and that the tail comes out paler. That the ground is no deeper than its dips' strengths add up to. |
+| Wet spans drip on those below, and streaks can be traced | A patch is stained only while it's at the station where a drip lands. The stain names that drip from then on, and is never lost. | That cloth drips at all, where the drops land, how often and with how much dye. The diaries, and what a trace says and shows. |
+| The blue has to be exact | A bolt's shade is its ground's average blue, and its fade is the widest gap between two patches, each to the nearest tenth. It sells just when that shade is within one point. It then has one seal each for meeting the order's fade, meeting its time, and having no stain of half a point or more. Recording a worse bolt never lowers an order's best, and drops only a bolt that's past the twelfth. | The number of streaks, if there are any. That each order can earn all three seals. |
 
 The proofs are about calls that return, so they don't rule out a panic. The tests of stations,
 lengths, shades, drips and diaries run on generated threadings in all seven rooms.
 
 Gestures, snags, saving, and all that the page draws and says are only tested. So is that a run uses
 the threading and the speed that the page shows. `slow/plant_mistakes.py` checks the page tests, by
-planting 28 display mistakes in a copy of the project, one at a time. The tests catch them all. They
-can't read words that are drawn on a canvas, so of a vat's caption they see only that it changes.
+planting 33 display mistakes in a copy of the project, one at a time. The tests catch them all, but
+were written to, so others may get through. They can't read words that are drawn on a canvas, so of
+a vat's caption they see only that it changes.
 
 ## Where the brief was silent
 
@@ -52,11 +67,13 @@ can't read words that are drawn on a canvas, so of a vat's caption they see only
 - Every run starts with fresh vats, and has no chance in it.
 - A bolt's shade is its average without the streaks. A stain of under half a point can be traced,
   but isn't counted as a streak.
+- Cloth drips for ten seconds after a dip, at every 45 cm from the vat, unless that's on a roller.
 - Rinse water doesn't drip. The trough can be dipped into early, and washes out loose dye then too.
 - Cloth streams with water between its final rinse and the bolt, so a drop that lands there washes
   off. It leaves no stain and no loose dye, and its plumb line isn't red.
 - The browser keeps each order's threading, its best sale and its last twelve bolts. If two tabs
-  rethread one order, the later threading is kept, and likewise the later speed.
+  rethread one order, the later threading is kept, and likewise the later speed. A saved threading
+  that no player could have made is left unthreaded.
 
 ## The code
 

@@ -63,7 +63,7 @@ pub fn Course.final_rinse(self) -> Size? {
   if @stations[last_wet].medium == :rinse { last_wet } else { none }
 }
 
-// The positions of the stretches that can change the cloth. Air can't, unless it follows a dip.
+// The positions of the stretches that can change the ground. Air can't, unless it follows a dip.
 pub fn Course.telling_stretches(self) -> List<Int> {
   List.filled_by(@stretches.size, index => Int(index)).filter(index => {
     @stretches[index].medium != :air or (index > 0 and @stretches[index - 1].medium is :vat(_))
