@@ -1,7 +1,7 @@
 #!/usr/bin/env python3
 """Plants one display mistake at a time in a copy of the project, and checks that a page test fails.
 
-It takes about ten minutes. Give it a word to try only the mistakes that have that in their names.
+It takes about 15 minutes. Give it a word to try only the mistakes that have that in their names.
 """
 import shutil
 import subprocess
