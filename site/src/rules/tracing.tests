@@ -16,6 +16,18 @@ test "every stain is traced to a span that hangs over the one that it fell on" {
   expect Set.of(sources) == Set.of([Source { from: 4, onto: 3 }, Source { from: 4, onto: 1 }])
 }
 
+test "40 cm of wet cloth over the next span streaks it, though that's less than the drips' spacing" {
+  house = Order.mazarine.house()
+  rollers = [
+    (125, 330), (170, 430), (335, 410), (355, 30), (425, 430), (460, 40), (845, 30), (835, 200),
+    (640, 190), (705, 100), (540, 120), (605, 435),
+  ]
+  var mill = Mill(house, path_through(house, rollers.map(((x, y)) => Point(x, y))), 35)
+  mill.run_to_end()
+  streaks = mill.patches.flat_map(patch => patch.stains.filter(is_streak))
+  expect streaks.any(stain => source_of(mill, stain.drip) == Source { from: 10, onto: 11 })
+}
+
 test "a patch's replay agrees with its diary, to a fifth of a point" {
   mill = streaky_bolt()
   patch = each(0, 10)

@@ -1,6 +1,7 @@
 import test_tabs { BrowserTab, css, wait }
 import ../player {
-  color_at, drag, dripping_mill, dye_at, has_roller_at, in_pixels, point, text_of, threaded_mill,
+  color_at, drag, dripping_mill, dye_at, has_roller_at, in_pixels, open_mill, point, press_at,
+  text_of, threaded_mill,
 }
 
 with test_tabs
@@ -108,4 +109,18 @@ test "a trace is timed at its bolt's speed, even after the speed has been change
   expect text_of(tab, "#journey b") == "Vat A 4.4 s | Air 21.0 s | Rinse 2.0 s"
   tab.click("Next streak")
   expect text_of(tab, "#journey b") == "Vat A 11.0 s | Air 52.5 s | Rinse 5.0 s"
+}
+
+test "33 cm of wet cloth over a span has a red plumb line, and streaks that trace back to it" {
+  tab = open_mill()
+  press_at(tab, [(250, 300), (390, 380), (350, 190)])
+  tab.click("Tie on")
+  tab.type("Winding speed", "25")
+  expect has_red_in_row(tab, 299)
+  dye_at(tab, 25)
+  tab.click("Next streak")
+  expect text_of(tab, "#trace .stain").starts_with(
+    "A drop fell from between roller 3 and the rinse, landed between rollers 2 and 3, and added"
+  )
+  expect tab.texts(css("#terms b"))[3] == "3:32 ✗"
 }
