@@ -1,6 +1,8 @@
 import ./geometry { Point, Rect }
+import ./mill { Mill }
 import ./orders { Order }
 import ./samples { one_dip, overhang, path_through, random_path, sample_house }
+import ./wrap { Bend, wrap }
 
 // The span that each drip falls from, and the one that it falls on.
 fn hits(house: House, speed: Speed) -> List<(Int, Int)> {
@@ -139,4 +141,96 @@ test "in any room, cloth drips every 45 cm for ten seconds after each dip" (
     may_trickle = axles.any(axle => (F64(axle.x) - station.at.x).abs() < 11.0)
     expect is_dripping == is_due or (is_due and may_trickle)
   }
+}
+
+// The taut cloth, a centimeter at a time. From here on, the model knows nothing of stations.
+fn centimeters_of(path: [Point]) -> List<Bend> {
+  bends = wrap(path)
+  var cloth = List<Bend>(), walked = 0.0
+  for index in 1..bends.size {
+    (from, to) = (bends[index - 1], bends[index].at)
+    length = from.at.distance_to(to)
+    while F64(cloth.size) < walked + length {
+      cloth.push(Bend { ..from, at: from.at.toward(to, (F64(cloth.size) - walked) / length) })
+    }
+
+    walked += length
+  }
+
+  cloth
+}
+
+// The centimeter that's straight under another, unless wood or a liquid comes first.
+fn centimeter_under(cloth: [Bend], stops: [Rect], above: Int) -> Int? {
+  spot = cloth[above].at
+  var under: Int? = none, depth = 452.0
+  for stop in stops {
+    if F64(stop.left) <= spot.x <= F64(stop.right) and F64(stop.top) >= spot.y {
+      depth = min(depth, F64(stop.top))
+    }
+  }
+
+  for index in 1..cloth.size {
+    (a, b) = (cloth[index - 1].at, cloth[index].at)
+    if (a.x < spot.x) != (b.x < spot.x) and (index - above).abs() > 1 and spot.y < b.y < depth {
+      under = index
+      depth = b.y
+    }
+  }
+
+  under
+}
+
+// For each centimeter, the span that its drops would stain, if it's wet and there is one. The mill
+// places things to a patch, so a drop has to land a patch clear of whatever would excuse it.
+fn spans_at_risk(house: House, path: [Point], cloth: [Bend], speed: Speed) -> List<Size?> {
+  stops = house.solids() + (house.vats.map(vat => vat.tub) + [house.trough]).map(liquid_in)
+  media = cloth.map(it => house.medium_at(it.at.rounded()))
+  rinsed = media.find_last_where(it => it == :rinse) else panic("the cloth isn't tied on")
+  List.filled_by(cloth.size, index => {
+    dipped = try media[..=index].find_last_where(it => it != :air)
+    is_wet = media[dipped] != :rinse and 0 < index - dipped <= 10 * speed
+    (at, span) = (cloth[index].at, cloth[index].span)
+    if not is_wet or at.distance_to(Spot.of(path[span])) < 10.001 { return none }
+
+    under = try centimeter_under(cloth, stops, index)
+    hit = cloth[under]
+    is_at_axle = hit.at.distance_to(Spot.of(path[hit.span])) < 11.2
+    runs_down = hit.span == span or (hit.span == span + 1 and is_at_axle)
+    is_wound = (hit.span == 0 and is_at_axle) or (under - index).abs() > 4000 - 25
+    washes_off = under > rinsed or media[under..=min(under + 12, rinsed)].has(:rinse)
+    if runs_down or is_wound or washes_off { none } else { some(hit.span) }
+  })
+}
+
+// Each unbroken 20 cm that's at risk has stained the bolt, whether it's over one span or several.
+fn check_overhangs(house: House, path: [Point], speed: Speed) {
+  var mill = Mill(house, path, speed)
+  mill.run_to_end()
+  stations = mill.course.stations
+  stains = mill.patches.flat_map(patch => patch.stains.filter(stain => stain.dye.blue > 0))
+  culprits = stains.map(stain => mill.drips[stain.drip])
+
+  cloth = centimeters_of(path)
+  risks = spans_at_risk(house, path, cloth, speed)
+  for runs in [risks.chunks_by(risk => risk), risks.chunks_by(risk => risk is none)] {
+    var end = 0
+    for run in runs {
+      end += run.size
+      if run[0] is none or run.size < 20 { continue }
+      expect culprits.any(drip => {
+        run.has(drip.onto.map(onto => stations[onto].span))
+          and cloth[end - run.size..end].any(it => it.at.distance_to(stations[drip.from].at) < 5.0)
+      })
+    }
+  }
+}
+
+test "in any room, every 20 cm of wet cloth that hangs over a span stains it" (
+  order: Order,
+  seed: u32,
+  speed: Speed,
+) {
+  set_time_limit(120s)
+  check_overhangs(order.house(), random_path(order, seed), speed)
 }
