@@ -14,9 +14,6 @@ one has been tried only in Chromium.
 
 ## Open questions
 
-1. **Should all wet cloth that hangs over a span stain it?** Cloth drips only at every 45 cm, so a
-   short overhang can fit between two drips and stay clean. The tests' faultless threadings for
-   Plunket, Mazarine and Perse all have one. Closer drips would need those orders solving again.
 2. **Should rollers and reels stop a drop?** It falls through them, and may stain the span beneath.
    The cloth that's wound on the feed reel and the bolt is never stained.
 3. **Should a drop that lands after the final rinse spoil the bolt?** It washes off, so that span is
@@ -67,7 +64,12 @@ a vat's caption they see only that it changes.
 - Every run starts with fresh vats, and has no chance in it.
 - A bolt's shade is its average without the streaks. A stain of under half a point can be traced,
   but isn't counted as a streak.
-- Cloth drips for ten seconds after a dip, at every 45 cm from the vat, unless that's on a roller.
+- Cloth is wet for ten seconds after a dip. Wherever an unbroken 20 cm or more of it, measured along
+  the cloth, hangs over cloth that its drops would stain, it drips on that, and a red plumb line shows
+  it before the run. An overhang of under 20 cm may stay clean, though most of those drip too.
+- The drips are at every 45 cm from the vat, and in the middle of any overhang that those miss.
+- Cloth on a roller doesn't drip, and wet that only runs down to its own roller stains nothing. Cloth
+  within 5 cm of a roller may count as on it.
 - Rinse water doesn't drip. The trough can be dipped into early, and washes out loose dye then too.
 - Cloth streams with water between its final rinse and the bolt, so a drop that lands there washes
   off. It leaves no stain and no loose dye, and its plumb line isn't red.

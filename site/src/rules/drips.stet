@@ -1,6 +1,7 @@
 // Where wet cloth drips, and what each drip lands on.
 import ./cloth { Speed, patch_length }
 import ./course { Course }
+import ./geometry { Rect, house_width }
 import ./house { House, floor_level, liquid_in }
 import ./wrap { Spot, roller_radius }
 
@@ -8,6 +9,7 @@ import ./wrap { Spot, roller_radius }
 pub const wet_seconds = 10
 
 const stations_between_drips = 9
+const strip_width = 10
 
 // `from` and `onto` are stations, and `onto` is none if the drops stain no cloth.
 pub data Drip { from: Size, onto: Size?, lands_at: Spot }
@@ -17,21 +19,53 @@ pub spec fn lands_before_rinse(drip: Drip, course: Course) -> Bool {
   if drip.onto is some(onto) and course.final_rinse() is some(rinse) { onto < rinse } else { true }
 }
 
+// Wet cloth drips at regular places, and also from every overhang that those miss.
 pub fn find_drips(house: House, course: Course, speed: Speed) -> List<Drip> {
   claim every drip in result { lands_before_rinse(drip, course) }
 
-  var drips = List<Drip>()
+  obstacles = Obstacles(house, course)
+  var drips = List<Drip>(), staining = List<Drip>()
   for index in 1..course.stretches.size {
     if course.stretches[index - 1].medium is not :vat(_) { continue }
     airing = course.stretches[index]
     dry_from = min(airing.start + wet_seconds * speed / patch_length, airing.end)
-    for from in airing.start + stations_between_drips..dry_from by stations_between_drips {
-      drip = let_fall(house, course, from)
-      if not is_on_roller(course, from) and not is_trickle(course, drip) { drips.push(drip) }
+    for from in airing.start..dry_from {
+      drip = let_fall(obstacles, course, from)
+      if is_on_roller(course, from) or is_trickle(course, drip) { continue }
+      is_regular = from > airing.start and (from - airing.start) % stations_between_drips == 0
+      if is_regular { drips.push(drip) }
+      if leaves_blue(course, drip) { staining.push(drip) }
     }
   }
 
+  for overhang in overhangs(course, staining) {
+    if not overhang.any(drip => drips.has(drip)) { drips.push(overhang[overhang.size / 2]) }
+  }
+
   drips
+}
+
+// An overhang is an unbroken run of one span's stations, which would all stain the same span.
+fn overhangs(course: Course, staining: [Drip]) -> List<List<Drip>> {
+  var found = List<List<Drip>>()
+  for index, drip in staining {
+    goes_on = index > 0
+      and staining[index - 1].from + 1 == drip.from
+      and spans_of(course, staining[index - 1]) == spans_of(course, drip)
+    if goes_on { found[found.size - 1].push(drip) } else { found.push([drip]) }
+  }
+
+  found
+}
+
+fn spans_of(course: Course, drip: Drip) -> (Size, Size)? {
+  (course.stations[drip.from].span, course.stations[try drip.onto].span)
+}
+
+// A drop that lands on the brink of the rinse gets no air, so it can't stand for its overhang.
+fn leaves_blue(course: Course, drip: Drip) -> Bool {
+  onto = drip.onto else return false
+  course.stations.get(onto + 1)?.medium != :rinse
 }
 
 fn is_on_roller(course: Course, index: Size) -> Bool {
@@ -46,14 +80,32 @@ fn is_trickle(course: Course, drip: Drip) -> Bool {
   spans_on == 0 or (spans_on == 1 and is_on_roller(course, onto))
 }
 
+// What a drop can land on. Drips are found again at every move of a drag, so the room is cut into
+// upright strips, each with the stations that the cloth passes through it to reach.
+data Obstacles { surfaces: List<Rect>, strips: List<List<Size>> }
+
+fn Obstacles.new(house: House, course: Course) -> Obstacles {
+  liquids = house.vats.map(vat => liquid_in(vat.tub)) + [liquid_in(house.trough)]
+  var strips = List.filled(house_width / strip_width + 1, List<Size>())
+  for index in 1..course.stations.size {
+    (before, here) = (strip_of(course.stations[index - 1].at), strip_of(course.stations[index].at))
+    for strip in min(before, here)..=max(before, here) { strips[strip].push(index) }
+  }
+
+  Obstacles { surfaces: house.solids() + liquids, strips }
+}
+
+fn strip_of(spot: Spot) -> Size { spot.rounded().x / strip_width }
+
 // A drop falls straight down, and stops at the first thing that it meets.
-fn let_fall(house: House, course: Course, from: Size) -> Drip {
+fn let_fall(obstacles: Obstacles, course: Course, from: Size) -> Drip {
   claim lands_before_rinse(result, course)
 
   source = course.stations[from]
   x = source.at.x
-  var drip = Drip { from, onto: none, lands_at: Spot { x, y: surface_below(house, source.at) } }
-  for index in 1..course.stations.size {
+  y = surface_below(obstacles.surfaces, source.at)
+  var drip = Drip { from, onto: none, lands_at: Spot { x, y } }
+  for index in obstacles.strips[strip_of(source.at)] {
     (before, here) = (course.stations[index - 1], course.stations[index])
     if from <= index <= from + 1 or (before.at.x < x) == (here.at.x < x) { continue }
     under = before.at.toward(here.at, (x - before.at.x) / (here.at.x - before.at.x))
@@ -70,10 +122,9 @@ fn let_fall(house: House, course: Course, from: Size) -> Drip {
   drip
 }
 
-fn surface_below(house: House, spot: Spot) -> F64 {
-  liquids = house.vats.map(vat => liquid_in(vat.tub)) + [liquid_in(house.trough)]
+fn surface_below(surfaces: [Rect], spot: Spot) -> F64 {
   var level = F64(floor_level)
-  for rect in house.solids() + liquids {
+  for rect in surfaces {
     is_under = F64(rect.left) <= spot.x <= F64(rect.right) and F64(rect.top) >= spot.y
     if is_under { level = min(level, F64(rect.top)) }
   }

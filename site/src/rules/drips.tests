@@ -13,8 +13,9 @@ fn hits(house: House, speed: Speed) -> List<(Int, Int)> {
 }
 
 test "wet cloth drips on the spans below it" {
-  // Span 3 leans out under the start of span 4, and span 1 runs under the rest.
-  expect hits(sample_house(), 35) == [(4, 3), (4, 1), (4, 1), (4, 1)]
+  // Span 3 leans out under the start of span 4, and span 1 runs under most of the rest. Span 2
+  // is between two regular drips, so it gets one of its own.
+  expect hits(sample_house(), 35) == [(4, 3), (4, 1), (4, 1), (4, 1), (4, 2)]
 }
 
 test "slow cloth stops dripping nearer to the vat" { expect hits(sample_house(), 15) == [(4, 3)] }
@@ -116,7 +117,19 @@ test "in any room, drops fall from wet cloth to the first thing below" (
   check_falls(order.house(), random_path(order, seed), speed)
 }
 
-test "in any room, cloth drips every 45 cm for ten seconds after each dip" (
+// Whether every station from one drip to the other would stain the same span.
+fn share_an_overhang(obstacles: Obstacles, course: Course, a: Drip, b: Drip) -> Bool {
+  for from in min(a.from, b.from)..=max(a.from, b.from) {
+    fall = let_fall(obstacles, course, from)
+    if spans_of(course, fall) != spans_of(course, a) or not leaves_blue(course, fall) {
+      return false
+    }
+  }
+
+  true
+}
+
+test "in any room, wet cloth drips every 45 cm, and otherwise just once from an overhang" (
   order: Order,
   seed: u32,
   speed: Speed,
@@ -124,6 +137,10 @@ test "in any room, cloth drips every 45 cm for ten seconds after each dip" (
   set_time_limit(120s)
   course = Course(order.house(), random_path(order, seed))
   drips = find_drips(order.house(), course, speed)
+  expect Set.of(drips.map(drip => drip.from)).size == drips.size
+  obstacles = Obstacles(order.house(), course)
+  lone_drips = drips.filter(a => drips.count(b => share_an_overhang(obstacles, course, a, b)) == 1)
+
   var since_dip: Int? = none
   for index, station in course.stations {
     if station.medium != :air {
@@ -139,7 +156,8 @@ test "in any room, cloth drips every 45 cm for ten seconds after each dip" (
     // On or over one of its own span's rollers, the wet may just run down the cloth.
     axles = course.path[station.span..=station.span + 1]
     may_trickle = axles.any(axle => (F64(axle.x) - station.at.x).abs() < 11.0)
-    expect is_dripping == is_due or (is_due and may_trickle)
+    is_lone = lone_drips.any(drip => drip.from == index)
+    expect is_dripping == is_due or (is_due and may_trickle) or is_lone
   }
 }
 
@@ -181,48 +199,68 @@ fn centimeter_under(cloth: [Bend], stops: [Rect], above: Int) -> Int? {
   under
 }
 
-// For each centimeter, the span that its drops would stain, if it's wet and there is one. The mill
-// places things to a patch, so a drop has to land a patch clear of whatever would excuse it.
-fn spans_at_risk(house: House, path: [Point], cloth: [Bend], speed: Speed) -> List<Size?> {
+// Whether cloth is on this axle's roller, or within 5 cm of leaving or meeting it.
+fn is_at(spot: Spot, axle: Point) -> Bool { spot.distance_to(Spot.of(axle)) < 11.2 }
+
+// A centimeter of cloth, and if it's wet, the span that it hangs over. A drop that lands at a
+// roller may be put down to the span on either side.
+data Hanging {
+  at: Spot,
+  span: Size,
+  over: Size? = none,
+  would_stain: Bool = false,
+  is_mid_span: Bool = false,
+}
+
+// The mill places things to a patch, so a drop has to land a patch clear of what would excuse it.
+fn hang_out(house: House, path: [Point], speed: Speed) -> List<Hanging> {
+  cloth = centimeters_of(path)
   stops = house.solids() + (house.vats.map(vat => vat.tub) + [house.trough]).map(liquid_in)
   media = cloth.map(it => house.medium_at(it.at.rounded()))
   rinsed = media.find_last_where(it => it == :rinse) else panic("the cloth isn't tied on")
   List.filled_by(cloth.size, index => {
-    dipped = try media[..=index].find_last_where(it => it != :air)
-    is_wet = media[dipped] != :rinse and 0 < index - dipped <= 10 * speed
     (at, span) = (cloth[index].at, cloth[index].span)
-    if not is_wet or at.distance_to(Spot.of(path[span])) < 10.001 { return none }
+    dipped = media[..=index].find_last_where(it => it != :air) else return Hanging { at, span }
+    is_wet = media[dipped] != :rinse and 0 < index - dipped <= 10 * speed
+    if not is_wet or at.distance_to(Spot.of(path[span])) < 10.001 { return Hanging { at, span } }
 
-    under = try centimeter_under(cloth, stops, index)
+    under = centimeter_under(cloth, stops, index) else return Hanging { at, span }
     hit = cloth[under]
-    is_at_axle = hit.at.distance_to(Spot.of(path[hit.span])) < 11.2
-    runs_down = hit.span == span or (hit.span == span + 1 and is_at_axle)
-    is_wound = (hit.span == 0 and is_at_axle) or (under - index).abs() > 4000 - 25
+    runs_down = hit.span == span or path[span..=span + 1].any(axle => is_at(hit.at, axle))
+    is_wound = is_at(hit.at, path[0]) or (under - index).abs() > 4000 - 25
     washes_off = under > rinsed or media[under..=min(under + 12, rinsed)].has(:rinse)
-    if runs_down or is_wound or washes_off { none } else { some(hit.span) }
+    Hanging {
+      at,
+      span,
+      over: hit.span,
+      would_stain: not (runs_down or is_wound or washes_off),
+      is_mid_span: not path.any(axle => is_at(hit.at, axle)),
+    }
   })
 }
 
-// Each unbroken 20 cm that's at risk has stained the bolt, whether it's over one span or several.
+fn has_20_cm(run: [Hanging], counts: fn(Hanging) -> Bool) -> Bool {
+  run.chunks_by(counts).any(part => counts(part[0]) and part.size >= 20)
+}
+
+// Each unbroken 20 cm that would stain the bolt has done so, whether it's over one span or several.
 fn check_overhangs(house: House, path: [Point], speed: Speed) {
   var mill = Mill(house, path, speed)
   mill.run_to_end()
-  stations = mill.course.stations
   stains = mill.patches.flat_map(patch => patch.stains.filter(stain => stain.dye.blue > 0))
-  culprits = stains.map(stain => mill.drips[stain.drip])
+  sources = stains.map(stain => mill.course.stations[mill.drips[stain.drip].from])
 
-  cloth = centimeters_of(path)
-  risks = spans_at_risk(house, path, cloth, speed)
-  for runs in [risks.chunks_by(risk => risk), risks.chunks_by(risk => risk is none)] {
-    var end = 0
-    for run in runs {
-      end += run.size
-      if run[0] is none or run.size < 20 { continue }
-      expect culprits.any(drip => {
-        run.has(drip.onto.map(onto => stations[onto].span))
-          and cloth[end - run.size..end].any(it => it.at.distance_to(stations[drip.from].at) < 5.0)
-      })
-    }
+  cloth = hang_out(house, path, speed)
+  over_one = cloth
+    .chunks_by(it => it.over)
+    .filter(run => has_20_cm(run, it => it.would_stain and it.is_mid_span))
+  over_any =
+    cloth.chunks_by(it => it.over is none).filter(run => has_20_cm(run, it => it.would_stain))
+  for run in over_one + over_any {
+    // Its drip may fall just past its edge, by less than the gap between two stations.
+    expect run.any(
+      it => sources.any(from => from.span == it.span and from.at.x.is_near(it.at.x, 7.5))
+    )
   }
 }
 

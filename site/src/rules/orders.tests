@@ -1,7 +1,7 @@
 import ./mill { Mill }
-import ./samples { solution }
+import ./samples { path_through, solution }
 import ./snags { find_snags }
-import ./verdict { inspect }
+import ./verdict { Findings, inspect }
 
 test "every order can earn all three seals, and comes off the mill rinsed" {
   order = Order.all[each(0..Order.all.size)]
@@ -15,4 +15,14 @@ test "every order can earn all three seals, and comes off the mill rinsed" {
   mill.run_to_end()
   expect order.terms().award(inspect(mill)) == 3
   expect mill.patches.all(patch => patch.all_dye().loose == 0)
+}
+
+test "a threading with no overhang loses no more dye than its regular drips take" {
+  (order, shade, fade, seconds) =
+    each((Order.plunket, 440, 26, 183), (Order.mazarine, 757, 56, 222), (Order.perse, 939, 78, 328))
+  (speed, rollers) = solution(order)
+  path = path_through(order.house(), rollers.map(((x, y)) => Point(x, y)))
+  var mill = Mill(order.house(), path, speed)
+  mill.run_to_end()
+  expect inspect(mill) == Findings { shade, fade, streaks: 0, seconds }
 }

@@ -44,10 +44,10 @@ pub fn solution(order: Order) -> (Speed, List<(Int, Int)>) {
     :milk => (29, [(200, 240), (300, 415), (450, 80)])
     :watchet => (29, [(200, 220), (260, 415), (350, 50), (440, 415), (540, 50), (610, 250)])
     :plunket => (
-      40,
+      38,
       [
-        (400, 400), (525, 430), (500, 150), (590, 345), (560, 205), (840, 430), (790, 30),
-        (215, 150),
+        (405, 405), (510, 430), (505, 150), (585, 340), (560, 205), (840, 430), (790, 30),
+        (215, 155),
       ],
     )
     :azure => (
@@ -65,17 +65,17 @@ pub fn solution(order: Order) -> (Speed, List<(Int, Int)>) {
       ],
     )
     :mazarine => (
-      35,
+      34,
       [
-        (125, 330), (170, 430), (335, 410), (355, 30), (425, 430), (460, 40), (845, 30), (835, 200),
-        (640, 190), (705, 100), (540, 120), (605, 435),
+        (140, 290), (155, 410), (350, 360), (280, 45), (455, 430), (495, 65), (850, 30), (835, 195),
+        (650, 200), (740, 135), (590, 120), (580, 430),
       ],
     )
     :perse => (
-      26,
+      25,
       [
-        (275, 320), (300, 360), (480, 400), (320, 85), (535, 425), (475, 115), (580, 60),
-        (625, 430), (625, 85), (820, 430), (750, 125), (585, 30), (325, 45), (155, 180),
+        (270, 320), (290, 350), (470, 410), (320, 85), (525, 430), (475, 105), (595, 85),
+        (635, 430), (635, 110), (795, 430), (755, 115), (595, 50), (320, 30), (155, 170),
       ],
     )
   }

@@ -13,7 +13,7 @@ fn streaky_bolt() -> Mill {
 test "every stain is traced to a span that hangs over the one that it fell on" {
   mill = streaky_bolt()
   sources = mill.patches.flat_map(patch => patch.stains.map(stain => source_of(mill, stain.drip)))
-  expect Set.of(sources) == Set.of([Source { from: 4, onto: 3 }, Source { from: 4, onto: 1 }])
+  expect Set.of(sources) == Set.of([1, 2, 3].map(onto => Source { from: 4, onto }))
 }
 
 test "40 cm of wet cloth over the next span streaks it, though that's less than the drips' spacing" {

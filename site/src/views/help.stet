@@ -38,8 +38,9 @@ view Lore() {
     </p>
     <p>
       <b>"Mind the drips. "</b>
-      "Cloth drips for {wet_seconds} seconds after a vat. A red plumb line will stain other cloth. "
-      "Between the rinse and the bolt, a drop just washes off."
+      "Cloth is wet for {wet_seconds} seconds after a vat. Wherever 20 cm of it hangs over other "
+      "cloth, it stains that, and even less may. A red plumb line warns of every stain. "
+      "Drops fall past rollers and reels, and between the rinse and the bolt they just wash off."
     </p>
     <p>
       <b>"Sell. "</b>
