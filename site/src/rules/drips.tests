@@ -99,13 +99,18 @@ fn check_falls(house: House, path: [Point], speed: Speed) {
 
     if drip.onto is some(onto) {
       expect course.stations[onto].at.distance_to(drip.lands_at) < 7.5
-    } else if heights.any(height => height < drip.lands_at.y + 0.001) {
+    } else if drip.lands_at.y != 452.0 and not tops.any(top => top == drip.lands_at.y) {
+      expect heights.any(height => height < drip.lands_at.y + 0.001)
       rinsed = course.stations[course.stretches[course.stretches.size - 1].start..]
       expect rinsed.any(station => station.at.distance_to(drip.lands_at) < 7.5)
-    } else {
-      expect drip.lands_at.y == 452.0 or tops.any(top => top == drip.lands_at.y)
     }
   }
+}
+
+test "cloth that lies just at a vat's surface doesn't catch the drops" {
+  house = Order.azure.house()
+  rollers = [Point(184, 240), Point(364, 314), Point(608, 314), Point(559, 178), Point(787, 293)]
+  check_falls(house, path_through(house, rollers), 33)
 }
 
 test "in any room, drops fall from wet cloth to the first thing below" (
