@@ -124,6 +124,20 @@ test "a drop stains the patch that's under it as it falls" {
   }
 }
 
+// In Perse's room, 27 cm of wet cloth hangs over a span that's 39 m further back.
+fn long_way_round() -> List<Point> {
+  [
+    (480, 215), (580, 165), (705, 400), (840, 410), (840, 28), (805, 365), (800, 28), (35, 30),
+    (765, 55), (775, 305), (640, 110), (745, 355), (590, 80), (45, 165),
+  ].map(((x, y)) => Point(x, y))
+}
+
+test "the head stains the tail, even if it hangs over that for less than a meter" {
+  mill = finished(Order.perse.house(), long_way_round(), 20)
+  expect mill.drips.any(drip => drip.onto is not none)
+  expect mill.patches.any(patch => patch.shade() > patch.ground.blue)
+}
+
 test "cloth that nothing drips on has no stains" {
   expect finished(sample_house(), one_dip(), 60).patches.all(patch => patch.stains.is_empty())
 }
