@@ -138,6 +138,18 @@ test "the head stains the tail, even if it hangs over that for less than a meter
   expect mill.patches.any(patch => patch.shade() > patch.ground.blue)
 }
 
+type Gap = Int where 0 < it < 800
+
+test "a drip stains any cloth that's ever under it, ahead or behind" (gap: Gap, is_ahead: Bool) {
+  set_time_limit(120s)
+  house = Order.perse.house()
+  var mill = Mill(house, path_through(house, long_way_round()), 20)
+  (from, onto) = if is_ahead { (100, 100 + gap) } else { (900, 900 - gap) }
+  mill.drips = [Drip { ..mill.drips[0], from, onto }]
+  mill.run_to_end()
+  expect mill.patches.any(patch => not patch.stains.is_empty())
+}
+
 test "cloth that nothing drips on has no stains" {
   expect finished(sample_house(), one_dip(), 60).patches.all(patch => patch.stains.is_empty())
 }
