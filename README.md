@@ -70,6 +70,8 @@ a vat's caption they see only that it changes.
 - The drips are at every 45 cm from the vat, and in the middle of any overhang that those miss.
 - Cloth on a roller doesn't drip, and wet that only runs down to its own roller stains nothing. Cloth
   within 5 cm of a roller may count as on it.
+- A span that's 40 m or more along the cloth from a drip is never under it while it drips, so it stays
+  clean, though the plumb line is red.
 - Rinse water doesn't drip. The trough can be dipped into early, and washes out loose dye then too.
 - Cloth streams with water between its final rinse and the bolt, so a drop that lands there washes
   off. It leaves no stain and no loose dye, and its plumb line isn't red.

@@ -33,7 +33,7 @@ pub fn paint_plumb_lines(pen: Pen, course: Course, drips: [Drip]) {
 pub fn paint_falling_drops(pen: Pen, mill: Mill, creep: F64) {
   for index, drip in mill.drips {
     passed = (mill.patch_at(drip.from) else continue) + 1
-    period = patches_per_drop(index)
+    period = patches_per_drop(mill.drips, index)
     age = F64(passed % period) + creep
     bead = mill.course.stations[drip.from].at.shifted(0, 8)
     falling_steps = max(bead.distance_to(drip.lands_at), 1.0).sqrt() * 1.3

@@ -1,5 +1,5 @@
 // Where wet cloth drips, and what each drip lands on.
-import ./cloth { Speed, patch_length }
+import ./cloth { Speed, patch_count, patch_length }
 import ./course { Course }
 import ./geometry { Rect, house_width }
 import ./house { House, floor_level, liquid_in }
@@ -13,6 +13,13 @@ const strip_width = 10
 
 // `from` and `onto` are stations, and `onto` is none if the drops stain no cloth.
 pub data Drip { from: Size, onto: Size?, lands_at: Spot }
+
+// How many patches pass under a drip while the cloth is still over it. If the two places are a
+// whole cloth apart, only the leader does.
+pub fn Drip.patches_beneath(self) -> Size {
+  onto = @onto else return 0
+  max(patch_count - (onto - @from).abs(), 0)
+}
 
 // Whatever this drip stains still has the final rinse ahead of it.
 pub spec fn lands_before_rinse(drip: Drip, course: Course) -> Bool {
@@ -62,10 +69,10 @@ fn spans_of(course: Course, drip: Drip) -> (Size, Size)? {
   (course.stations[drip.from].span, course.stations[try drip.onto].span)
 }
 
-// A drop that lands on the brink of the rinse gets no air, so it can't stand for its overhang.
+// A drip can't stand for its overhang if it only wets the leader, or lands on the brink of a rinse.
 fn leaves_blue(course: Course, drip: Drip) -> Bool {
   onto = drip.onto else return false
-  course.stations.get(onto + 1)?.medium != :rinse
+  drip.patches_beneath() > 0 and course.stations.get(onto + 1)?.medium != :rinse
 }
 
 fn is_on_roller(course: Course, index: Size) -> Bool {

@@ -131,7 +131,12 @@ fn patch_after(steps: Size, station: Int) -> Int? {
 }
 
 // How many patches go to make each of a drip's drops. They differ, so that drips don't keep time.
-pub fn patches_per_drop(drip: Size) -> Int { 37 + drip * 11 % 23 }
+pub fn patches_per_drop(drips: [Drip], index: Size) -> Int {
+  (usual, beneath) = (37 + index * 11 % 23, drips[index].patches_beneath())
+
+  // A drop has to fall while there's cloth to catch it, however briefly that is.
+  if 0 < beneath < usual { beneath } else { usual }
+}
 
 // What a stay does to the ground, in vats that are no stronger than these.
 spec fn is_dyed(before: Dye, after: Dye, stay: Stay, liquors: [Liquor]) -> Bool {
@@ -265,7 +270,7 @@ fn shed_drops(edit patches: List<Patch>, edit beads: List<Amount>, drips: [Drip]
 
     source = patch_after(steps, drip.from) else continue
     beads[index] += patches[source].ground.shed()
-    if (source + 1) % patches_per_drop(index) != 0 { continue }
+    if (source + 1) % patches_per_drop(drips, index) != 0 { continue }
 
     drop = replace(edit beads[index], 0)
     onto = drip.onto else continue

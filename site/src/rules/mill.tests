@@ -119,7 +119,7 @@ test "a drop stains the patch that's under it as it falls" {
   drip = mill.drips.find_last_where(drip => drip.onto is not none) else panic("nothing is hit")
   behind = mill.drips[drip].from - (mill.drips[drip].onto else 0)
   for index, patch in mill.patches {
-    was_under = index >= behind and (index - behind + 1) % patches_per_drop(drip) == 0
+    was_under = index >= behind and (index - behind + 1) % patches_per_drop(mill.drips, drip) == 0
     expect patch.stains.any(stain => stain.drip == drip) == was_under
   }
 }
