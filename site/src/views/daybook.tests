@@ -1,7 +1,11 @@
-import test_tabs { css }
-import ../player { drag, dye_at, has_roller_at, open_mill, press_at, text_of, threaded_mill }
+import test_tabs { BrowserTab, css }
+import ../player {
+  chalk_marks, drag, dye_at, has_roller_at, open_mill, press_at, text_of, threaded_mill,
+}
 
 with test_tabs
+
+fn bolts_listed(tab: BrowserTab) -> Text { text_of(tab, "#daybook tbody tr > :first-child") }
 
 test "the daybook lists each finished bolt, and can thread one again" {
   tab = threaded_mill()
@@ -20,6 +24,23 @@ test "the daybook lists each finished bolt, and can thread one again" {
   expect has_roller_at(tab, 450, 80) and tab.value("Winding speed") == "29"
   tab.click("Undo")
   expect has_roller_at(tab, 500, 150)
+}
+
+test "a faultless bolt can be threaded again after thirteen that were sent back" {
+  set_time_limit(5m)
+  tab = threaded_mill()
+  dye_at(tab, 29)
+  tab.type("Winding speed", "60")
+  for _ in 0..13 {
+    for button in ["Run the mill", "Skip to the bolt"] { tab.press_in(button, "enter") }
+  }
+
+  drag(tab, (450, 80), (500, 150))
+  tab.reload()
+  expect bolts_listed(tab) == "14 | 13 | 12 | 11 | 10 | 9 | 8 | 7 | 6 | 5 | 4 | 3 | 1"
+  tab.click("Thread again as for bolt 1")
+  expect chalk_marks.all(((x, y)) => has_roller_at(tab, x, y))
+    and tab.value("Winding speed") == "29"
 }
 
 test "each order keeps its own threading and speed, through a reload" {
