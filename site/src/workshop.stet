@@ -82,5 +82,5 @@ pub fn restore(earlier: Plan) {
 
 pub fn record(findings: Findings) {
   (current, used) = (@order, @plan)
-  @saved.change(it => it.open(current).record(used, findings, current.terms().award(findings)))
+  @saved.change(it => it.open(current).record(used, findings, current.terms()))
 }

@@ -5,7 +5,7 @@ import ./editor { can_hang_at }
 import ./geometry { Point }
 import ./orders { Order }
 import ./threading { Threading, never_crosses }
-import ./verdict { Findings }
+import ./verdict { Findings, Terms }
 
 const bolts_kept = 12
 
@@ -24,9 +24,19 @@ pub fn Ledger.open(edit self, order: Order) -> edit Account {
   @accounts.get_or_insert(order.name, Account {})
 }
 
-pub fn Account.record(edit self, plan: Plan, findings: Findings, seals: Int?) {
+pub fn Account.record(edit self, plan: Plan, findings: Findings, terms: Terms) {
   // A worse bolt never costs the player seals that they've earned.
-  claim (@best else -1) == max(old @best else -1, seals else -1)
+  claim (@best else -1) == max(old @best else -1, terms.award(findings) else -1)
+
+  // Nor their best threading: a sold bolt leaves only for one with more seals, or a later equal.
+  claim every place, sold in old @attempts {
+    if terms.award(sold.findings) is some(earned) and not @attempts.has(sold) {
+      any index, kept in @attempts {
+        terms.award(kept.findings) is some(rival)
+          and (rival > earned or (rival == earned and index <= place))
+      }
+    }
+  }
 
   // The bolt goes at the top of the daybook, and only one that's past the twelfth drops off.
   claim @attempts.size == min(old @attempts.size + 1, 12)
@@ -36,6 +46,7 @@ pub fn Account.record(edit self, plan: Plan, findings: Findings, seals: Int?) {
   number = (@attempts.first()?.number else 0) + 1
   @attempts.insert(0, Attempt { number, plan, findings })
   @attempts.truncate(bolts_kept)
+  seals = terms.award(findings)
   if (seals else -1) > (@best else -1) { @best = seals }
 }
 

@@ -1,8 +1,17 @@
+type SealCount = Int where 0 <= it <= 3
+
+const terms = Terms { shade: 200, fade: 2, seconds: 1 }
+
+// A bolt that earns so many seals, or is sent back.
+fn earning(seals: SealCount?) -> Findings {
+  earned = seals else return Findings { shade: 0, fade: 0, streaks: 0, seconds: 0 }
+  Findings { shade: 200, fade: 3 - earned, streaks: 3 - earned, seconds: 3 - earned }
+}
+
 test "an account keeps its latest twelve bolts, and its best sale for good" {
   var account = Account {}
-  findings = Findings { shade: 0, fade: 0, streaks: 0, seconds: 0 }
-  account.record(Plan {}, findings, 2)
-  for _ in 0..13 { account.record(Plan {}, findings, none) }
+  account.record(Plan {}, earning(2), terms)
+  for _ in 0..13 { account.record(Plan {}, earning(none), terms) }
   expect account.attempts.map(attempt => attempt.number)
     == [14, 13, 12, 11, 10, 9, 8, 7, 6, 5, 4, 3]
   expect account.best == 2
