@@ -12,17 +12,6 @@ one has been tried only in Chromium.
     stet prove          # proves the claims
     stet release        # writes the site to site/dist
 
-## Open questions
-
-2. **Should rollers and reels stop a drop?** It falls through them, and may stain the span beneath.
-   The cloth that's wound on the feed reel and the bolt is never stained.
-3. **Should a drop that lands after the final rinse spoil the bolt?** It washes off, so that span is
-   safe to drip on. Otherwise a bolt could be sold with loose dye on it.
-4. **Should an order's best threading be kept for good?** Its seals are, but the threading leaves
-   the daybook after twelve more bolts.
-5. **Should Undo reach further?** It doesn't bring back a speed, and it's emptied by a reload or a
-   change of order. Nor does it bring back a threading that another tab has replaced.
-
 ## How to play
 
 1. **Thread.** Press on the wall to hang each roller, and on the rinse to tie on. Drag a roller to
@@ -46,7 +35,8 @@ even, free of streaks and on time. "How to dye" on the page has the rates and th
 | Only aired dye survives the rinse | A finished bolt has no loose dye, in its ground or its stains. Cloth starts undyed, and a drop lands with no blue. After that only air changes the blue. At each step it turns the share of the loose dye that the step's time sets, and a breeze doubles that time. The rinse takes all the loose dye and none of the blue. | That cloth which is tied on ends with a rinse, and then only air. The proof rests on that, so it's also checked at the start of every run. |
 | Deep shades need repeated dips, and vats weaken | Each step of a dip brings the loose dye toward the vat's strength, by the share that its time sets and never past it, and the vat loses just what the cloth gains. No vat gets stronger, and a run makes no dye out of nothing. | How much a fresh vat holds, that a run takes nothing else out of it, and that the tail comes out paler. That the ground is no deeper than its dips' strengths add up to. |
 | Wet spans drip on those below, and streaks can be traced | A patch is stained only while it's at the station where a drip lands. The stain names that drip from then on, and is never lost. | That cloth drips at all, where the drops land, how often and with how much dye. The diaries, and what a trace says and shows. |
-| The blue has to be exact | A bolt's shade is its ground's average blue, and its fade is the widest gap between two patches, each to the nearest tenth. It sells just when that shade is within one point. It then has one seal each for meeting the order's fade, meeting its time, and having no stain of half a point or more. Recording a worse bolt never lowers an order's best, and drops only a bolt that's past the twelfth. | The number of streaks, if there are any. That each order can earn all three seals. |
+| The blue has to be exact | A bolt's shade is its ground's average blue, and its fade is the widest gap between two patches, each to the nearest tenth. It sells just when that shade is within one point. It then has one seal each for meeting the order's fade, meeting its time, and having no stain of half a point or more. | The number of streaks, if there are any. That each order can earn all three seals. |
+| The best threading is never lost | Recording a bolt never lowers an order's seals. The daybook keeps the latest twelve, and past those only the best, unchanged. A sold bolt leaves only if one with more seals stays, or a later one with as many. | The bolts' numbers, and that the right one is marked "Best". |
 
 The proofs are about calls that return, so they don't rule out a panic. The tests of stations,
 lengths, shades, drips and diaries run on generated threadings in all seven rooms.
@@ -75,7 +65,15 @@ a vat's caption they see only that it changes.
 - Rinse water doesn't drip. The trough can be dipped into early, and washes out loose dye then too.
 - Cloth streams with water between its final rinse and the bolt, so a drop that lands there washes
   off. It leaves no stain and no loose dye, and its plumb line isn't red.
-- The browser keeps each order's threading, its best sale and its last twelve bolts. If two tabs
+- Drops fall past rollers and reels, and cloth that's wound on a reel is never stained.
+- An order's daybook has its latest twelve bolts, and its best one however old. The best is the sold
+  bolt with the most seals, and the latest of equals. It's marked "Best", and when another takes its
+  place, it leaves unless it's among the latest twelve.
+- Recorded figures and seals never change, even if that threading would streak today. An older save
+  may have lost the bolt that earned its seals, and then the best that it still has is marked.
+- Undo covers the threading, but not the speed or another tab's changes. A reload or a change of order
+  empties it.
+- The browser keeps each order's threading, its speed, its seals and its daybook. If two tabs
   rethread one order, the later threading is kept, and likewise the later speed. A saved threading
   that no player could have made is left unthreaded.
 

@@ -60,7 +60,7 @@ test "each order has its own swatch, and its bolt is judged by its own terms" {
     expect text_of(tab, "#terms li").starts_with("Shade {shade}.0, within 1.0")
     expect text_of(tab, "#report h2") == "Sold, and faultless"
       and tab.count(css("#terms .met")) == 4
-    expect tab.count(css("#daybook .earned")) == 3
+    expect tab.count(css("#daybook .earned")) == 3 and text_of(tab, "#daybook .badge") == "Best"
     expect tab.count(css("[role=tab] .earned")) == 3 * (index + 1)
   }
 }

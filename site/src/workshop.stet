@@ -5,7 +5,7 @@ import ./rules/cloth { Speed }
 import ./rules/course { Course }
 import ./rules/drips { find_drips }
 import ./rules/editor { Editor }
-import ./rules/ledger { Ledger, Plan }
+import ./rules/ledger { Ledger, Plan, find_best }
 import ./rules/orders { Order }
 import ./rules/snags { find_snags }
 import ./rules/verdict { Findings }
@@ -24,6 +24,7 @@ pub live snags = find_snags(@house, @path)
 pub live course = Course(@house, @path)
 pub live drips = find_drips(@house, @course, @speed)
 pub live attempts = @saved.value.account(@order).attempts
+pub live best_number = find_best(@attempts, @order.terms()).map(place => @attempts[place].number)
 
 live plan = Plan {
   rollers: @editor.threading.rollers,

@@ -13,7 +13,8 @@ pub data Plan is Json { rollers: List<Point> = [], is_tied: Bool = false, speed:
 
 pub data Attempt is Json { number: Int, plan: Plan, findings: Findings }
 
-// The newest attempt is first. `best` is the most seals that a sold bolt has had.
+// The newest attempt is first. `best` is the most seals that a sold bolt has had, and in an older
+// save, that bolt may no longer be among the attempts.
 pub data Account is Json { draft: Plan = Plan {}, attempts: List<Attempt> = [], best: Int? = none }
 
 pub data Ledger is Json { accounts: Map<Text, Account> = Map() }
@@ -22,6 +23,26 @@ pub fn Ledger.account(self, order: Order) -> Account { @accounts.get(order.name)
 
 pub fn Ledger.open(edit self, order: Order) -> edit Account {
   @accounts.get_or_insert(order.name, Account {})
+}
+
+// The best bolt is the sold one with the most seals, and the latest of equals.
+spec fn is_best(attempts: [Attempt], place: Int, terms: Terms) -> Bool {
+  terms.award(attempts[place].findings) is some(earned) and every index, other in attempts {
+    if terms.award(other.findings) is some(rival) {
+      rival < earned or (rival == earned and index >= place)
+    }
+  }
+}
+
+// Where the best bolt is among these, which are newest first, or none if nothing has sold.
+pub fn find_best(attempts: [Attempt], terms: Terms) -> Int? {
+  claim (result is none) == every attempt in attempts { terms.award(attempt.findings) is none }
+  claim if result is some(place) {
+    0 <= place < attempts.size and is_best(attempts, place, terms)
+  }
+
+  place = try attempts.find_max_by(attempt => terms.award(attempt.findings) else -1)
+  if terms.award(attempts[place].findings) is none { none } else { place }
 }
 
 pub fn Account.record(edit self, plan: Plan, findings: Findings, terms: Terms) {
@@ -38,14 +59,24 @@ pub fn Account.record(edit self, plan: Plan, findings: Findings, terms: Terms) {
     }
   }
 
-  // The bolt goes at the top of the daybook, and only one that's past the twelfth drops off.
-  claim @attempts.size == min(old @attempts.size + 1, 12)
+  // The bolt goes at the top of the daybook. Past the twelfth, just the best one stays.
+  spec latest = min(old @attempts.size + 1, 12)
+  claim latest <= @attempts.size <= min(old @attempts.size + 1, 13)
   claim @attempts[0].plan == plan and @attempts[0].findings == findings
-  claim @attempts[1..] == (old @attempts)[..@attempts.size - 1] and @draft == old @draft
+  claim @attempts[1..latest] == (old @attempts)[..latest - 1] and @draft == old @draft
+  claim if @attempts.size == 13 {
+    is_best(@attempts, 12, terms) and (old @attempts)[11..].has(@attempts[12])
+  }
 
   number = (@attempts.first()?.number else 0) + 1
   @attempts.insert(0, Attempt { number, plan, findings })
-  @attempts.truncate(bolts_kept)
+  if find_best(@attempts, terms) is some(place) and place >= bolts_kept {
+    @attempts.swap(bolts_kept, place)
+    @attempts.truncate(bolts_kept + 1)
+  } else {
+    @attempts.truncate(bolts_kept)
+  }
+
   seals = terms.award(findings)
   if (seals else -1) > (@best else -1) { @best = seals }
 }

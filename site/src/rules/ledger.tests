@@ -13,8 +13,30 @@ test "an account keeps its latest twelve bolts, and its best sale for good" {
   account.record(Plan {}, earning(2), terms)
   for _ in 0..13 { account.record(Plan {}, earning(none), terms) }
   expect account.attempts.map(attempt => attempt.number)
-    == [14, 13, 12, 11, 10, 9, 8, 7, 6, 5, 4, 3]
+    == [14, 13, 12, 11, 10, 9, 8, 7, 6, 5, 4, 3, 1]
   expect account.best == 2
+}
+
+type Repeats = Int where 1 <= it <= 14
+
+test "the daybook is the latest twelve and the best, of all the bolts that were ever dyed" (
+  runs: List<(SealCount?, Repeats)>,
+) {
+  var account = Account {}, dyed = List<Attempt>(), best: (Int, Int)? = none
+  for seals in runs.flat_map(((earned, repeats)) => List.filled(repeats, earned)) {
+    number = dyed.size + 1
+    dyed.insert(0, Attempt {
+      number,
+      plan: Plan { speed: 10 + number % 50 },
+      findings: earning(seals),
+    })
+
+    if seals is some(earned) and earned >= (best?.1 else 0) { best = (number, earned) }
+
+    account.record(dyed[0].plan, dyed[0].findings, terms)
+    expect account.attempts == dyed.filter(it => it.number > number - 12 or best?.0 == it.number)
+    expect find_best(account.attempts, terms).map(it => account.attempts[it].number) == best?.0
+  }
 }
 
 test "a saved plan that crosses itself, or has too many rollers, isn't threaded" {

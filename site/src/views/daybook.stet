@@ -1,4 +1,4 @@
-// The latest bolts that were dyed for this order, any of which can be threaded again.
+// This order's latest bolts and its best one, any of which can be threaded again.
 import fields
 import extra/data_table { column }
 import ../paint/color { color_of_shade }
@@ -46,7 +46,12 @@ view Cell(attempt: Attempt, field: Str) {
   found = attempt.findings
 
   match field {
-    "number" => "{attempt.number}"
+    "number" => {
+      <span>
+        "{attempt.number}"
+        if workshop.best_number == attempt.number { " " <span class="badge warning">"Best"</span> }
+      </span>
+    }
     "speed" => "{attempt.plan.speed} cm/s"
     "shade" => <span><Swatch color={color_of_shade(found.shade)}/>" {show(found.shade)}"</span>
     "fade" => "{show(found.fade)}"

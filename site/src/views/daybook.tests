@@ -15,7 +15,7 @@ test "the daybook lists each finished bolt, and can thread one again" {
   tab.click("Stop")
   expect tab.texts(css("#daybook tbody tr")) == [
     "2 10 cm/s 24.8 1.6 0 9:01 Sent back Thread again",
-    "1 29 cm/s 19.9 1.1 0 3:07 Sold Thread again",
+    "1 Best 29 cm/s 19.9 1.1 0 3:07 Sold Thread again",
   ]
   expect tab.count(css("[role=tab] .earned")) == 3
 
@@ -36,11 +36,46 @@ test "a faultless bolt can be threaded again after thirteen that were sent back"
   }
 
   drag(tab, (450, 80), (500, 150))
+  listed = "14 | 13 | 12 | 11 | 10 | 9 | 8 | 7 | 6 | 5 | 4 | 3 | 1 Best"
+  expect bolts_listed(tab) == listed
   tab.reload()
-  expect bolts_listed(tab) == "14 | 13 | 12 | 11 | 10 | 9 | 8 | 7 | 6 | 5 | 4 | 3 | 1"
+  expect bolts_listed(tab) == listed
   tab.click("Thread again as for bolt 1")
   expect chalk_marks.all(((x, y)) => has_roller_at(tab, x, y))
     and tab.value("Winding speed") == "29"
+
+  // It leaves once another is as good.
+  dye_at(tab, 28)
+  expect bolts_listed(tab) == "15 Best | 14 | 13 | 12 | 11 | 10 | 9 | 8 | 7 | 6 | 5 | 4"
+}
+
+test "no bolt is the best until one has sold" {
+  tab = threaded_mill()
+  dye_at(tab, 60)
+  expect bolts_listed(tab) == "1"
+}
+
+test "an older save keeps its three seals, and its best bolt is the best that it still has" {
+  plan =
+    `{"rollers":[{"x":200,"y":240},{"x":300,"y":415},{"x":450,"y":80}],"is_tied":true,"speed":25}`
+  sold = `{"shade":209,"fade":12,"streaks":0,"seconds":217}`
+  pale = `{"shade":115,"fade":5,"streaks":0,"seconds":91}`
+  bolts = List.filled_by(12, index => {
+    "\{\"number\":{20 - index},\"plan\":{plan},\"findings\":{if index == 11 { sold } else { pale }}}"
+  })
+
+  save =
+    `{"accounts":{"milk":{"draft":` + plan + `,"attempts":[` + bolts.join(",") + `],"best":3}}}`
+
+  tab = open_mill()
+  tab.store(:local, "woad-mill", save)
+  tab.reload()
+  expect text_of(tab, "#daybook tbody tr:last-child")
+    == "9 Best 25 cm/s 20.9 1.2 0 3:37 Sold Thread again"
+  expect tab.count(css("#daybook .earned")) == 2 and tab.count(css("[role=tab] .earned")) == 3
+  dye_at(tab, 60)
+  expect bolts_listed(tab) == "21 | 20 | 19 | 18 | 17 | 16 | 15 | 14 | 13 | 12 | 11 | 10 | 9 Best"
+  expect tab.count(css("[role=tab] .earned")) == 3
 }
 
 test "each order keeps its own threading and speed, through a reload" {

@@ -45,7 +45,8 @@ view Lore() {
     <p>
       <b>"Sell. "</b>
       "Match the swatch with the bolt’s average shade. It then earns a seal each for being even, "
-      "clean and on time."
+      "clean and on time. The daybook keeps an order’s latest twelve bolts, and its best however old: "
+      "the sold bolt with the most seals, and the latest of equals."
     </p>
   </section>
 }

@@ -62,7 +62,7 @@ test "a streaky bolt of the right shade sells for two seals, and the daybook agr
   expect text_of(tab, "#terms b:not(.met)") == "{streaks} ✗"
   expect text_of(tab, "#report h2") == "Sold: a true match"
   expect text_of(tab, "#daybook tbody tr")
-    == "1 35 cm/s {shade} {fade} {streaks} {time} Sold Thread again"
+    == "1 Best 35 cm/s {shade} {fade} {streaks} {time} Sold Thread again"
   for place in ["#report", "#daybook", "[role=tab]"] {
     expect tab.count(css("{place} .earned")) == 2
   }
