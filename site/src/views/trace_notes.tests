@@ -124,3 +124,22 @@ test "33 cm of wet cloth over a span has a red plumb line, and streaks that trac
   )
   expect tab.texts(css("#terms b"))[3] == "3:32 ✗"
 }
+
+// The figure that follows each use of a phrase, in tenths.
+fn figures_after(phrase: Str, text: Str) -> List<Int> {
+  text.split_text(phrase).list()[1..].map(rest => {
+    (whole, some(fraction)) = rest.cut('.') else panic("there's no point")
+    "{whole}{fraction[..1]}".to_int() else panic("there's no figure")
+  })
+}
+
+test "every streak's shade and what its drops added sum to the strip's last blue" {
+  set_time_limit(120s)
+  tab = streaky_bolt()
+  for _ in 0..41 {
+    tab.click("Next streak")
+    story = text_of(tab, "#trace")
+    figures = figures_after("shade is ", story) + figures_after("added ", story)
+    expect figures_after("blue ", text_of(tab, "#journey .rinse")) == [figures.sum()]
+  }
+}
