@@ -2,7 +2,7 @@
 import ./cloth { Patch, Stain, step_time }
 import ./dye { Dye, Liquor }
 import ./mill { Mill }
-import ./verdict { is_streak }
+import ./verdict { Tenths, is_streak, to_tenths }
 
 const stain_reach = 8
 
@@ -13,6 +13,16 @@ pub fn source_of(mill: Mill, drip: Size) -> Source {
   onto = mill.drips[drip].onto else panic("a drip that misses the cloth can't have stained it")
   stations = mill.course.stations
   Source { from: stations[mill.drips[drip].from].span, onto: stations[onto].span }
+}
+
+// What each of a patch's stains is said to have added to its shade.
+pub fn blue_added(patch: Patch) -> List<Tenths> {
+  // As they're shown, the ground and the stains sum to the whole, and none is out by a tenth.
+  claim to_tenths(patch.ground.blue) + result.sum() == to_tenths(patch.shade())
+  claim result.size == patch.stains.size
+  claim every index, stain in patch.stains { (result[index] * 1000 - stain.dye.blue).abs() < 1000 }
+
+  patch.stains.map(stain => to_tenths(stain.dye.blue))
 }
 
 pub fn streaked_patches(mill: Mill) -> List<Int> {

@@ -3,7 +3,7 @@ import ../inspection
 import ../rules/cloth { patch_length }
 import ../rules/house { fixed_points }
 import ../rules/mill { Mill }
-import ../rules/tracing { source_of }
+import ../rules/tracing { blue_added, source_of }
 import ../rules/verdict { show, to_tenths }
 import ../words
 
@@ -30,17 +30,18 @@ pub view TraceNotes(bolt: Mill) {
 view PatchStory(bolt: Mill, index: Int) {
   shade = to_tenths(bolt.patches[index].ground.blue)
   paler = to_tenths(bolt.patches[0].ground.blue - bolt.patches[index].ground.blue)
+  added = blue_added(bolt.patches[index])
   rollers = bolt.course.path.size - fixed_points
 
   <p>
     <b>"At {words.meters(index * patch_length)}, the shade is {show(shade)}."</b>
     if paler > 0 { " Weaker liquor left it {show(paler)} paler than the head." }
   </p>
-  for stain in bolt.patches[index].stains key stain.drip {
+  for place, stain in bolt.patches[index].stains key stain.drip {
     source = source_of(bolt, stain.drip)
     <p class="stain">
       "A drop fell from {words.span_name(source.from, rollers)}, "
-      "landed {words.span_name(source.onto, rollers)}, and added {show(to_tenths(stain.dye.blue))}."
+      "landed {words.span_name(source.onto, rollers)}, and added {show(added[place])}."
     </p>
   }
 }
