@@ -87,7 +87,7 @@ MISTAKES = {
         ("a trace lights a drip that hit nothing", "paint/retraced.stet",
          "bolt.drips[stain.drip]", "bolt.drips[min(stain.drip, 0)]"),
         ("a drop is said to add twice what it did", "views/trace_notes.stet",
-         "to_tenths(stain.dye.blue)", "to_tenths(stain.dye.blue * 2)"),
+         "show(added[place])", "show(added[place] * 2)"),
         ("a traced shade includes its stains", "views/trace_notes.stet",
          "to_tenths(bolt.patches[index].ground.blue)", "to_tenths(bolt.patches[index].shade())"),
         ("a trace is timed at the slider's speed", "views/journey.stet",

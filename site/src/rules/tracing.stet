@@ -22,7 +22,16 @@ pub fn blue_added(patch: Patch) -> List<Tenths> {
   claim result.size == patch.stains.size
   claim every index, stain in patch.stains { (result[index] * 1000 - stain.dye.blue).abs() < 1000 }
 
-  patch.stains.map(stain => to_tenths(stain.dye.blue))
+  var added = List<Tenths>(), blue = Int(patch.ground.blue)
+  for done, stain in patch.stains {
+    invariant blue == patch.ground.blue + patch.stains[..done].sum(it => it.dye.blue)
+    invariant to_tenths(patch.ground.blue) + added.sum() == to_tenths(blue)
+
+    added.push(to_tenths(blue + stain.dye.blue) - to_tenths(blue))
+    blue += stain.dye.blue
+  }
+
+  added
 }
 
 pub fn streaked_patches(mill: Mill) -> List<Int> {

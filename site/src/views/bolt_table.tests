@@ -56,7 +56,10 @@ fn step_along(tab: BrowserTab, patches: Int) {
 test "a faint stain beside a streak can be traced" {
   tab = faintly_stained_bolt()
   point_at_patch(tab, 27)
-  expect text_of(tab, "#trace .stain").ends_with("added 0.1.")
+  expect text_of(tab, "#trace").starts_with("At 1.35 m")
+
+  // It's too faint to take the shade on to the next tenth.
+  expect text_of(tab, "#trace .stain").ends_with("added 0.0.")
 }
 
 test "every stain on a bolt can be traced, both by pointing and by keys alone" {

@@ -86,13 +86,13 @@ test "the streaks are counted, and a traced one lights up its own drip" {
 
 // A drop is 1/120 of the loose dye of 48 patches. They left the vat with 25 points, and 4.7 s of
 // air has left them 15.5, so it holds 6.2. The next drip's 59 patches have 12.3 left, which makes
-// 6.1.
+// 6.1. The first is shown as 6.3, since it takes the shade from 24.3 to 30.6.
 test "a trace gives the ground's shade, and what each drop added to it" {
   tab = streaky_bolt()
   tab.click("Next streak")
   expect tab.texts(css("#trace p")) == [
     "At 5.70 m, the shade is 24.3. Weaker liquor left it 0.2 paler than the head.",
-    "A drop fell from between rollers 3 and 4, landed between rollers 2 and 3, and added 6.2.",
+    "A drop fell from between rollers 3 and 4, landed between rollers 2 and 3, and added 6.3.",
   ]
   tab.click("Next streak")
   expect text_of(tab, "#trace .stain")
