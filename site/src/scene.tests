@@ -1,7 +1,8 @@
 // What the picture of the dye house shows, read back a pixel at a time.
 import test_tabs { BrowserTab, TestColor, css, wait }
 import ./player {
-  color_at, drag, dripping_mill, dye_at, in_pixels, open_mill, point, press_at, threaded_mill,
+  chalk_marks, color_at, drag, dripping_mill, dye_at, in_pixels, open_mill, point, press_at,
+  threaded_mill,
 }
 
 with test_tabs
@@ -126,4 +127,30 @@ test "the cloth leaves the feed reel, and builds up on the bolt" {
   wait(15s)
   expect reels.map(((from, to)) => colors_along(tab, from, to).all(it => it.a == 255))
     == [false, true]
+}
+
+fn on_a_phone() -> BrowserTab {
+  tab = open_mill()
+  tab.resize(390, 800, pixel_ratio: 3.0)
+  tab
+}
+
+// Whether a dark figure here is 6 pixels tall, as those of 9 pixel type are.
+fn has_legible_figure(tab: BrowserTab, x: Int, y: Int) -> Bool {
+  scale = in_pixels(tab, 1)
+  inked = List.filled_by(25, row => {
+    [0, -2, 2, -4, 4, -6, 6].any(column => {
+      across = F64(x) * scale + F64(column) / 3.0
+      color = tab.color_at(css("#mill"), across, F64(y) * scale + F64(row - 12) / 3.0)
+      color.a > 200 and color.r < 140
+    })
+  })
+
+  inked.chunks_by(it => it).any(rows => rows[0] and rows.size >= 3 * 6)
+}
+
+test "on a phone, the chalk marks' numbers can be read" {
+  tab = on_a_phone()
+  wait(200ms)
+  for (x, y) in chalk_marks { expect has_legible_figure(tab, x, y) }
 }
