@@ -154,3 +154,18 @@ test "on a phone, the chalk marks' numbers can be read" {
   wait(200ms)
   for (x, y) in chalk_marks { expect has_legible_figure(tab, x, y) }
 }
+
+test "on a phone, the rollers' numbers can be read before, during and after a run" {
+  set_time_limit(120s)
+  tab = on_a_phone()
+  point(tab, 600, 100)
+  wait(200ms)
+  expect has_legible_figure(tab, 600, 100)
+
+  press_at(tab, chalk_marks)
+  for target in ["Tie on", "Run the mill", "Skip to the bolt", "Place on the bolt"] {
+    tab.click(target)
+    wait(600ms)
+    for (x, y) in chalk_marks { expect has_legible_figure(tab, x, y) }
+  }
+}
