@@ -72,6 +72,7 @@ a vat's caption they see only that it changes.
   place, it leaves unless it's among the latest twelve.
 - Recorded figures and seals never change, even if that threading would streak today. An older save
   may have lost the bolt that earned its seals, and then the best that it still has is marked.
+- The numbers on rollers and chalk marks are never under 9 pixels, however small the picture is.
 - Undo covers the threading, but not the speed or another tab's changes. A reload or a change of order
   empties it.
 - The browser keeps each order's threading, its speed, its seals and its daybook. If two tabs

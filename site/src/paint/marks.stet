@@ -6,7 +6,7 @@ import ../rules/house { floor_level, stave_thickness }
 import ../rules/snags { Snag }
 import ../rules/threading { Change, Crossing, Threading }
 import ../rules/wrap { Spot, wrap }
-import ./pen { Pen, block, dashed_line, disc, label, line, ring, tag }
+import ./pen { Pen, block, dashed_line, disc, line, numeral, ring, tag }
 import ./ribbon { cloth_width, line_of, paint_plain_cloth }
 
 pub const warning = "#d2321e"
@@ -80,7 +80,7 @@ fn paint_next_span(pen: Pen, take threading: Threading, change: Change, to: Poin
 fn paint_ghost_roller(pen: Pen, at: Point, text: Str) {
   disc(pen, Spot.of(at), 10.0, "#fffaf0d0")
   ring(pen, Spot.of(at), 10.0, 1.2, ink)
-  label(pen, text, Spot.of(at), 11.0, ink)
+  numeral(pen, text, Spot.of(at), 11.0, ink, "#fffaf0")
 }
 
 // Chalk marks on the wall of the first room, for a new player to follow.

@@ -1,10 +1,13 @@
 // Small shapes that the pictures are made of.
 import browser
 import math { tau }
-import ../rules/geometry { Rect }
+import ../rules/geometry { Rect, house_width }
 import ../rules/wrap { Spot }
 
 pub type Pen = CanvasRenderingContext2D
+
+// This is in the screen's pixels, and is a little over 9 so that rounding can't take it under.
+const smallest_numeral = 9.1
 
 // Gives the canvas one pixel for each of the screen's. Returns true if that changed its size.
 pub fn fit(canvas: HTMLCanvasElement) -> Bool {
@@ -70,12 +73,14 @@ pub fn polygon(pen: Pen, spots: [Spot], color: Str) {
   pen.fill()
 }
 
-fn font(size: F64) -> Text { "600 {size}px system-ui, sans-serif" }
-
-pub fn label(pen: Pen, text: Str, at: Spot, size: F64, color: Str) {
-  pen.font = font(size)
+fn set_type(pen: Pen, size: F64) {
+  pen.font = "600 {size}px system-ui, sans-serif"
   pen.text_align = :center
   pen.text_baseline = :middle
+}
+
+pub fn label(pen: Pen, text: Str, at: Spot, size: F64, color: Str) {
+  set_type(pen, size)
   pen.fill_style = color
   pen.fill_text(text, at.x, at.y)
 }
@@ -83,10 +88,24 @@ pub fn label(pen: Pen, text: Str, at: Spot, size: F64, color: Str) {
 // Captions grow as the picture shrinks, so that they can still be read on a phone.
 pub fn caption_size(pen: Pen) -> F64 { (8500.0 / F64(pen.canvas.client_width)).clamp(11.0, 19.0) }
 
+// The number on a roller or a chalk mark. In a small picture it outgrows what it's written on, so
+// it brings a rim of that color with it.
+pub fn numeral(pen: Pen, text: Str, at: Spot, usual_size: F64, color: Str, ground: Str) {
+  size = max(usual_size, smallest_numeral * F64(house_width) / F64(pen.canvas.client_width))
+  set_type(pen, size)
+  if size > usual_size {
+    pen.stroke_style = ground
+    pen.line_width = (size - usual_size) / 2.0
+    pen.stroke_text(text, at.x, at.y)
+  }
+
+  label(pen, text, at, size, color)
+}
+
 // Words on a rounded plate.
 pub fn tag(pen: Pen, text: Str, at: Spot, color: Str, background: Str) {
   size = caption_size(pen)
-  pen.font = font(size)
+  set_type(pen, size)
   width = pen.measure_text(text).width + 14.0
   pen.fill_style = background
   pen.begin_path()

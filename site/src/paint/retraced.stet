@@ -18,8 +18,10 @@ pub fn paint_retraced(pen: Pen, bolt: Mill, patch: Int) {
 
   paint_reel(pen, path[0], 0.0, undyed)
   paint_reel(pen, path[path.size - 1], 1.0, color_of(bolt.patches[patch].ground))
-  paint_rollers(pen, path)
   for stain in bolt.patches[patch].stains { paint_culprit(pen, bolt, bolt.drips[stain.drip]) }
+
+  // A trace names rollers by their numbers, so its tags mustn't hide those.
+  paint_rollers(pen, path)
 }
 
 fn paint_culprit(pen: Pen, bolt: Mill, drip: Drip) {

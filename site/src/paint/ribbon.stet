@@ -6,12 +6,13 @@ import ../rules/geometry { Point }
 import ../rules/house { fixed_points }
 import ../rules/wrap { Spot, roller_radius, signed_radius, wrap }
 import ./color { Color, color_of }
-import ./pen { Pen, disc, label, line, ring }
+import ./pen { Pen, disc, line, numeral, ring }
 
 pub const cloth_width = 7.0
 pub const undyed = color_of(Dye {})
 
 const outline = "#2b1d12"
+const brass = "#e0a655"
 
 pub fn line_of(path: [Point]) -> List<Spot> { wrap(path).map(bend => bend.at) }
 
@@ -28,14 +29,14 @@ pub fn paint_rollers(pen: Pen, points: [Point], wound: F64 = 0.0) {
     at = Spot.of(points[index])
     is_movable = index <= points.size - fixed_points
     disc(pen, at, 8.6, outline)
-    disc(pen, at, 7.6, if is_movable { "#e0a655" } else { "#7d8088" })
+    disc(pen, at, 7.6, if is_movable { brass } else { "#7d8088" })
     for spoke in 0..3 {
       angle = wound / signed_radius(points, index) / 3.0 + F64(spoke) * tau / 3.0
       disc(pen, at.shifted(6.6 * angle.cos(), 6.6 * angle.sin()), 1.1, outline)
     }
 
     if is_movable {
-      label(pen, "{index}", at.shifted(0, 0.5), 9.0, outline)
+      numeral(pen, "{index}", at.shifted(0, 0.5), 9.0, outline, brass)
     } else {
       disc(pen, at, 2.0, outline)
     }
