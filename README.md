@@ -34,7 +34,7 @@ even, free of streaks and on time. "How to dye" on the page has the rates and th
 | Time follows from length and speed | Every patch of a finished bolt was in each dip, airing and rinse for its measured length over the speed, to a millisecond. A run takes its course and 40 m over the speed. | Measuring the lengths, to 5 cm, and telling which spots are in a vat, the rinse or a breeze. That a whole run gives the shade that those times predict. |
 | Only aired dye survives the rinse | A finished bolt has no loose dye, in its ground or its stains. Cloth starts undyed, and a drop lands with no blue. After that only air changes the blue. At each step it turns the share of the loose dye that the step's time sets, and a breeze doubles that time. The rinse takes all the loose dye and none of the blue. | That cloth which is tied on ends with a rinse, and then only air. The proof rests on that, so it's also checked at the start of every run. |
 | Deep shades need repeated dips, and vats weaken | Each step of a dip brings the loose dye toward the vat's strength, by the share that its time sets and never past it, and the vat loses just what the cloth gains. No vat gets stronger, and a run makes no dye out of nothing. | How much a fresh vat holds, that a run takes nothing else out of it, and that the tail comes out paler. That the ground is no deeper than its dips' strengths add up to. |
-| Wet spans drip on those below, and streaks can be traced | A patch is stained only while it's at the station where a drip lands. The stain names that drip from then on, and is never lost. In tenths, a patch's ground and what each drop is said to add sum to its whole blue, and each amount is within a tenth of the truth. | That cloth drips at all, where the drops land, how often and with how much dye. The diaries, and what a trace says and shows. |
+| Wet spans drip on those below, and streaks can be traced | A run has just the drips that can be found before it, and a patch is stained only while it's at the station where one lands. The stain names that drip from then on, and is never lost. In tenths, a patch's ground and what each drop is said to add sum to its whole blue, and each amount is within a tenth of the truth. | That cloth drips at all, and that every 20 cm of overhang stains the bolt. That each staining drip is shown in red. Where the drops land, how often and with how much dye. The diaries, and what a trace says and shows. |
 | The blue has to be exact | A bolt's shade is its ground's average blue, and its fade is the widest gap between two patches, each to the nearest tenth. It sells just when that shade is within one point. It then has one seal each for meeting the order's fade, meeting its time, and having no stain of half a point or more. | The number of streaks, if there are any. That each order can earn all three seals. |
 | The best threading is never lost | Recording a bolt never lowers an order's seals. The daybook keeps the latest twelve, and past those only the best, unchanged. A sold bolt leaves only if one with more seals stays, or a later one with as many. | The bolts' numbers, and that the right one is marked "Best". |
 
@@ -43,9 +43,9 @@ lengths, shades, drips and diaries run on generated threadings in all seven room
 
 Gestures, snags, saving, and all that the page draws and says are only tested. So is that a run uses
 the threading and the speed that the page shows. `slow/plant_mistakes.py` checks the page tests, by
-planting 33 display mistakes in a copy of the project, one at a time. The tests catch them all, but
+planting 37 display mistakes in a copy of the project, one at a time. The tests catch them all, but
 were written to, so others may get through. They can't read words that are drawn on a canvas, so of
-a vat's caption they see only that it changes.
+a vat's caption they see only that it changes, and of a roller's number only its height.
 
 ## Where the brief was silent
 

@@ -22,6 +22,8 @@ MISTAKES = {
          "match order.terms()", "match Order.milk.terms()"),
         ("every order's seals are by the first one's terms", "workshop.stet",
          "current.terms()", "Order.milk.terms()"),
+        ("every order's best is by the first one's terms", "workshop.stet",
+         "@order.terms()", "Order.milk.terms()"),
     ],
     "scene.tests": [
         ("every trace lights the first streak's drip", "paint/retraced.stet",
@@ -46,6 +48,10 @@ MISTAKES = {
          "fallen * fallen", "min(fallen, 0.0)"),
         ("a crossing isn't red until it's pressed", "paint/marks.stet",
          "color = warning", "color = ink"),
+        ("plumb lines ignore the speed", "workshop.stet",
+         "@course, @speed)", "@course, 26)"),
+        ("rollers' numbers are 7 pixels on a phone", "paint/pen.stet",
+         "smallest_numeral = 9.1", "smallest_numeral = 7.0"),
     ],
     "views/bolt_table.tests": [
         ("the glass is at the wrong end of the bolt", "paint/bolt.stet",
@@ -65,6 +71,10 @@ MISTAKES = {
          "spent_liquor.mix(strong_liquor,", "strong_liquor.mix(spent_liquor,"),
         ("early is marked as late", "views/controls.stet",
          "seconds > workshop.order.seconds", "seconds < workshop.order.seconds"),
+    ],
+    "views/daybook.tests": [
+        ("the latest bolt is marked as the best", "workshop.stet",
+         "@attempts[place]", "@attempts[min(place, 0)]"),
     ],
     "views/journey.tests": [
         ("every vat is called A", "words.stet",

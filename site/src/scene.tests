@@ -4,6 +4,10 @@ import ./player {
   chalk_marks, color_at, drag, dripping_mill, dye_at, in_pixels, open_mill, point, press_at,
   threaded_mill,
 }
+import ./rules/geometry { Point }
+import ./rules/mill { Mill }
+import ./rules/orders { Order }
+import ./rules/samples { path_through }
 
 with test_tabs
 
@@ -73,6 +77,32 @@ test "the tail's trace shows a weaker vat and paler cloth than the head's" {
   tab.point_at(css("#table"), in_pixels(tab, 885), 60.0)
   expect color_at(tab, 428, 400).b > vat.b and color_at(tab, 615, 199).r > cloth.r
   expect colors_along(tab, (345, 465), (375, 465)) != caption
+}
+
+test "every drip that stains a bolt was ringed in red before the run" {
+  set_time_limit(120s)
+  rollers = [
+    (275, 320), (300, 360), (480, 400), (320, 85), (535, 425), (475, 115), (580, 60), (625, 430),
+    (625, 85), (820, 430), (750, 125), (585, 30), (325, 45), (155, 180),
+  ]
+  tab = open_mill()
+  tab.click("Perse")
+  press_at(tab, rollers)
+  tab.click("Tie on")
+
+  house = Order.perse.house()
+  for speed in [26, 60] {
+    tab.type("Winding speed", "{speed}")
+    var mill = Mill(house, path_through(house, rollers.map(((x, y)) => Point(x, y))), speed)
+    mill.run_to_end()
+    culprits = Set.of(mill.patches.flat_map(patch => patch.stains.map(stain => stain.drip)))
+    expect culprits.size >= 4
+    for drip in culprits {
+      Point { x, y } = mill.drips[drip].lands_at.rounded()
+      expect colors_along(tab, (x - 10, y), (x + 11, y)).any(is_red)
+        or colors_along(tab, (x, y - 10), (x, y + 11)).any(is_red)
+    }
+  }
 }
 
 test "each streak lights up its own drip, and no other" {

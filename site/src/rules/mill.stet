@@ -92,6 +92,9 @@ pub fn Mill.new(house: House, path: [Point], speed: Speed) -> Mill {
   claim every patch in result.patches { patch.ground == Dye {} and patch.stains.is_empty() }
   claim every bead in result.beads { bead == 0 }
 
+  // These are the drips that the plumb lines are drawn from, so no other can stain the bolt.
+  claim identical(result.drips, find_drips(house, Course(house, path), speed))
+
   course = Course(house, path)
   if course.final_rinse() is none { panic("the cloth isn't tied on through the rinse") }
   drips = find_drips(house, course, speed)
