@@ -54,6 +54,11 @@ pub fn find_drips(house: House, course: Course, speed: Speed) -> List<Drip> {
 
 // An overhang is an unbroken run of one span's stations, which would all stain the same span.
 fn overhangs(course: Course, staining: [Drip]) -> List<List<Drip>> {
+  proved require every drip in staining { lands_before_rinse(drip, course) }
+  claim every overhang in result {
+    every drip in overhang { lands_before_rinse(drip, course) }
+  }
+
   var found = List<List<Drip>>()
   for index, drip in staining {
     goes_on = index > 0
