@@ -114,7 +114,7 @@ def run_tests(project, tests):
         return "passed"
 
     # A mistake that doesn't compile shows nothing about the tests.
-    if "| expect " not in run.stdout + run.stderr:
+    if ": failed: " not in run.stdout + run.stderr:
         sys.exit(run.stdout + run.stderr)
     return "failed"
 
