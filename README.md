@@ -25,6 +25,28 @@ one has been tried only in Chromium.
 A bolt sells if its shade is within one point of the swatch. It then earns a seal each for being
 even, free of streaks and on time. "How to dye" on the page has the rates and the keys.
 
+## A day's work
+
+Once a room's order has sold, even with no seals, you can switch between it and a day's work there.
+
+- **Four customers** share the order's rollers and terms, but for the shade. Two want the order's, one
+  three quarters of it and one half, rounded down to whole points. Pick any who's waiting, and the
+  bolt is judged for them alone. If it sells they're served, and otherwise they still wait.
+- **There's cloth for six bolts.** The day ends when all four are served or the cloth is gone. Then
+  nothing can be dyed or fed, but the last bolt can still be traced.
+- **The vats** start fresh, and each bolt finds them as the last one left them, sold or not. A run
+  that's stopped, left or reloaded costs nothing, and skipping to the bolt is the same as watching.
+- **The sack** holds 2, 2, 3, 3, 4, 4 or 5 measures of woad, from Milk blue's room to Perse's. Feed any
+  vat between runs. A measure raises Milk blue's vat by one point, and a smaller vat by more. One that
+  would take a vat past fresh is refused, and stays in the sack. Undo takes back no measure or bolt.
+- **A test strip** is free whenever the mill could run. It shows the color and shade that the bolt's
+  head would have, and goes once the threading, speed or vats change.
+- **A day scores** its customers served, and then its seals, and each room shows its best ended day.
+  "Start the day again" keeps only the threading and speed. It asks first if the day is part done,
+  and such a day doesn't score.
+- **A day is saved** with a threading and a speed of its own, first copied from its order's. It never
+  changes the order. If another tab dyes, feeds or restarts it during a run, that bolt isn't counted.
+
 ## The rules
 
 | Rule | Proved | Only tested |
@@ -51,7 +73,7 @@ a vat's caption they see only that it changes, and of a roller's number only its
 
 - Touching counts as crossing. Cloth that scrapes woodwork, or passes within 26 cm of another
   roller's axle, is marked in red. It can still be worked on, but the mill won't run it.
-- Every run starts with fresh vats, and has no chance in it.
+- Every run for an order starts with fresh vats, and no run has any chance in it.
 - A bolt's shade is its average without the streaks. A stain of under half a point can be traced,
   but isn't counted as a streak.
 - What a drop added is rounded so that a trace's figures sum to the strip's last blue.
