@@ -56,6 +56,8 @@ pub fn Vat.fresh_liquor(self) -> Liquor {
   Liquor { dye: @strength * per_point * volume, volume }
 }
 
+pub fn House.fresh_liquors(self) -> List<Liquor> { @vats.map(vat => vat.fresh_liquor()) }
+
 // The fixed end of every path: the roller that the cloth is tied on at, the one that holds it under
 // the rinse water, and the bolt. They lead toward the nearer wall.
 pub fn House.finish(self) -> List<Point> {

@@ -18,6 +18,8 @@ pub type Mill {
   pub readonly course: Course,
   pub readonly speed: Speed,
   pub readonly drips: List<Drip>,
+  // The vats as the run found them, and as they are now.
+  pub readonly found: List<Liquor>,
   pub readonly liquors: List<Liquor>,
   // The first patch is the head of the cloth.
   pub readonly patches: List<Patch>,
@@ -27,6 +29,7 @@ pub type Mill {
   beads: List<Amount>,
 }
   claim @patches.size == patch_count and @steps <= @course.stations.size + patch_count
+  claim are_no_stronger(@found, @liquors)
   claim every drip in @drips { lands_before_rinse(drip, @course) }
   // Each patch has stayed once at every station that it has reached, in order, for one step's time.
   claim every index, patch in @patches {
@@ -87,7 +90,9 @@ proof fn stays_add_up(mill: Mill, patch: Int, start: Int, end: Int) {
   if start < end { stays_add_up(mill, patch, start, end - 1) }
 }
 
-pub fn Mill.new(house: House, path: [Point], speed: Speed) -> Mill {
+// The vats are fresh, unless `vats` says how earlier work left them.
+pub fn Mill.new(house: House, path: [Point], speed: Speed, vats: List<Liquor>? = none) -> Mill {
+  claim result.found == (vats else house.fresh_liquors()) and result.liquors == result.found
   claim result.course.path == path and result.speed == speed and result.steps == 0
   claim every patch in result.patches { patch.ground == Dye {} and patch.stains.is_empty() }
   claim every bead in result.beads { bead == 0 }
@@ -98,12 +103,14 @@ pub fn Mill.new(house: House, path: [Point], speed: Speed) -> Mill {
   course = Course(house, path)
   if course.final_rinse() is none { panic("the cloth isn't tied on through the rinse") }
   drips = find_drips(house, course, speed)
+  found = vats else house.fresh_liquors()
   Mill {
     beads: List.filled(drips.size, 0),
     course,
     speed,
     drips,
-    liquors: house.vats.map(vat => vat.fresh_liquor()),
+    found,
+    liquors: found,
     patches: List.filled(patch_count, Patch {}),
     diaries: List.filled(patch_count, List<Entry>()),
     steps: 0,
@@ -201,6 +208,7 @@ pub fn Mill.advance(edit self) {
   }
 
   claim identical(@course, old @course) and identical(@drips, old @drips) and @speed == old @speed
+  claim @found == old @found
   claim if old @is_finished() { identical(self, old self) } else { @steps == old @steps + 1 }
 
   // No dye comes from nowhere, and no vat gets stronger.
@@ -231,6 +239,7 @@ pub fn Mill.advance(edit self) {
 pub fn Mill.run_to_end(edit self) {
   claim @is_finished() and identical(@course, old @course) and @speed == old @speed
   claim @total_dye() <= old @total_dye() and are_no_stronger(old @liquors, @liquors)
+  claim @found == old @found
   claim terminates
 
   while not @is_finished() {

@@ -114,6 +114,18 @@ test "the vat loses what the cloth takes, so the tail is paler than the head" {
   expect in_points(mill.patches[0].shade() - mill.patches[799].shade()) > 1.0
 }
 
+test "a run that's given tired vats goes on from them, and dyes paler" {
+  first = finished(sample_house(), one_dip(), 20)
+  var second = Mill(sample_house(), first.course.path, 20, vats: first.liquors)
+  second.run_to_end()
+  expect first.found == sample_house().fresh_liquors() and second.found == first.liquors
+  taken = second.diaries.sum(diary => diary[1].dye.loose)
+  expect second.liquors[0].dye == first.liquors[0].dye - taken
+
+  // Its head takes up where the first one's tail left off.
+  expect in_points(second.patches[0].shade()).is_near(in_points(first.patches[799].shade()), 0.1)
+}
+
 test "a drop stains the patch that's under it as it falls" {
   mill = finished(sample_house(), overhang(), 35)
   drip = mill.drips.find_last_where(drip => drip.onto is not none) else panic("nothing is hit")
