@@ -1,5 +1,6 @@
 // What woad does to cloth. It soaks in loose and yellowish green, and only the air turns it into
 // the blue that a rinse can't shift. Amounts are whole numbers, so every run is exactly repeatable.
+import json { Json }
 
 pub type Amount = Int where it >= 0
 pub type Milliseconds = Int where it >= 0
@@ -18,7 +19,7 @@ const drip_share = 120
 pub fn in_points(amount: Int) -> F64 { F64(amount) / F64(per_point) }
 
 // The dye in a vat, whose volume is counted in patches of cloth.
-pub data Liquor { dye: Amount, volume: Volume }
+pub data Liquor is Json { dye: Amount, volume: Volume }
 
 // The most loose dye that cloth can take up from this liquor.
 pub fn Liquor.strength(self) -> Amount {

@@ -1,4 +1,5 @@
 // The order book: seven blues, each to be dyed in a different room of the mill.
+import json { Json }
 import ./geometry { Point, Rect }
 import ./house { House, Vat, floor_level }
 import ./verdict { Terms }
@@ -13,6 +14,8 @@ pub table Order | title: Str      | rollers: Int | shade: Int | fade: Int | seco
   mazarine      | "Mazarine"      | 12           | 760        | 65        | 275
   perse         | "Perse"         | 14           | 940        | 85        | 360
 }
+
+pub Order is Json
 
 pub fn Order.terms(self) -> Terms { Terms { shade: @shade, fade: @fade, seconds: @seconds } }
 

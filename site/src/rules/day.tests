@@ -1,0 +1,113 @@
+import ./cloth { Speed }
+import ./geometry { Point }
+import ./samples { solution }
+import ./snags { find_snags }
+import ./verdict { Tenths, to_tenths }
+
+fn plan_of(rollers: [(Int, Int)], speed: Speed) -> Plan {
+  Plan { rollers: rollers.map(((x, y)) => Point(x, y)), is_tied: true, speed }
+}
+
+// Milk blue's chalk marks, which the ticket calls M.
+fn milk_at(speed: Speed) -> Plan { plan_of(solution(:milk).1, speed) }
+
+fn run(day: Day, plan: Plan) -> Mill {
+  (house, threading) = (day.order.house(), plan.threading(day.order))
+  expect threading.is_tied and find_snags(house, threading.path()).is_empty()
+  var mill = Mill(house, threading.path(), plan.speed, vats: day.vats)
+  mill.run_to_end()
+  mill
+}
+
+// Returns the bolt's shade and its seals.
+fn dye_for(edit day: Day, customer: Customer, plan: Plan) -> ignorable (Tenths, Int?) {
+  mill = run(day, plan)
+  expect day.count(customer, plan, mill)
+  (day.bolts[0].attempt.findings.shade, day.bolts[0].seals)
+}
+
+fn strengths(day: Day) -> List<Tenths> { day.vats.map(vat => to_tenths(vat.strength())) }
+
+test "each room's customers want these shades, on its order's other terms" {
+  expect Order.all.map(order => Customer.all.map(it => it.terms(order).shade)) == [
+    [200, 200, 150, 100],
+    [360, 360, 270, 180],
+    [440, 440, 330, 220],
+    [530, 530, 390, 260],
+    [620, 620, 460, 310],
+    [760, 760, 570, 380],
+    [940, 940, 700, 470],
+  ]
+  expect Customer.third.terms(:azure) == Terms { shade: 390, fade: 45, seconds: 275 }
+}
+
+test "each room's day starts with six bolts and its own sack" {
+  expect Order.all.map(order => Day(order).woad_left()) == [2, 2, 3, 3, 4, 4, 5]
+  expect Order.all.all(order => Day(order).cloth_left() == 6)
+}
+
+test "a day ends when all four are served, though there's cloth left" {
+  var day = Day(:milk)
+  expect dye_for(edit day, :first, milk_at(29)) == (199, some(3)) and strengths(day) == [246]
+  expect dye_for(edit day, :second, milk_at(29)) == (188, none) and strengths(day) == [232]
+  expect day.feed(0) is none and strengths(day) == [242]
+  expect day.feed(0) is none and strengths(day) == [252]
+  expect day.feed(0) == :sack_is_empty
+  expect dye_for(edit day, :second, milk_at(29)) == (193, some(3)) and strengths(day) == [238]
+  expect dye_for(edit day, :third, milk_at(41)) == (145, some(3)) and not day.is_over()
+  expect dye_for(edit day, :fourth, milk_at(60)) == (97, some(3)) and strengths(day) == [217]
+  expect day.is_over() and day.cloth_left() == 1
+}
+
+test "a bolt is judged for its own customer alone, and the day ends with the cloth" {
+  var day = Day(:milk)
+  dye_for(edit day, :first, milk_at(29))
+  for shade in [105, 101, 97, 93, 89] {
+    expect dye_for(edit day, :second, milk_at(60)) == (shade, none)
+  }
+
+  expect day.is_over() and day.is_waiting(:fourth) and strengths(day) == [199]
+  expect day.feed(0) == :day_is_over and day.woad_left() == 2
+  mill = run(day, milk_at(60))
+  expect not day.count(:fourth, milk_at(60), mill)
+}
+
+test "a measure is one point in Milk blue's vat, and is refused if that's past fresh" {
+  var day = Day(:milk)
+  expect day.feed(0) == :past_fresh
+  dye_for(edit day, :first, milk_at(29))
+  before = day.vats[0].strength()
+  expect day.feed(0) is none and day.vats[0].strength() == before + 10_000
+  expect day.feed(0) == :past_fresh and day.woad_left() == 1 and strengths(day) == [256]
+}
+
+test "a smaller vat gains more from a measure" {
+  var day = Day(:azure)
+  plan = plan_of([(115, 220), (175, 420), (215, 200), (500, 200)], 40)
+  expect dye_for(edit day, :third, plan) == (315, none) and strengths(day) == [516, 220]
+  expect day.feed(1) == :past_fresh
+  expect day.feed(0) is none and strengths(day) == [550, 220]
+  expect day.feed(0) is none and strengths(day) == [585, 220]
+  expect day.feed(0) == :past_fresh and day.woad_left() == 1
+}
+
+test "Perse's sack is enough for a second bolt of the deepest blue" {
+  var day = Day(:perse), rollers = solution(:perse).1
+  expect dye_for(edit day, :first, plan_of(rollers, 25)) == (939, some(3))
+  expect strengths(day) == [245, 274]
+  for vat in [0, 0, 0, 1, 1] { expect day.feed(vat) is none }
+  expect strengths(day) == [269, 290]
+  expect dye_for(edit day, :second, plan_of(rollers, 23)) == (943, some(3))
+  rollers[7] = (635, 335)
+  rollers[9] = (794, 374)
+  expect dye_for(edit day, :third, plan_of(rollers, 24)) == (698, some(3))
+}
+
+test "a run isn't counted twice, or for a customer who's been served" {
+  var day = Day(:milk)
+  first = run(day, milk_at(29))
+  expect day.count(:first, milk_at(29), first)
+  expect not day.count(:second, milk_at(29), first)
+  second = run(day, milk_at(27))
+  expect not day.count(:first, milk_at(27), second) and day.cloth_left() == 5
+}
