@@ -45,18 +45,38 @@ pub data Bolt is Json {
 // Why a measure stays in the sack.
 pub type Refusal = day_is_over | sack_is_empty | past_fresh
 
+// Customers served count first, and then seals.
+pub data Score is Json { served: Int, seals: Int }
+pub Score is Ordered
+
+pub type Event is Json = dyed | fed | restarted
+
+// What a run is for, and the day's turn when it began.
+pub data Job { customer: Customer, turn: Int }
+
 pub type Day {
   pub readonly order: Order,
+  // The day's own threading and speed, and the customer who was picked last.
+  pub draft: Plan,
+  pub picked: Customer = :first,
   pub readonly vats: List<Liquor>,
   // The newest bolt is first.
   pub readonly bolts: List<Bolt> = [],
   // The vat that each measure went into.
   fed: List<Size> = [],
+  // Each event takes a turn, and a restart doesn't set the count back. So a run can tell if it has
+  // been overtaken, even when the vats have come back to what they were.
+  pub readonly turn: Int = 0,
+  pub readonly latest: Event = :restarted,
+  // This is among all the room's ended days.
+  pub readonly best: Score? = none,
 }
 
 pub Day is Json
 
-pub fn Day.new(order: Order) -> Day { Day { order, vats: order.house().fresh_liquors() } }
+pub fn Day.new(order: Order, take draft: Plan) -> Day {
+  Day { order, draft, vats: order.house().fresh_liquors() }
+}
 
 pub fn Day.cloth_left(self) -> Int { bolts_a_day - @bolts.size }
 
@@ -73,21 +93,44 @@ pub fn Day.is_over(self) -> Bool {
   @cloth_left() == 0 or not Customer.all.any(customer => @is_waiting(customer))
 }
 
-// Counts a finished run's bolt, and returns false if the day can't take it.
-pub fn Day.count(edit self, customer: Customer, plan: Plan, mill: Mill) -> Bool {
+pub fn Day.is_part_done(self) -> Bool { not @bolts.is_empty() and not @is_over() }
+
+pub fn Day.score(self) -> Score {
+  Score {
+    served: @bolts.count(bolt => bolt.seals is not none),
+    seals: @bolts.sum(bolt => bolt.seals else 0),
+  }
+}
+
+// The next bolt is for the picked customer, or if they've been served, for the first who's waiting.
+pub fn Day.next_job(self, picked: Customer) -> Job? {
+  if @is_over() { return none }
+  customer = if @is_waiting(picked) {
+    picked
+  } else {
+    try Customer.all.first_where(it => @is_waiting(it))
+  }
+
+  Job { customer, turn: @turn }
+}
+
+// Counts a finished run's bolt, unless the day has changed since the run began.
+pub fn Day.count(edit self, job: Job, plan: Plan, mill: Mill) -> Bool {
   require mill.is_finished()
 
-  if @is_over() or not @is_waiting(customer) or mill.found != @vats { return false }
+  if @next_job(job.customer) != job or mill.found != @vats { return false }
   findings = inspect(mill)
   @bolts.insert(0, Bolt {
     attempt: Attempt { number: @bolts.size + 1, plan, findings },
-    customer,
-    seals: customer.terms(@order).award(findings),
+    customer: job.customer,
+    seals: job.customer.terms(@order).award(findings),
     found: mill.found,
     left: mill.liquors,
   })
 
   @vats = mill.liquors
+  (@turn, @latest) = (@turn + 1, :dyed)
+  if @is_over() { @best = max(@score(), @best else @score()) }
   true
 }
 
@@ -99,5 +142,10 @@ pub fn Day.feed(edit self, vat: Size) -> Refusal? {
   if @vats[vat].dye + measure > @order.house().fresh_liquors()[vat].dye { return :past_fresh }
   @vats[vat].dye += measure
   @fed.push(vat)
+  (@turn, @latest) = (@turn + 1, :fed)
   none
+}
+
+pub fn Day.restart(edit self) {
+  self = Day { ..Day(@order, @draft), turn: @turn + 1, best: @best }
 }

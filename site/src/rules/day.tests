@@ -22,7 +22,7 @@ fn run(day: Day, plan: Plan) -> Mill {
 // Returns the bolt's shade and its seals.
 fn dye_for(edit day: Day, customer: Customer, plan: Plan) -> ignorable (Tenths, Int?) {
   mill = run(day, plan)
-  expect day.count(customer, plan, mill)
+  expect day.count(Job { customer, turn: day.turn }, plan, mill)
   (day.bolts[0].attempt.findings.shade, day.bolts[0].seals)
 }
 
@@ -42,12 +42,12 @@ test "each room's customers want these shades, on its order's other terms" {
 }
 
 test "each room's day starts with six bolts and its own sack" {
-  expect Order.all.map(order => Day(order).woad_left()) == [2, 2, 3, 3, 4, 4, 5]
-  expect Order.all.all(order => Day(order).cloth_left() == 6)
+  expect Order.all.map(order => Day(order, Plan {}).woad_left()) == [2, 2, 3, 3, 4, 4, 5]
+  expect Order.all.all(order => Day(order, Plan {}).cloth_left() == 6)
 }
 
 test "a day ends when all four are served, though there's cloth left" {
-  var day = Day(:milk)
+  var day = Day(:milk, Plan {})
   expect dye_for(edit day, :first, milk_at(29)) == (199, some(3)) and strengths(day) == [246]
   expect dye_for(edit day, :second, milk_at(29)) == (188, none) and strengths(day) == [232]
   expect day.feed(0) is none and strengths(day) == [242]
@@ -60,7 +60,7 @@ test "a day ends when all four are served, though there's cloth left" {
 }
 
 test "a bolt is judged for its own customer alone, and the day ends with the cloth" {
-  var day = Day(:milk)
+  var day = Day(:milk, Plan {})
   dye_for(edit day, :first, milk_at(29))
   for shade in [105, 101, 97, 93, 89] {
     expect dye_for(edit day, :second, milk_at(60)) == (shade, none)
@@ -69,11 +69,11 @@ test "a bolt is judged for its own customer alone, and the day ends with the clo
   expect day.is_over() and day.is_waiting(:fourth) and strengths(day) == [199]
   expect day.feed(0) == :day_is_over and day.woad_left() == 2
   mill = run(day, milk_at(60))
-  expect not day.count(:fourth, milk_at(60), mill)
+  expect not day.count(Job { customer: :fourth, turn: day.turn }, milk_at(60), mill)
 }
 
 test "a measure is one point in Milk blue's vat, and is refused if that's past fresh" {
-  var day = Day(:milk)
+  var day = Day(:milk, Plan {})
   expect day.feed(0) == :past_fresh
   dye_for(edit day, :first, milk_at(29))
   before = day.vats[0].strength()
@@ -82,7 +82,7 @@ test "a measure is one point in Milk blue's vat, and is refused if that's past f
 }
 
 test "a smaller vat gains more from a measure" {
-  var day = Day(:azure)
+  var day = Day(:azure, Plan {})
   plan = plan_of([(115, 220), (175, 420), (215, 200), (500, 200)], 40)
   expect dye_for(edit day, :third, plan) == (315, none) and strengths(day) == [516, 220]
   expect day.feed(1) == :past_fresh
@@ -92,7 +92,7 @@ test "a smaller vat gains more from a measure" {
 }
 
 test "Perse's sack is enough for a second bolt of the deepest blue" {
-  var day = Day(:perse), rollers = solution(:perse).1
+  var day = Day(:perse, Plan {}), rollers = solution(:perse).1
   expect dye_for(edit day, :first, plan_of(rollers, 25)) == (939, some(3))
   expect strengths(day) == [245, 274]
   for vat in [0, 0, 0, 1, 1] { expect day.feed(vat) is none }
@@ -104,10 +104,63 @@ test "Perse's sack is enough for a second bolt of the deepest blue" {
 }
 
 test "a run isn't counted twice, or for a customer who's been served" {
-  var day = Day(:milk)
+  var day = Day(:milk, Plan {})
   first = run(day, milk_at(29))
-  expect day.count(:first, milk_at(29), first)
-  expect not day.count(:second, milk_at(29), first)
+  expect day.count(Job { customer: :first, turn: day.turn }, milk_at(29), first)
+  expect not day.count(Job { customer: :second, turn: day.turn }, milk_at(29), first)
   second = run(day, milk_at(27))
-  expect not day.count(:first, milk_at(27), second) and day.cloth_left() == 5
+  expect not day.count(Job { customer: :first, turn: day.turn }, milk_at(27), second)
+    and day.cloth_left() == 5
+}
+
+test "a run isn't counted once the day has been dyed, fed or restarted, whatever its vats are" {
+  var day = Day(:milk, Plan {})
+  event = each(Event.dyed, Event.fed, Event.restarted)
+  if event == :fed { dye_for(edit day, :second, milk_at(29)) }
+  (job, mill) = (Job { customer: :first, turn: day.turn }, run(day, milk_at(29)))
+  match event {
+    // This one misses the vat.
+    :dyed => dye_for(edit day, :third, plan_of([], 60))
+    :fed => expect day.feed(0) is none
+    :restarted => day.restart()
+  }
+
+  before = copy day
+  expect not day.count(job, milk_at(29), mill) and day == before and day.latest == event
+}
+
+test "the next bolt is for the picked customer while they wait, and then for the first who does" {
+  var day = Day(:milk, Plan {})
+  expect day.next_job(:third)?.customer == :third
+  dye_for(edit day, :third, milk_at(42))
+  expect day.next_job(:third)?.customer == :first
+}
+
+test "a restart keeps the threading and the best, and a day that's part done doesn't score" {
+  var day = Day(:milk, milk_at(33))
+  expect not day.is_part_done()
+  dye_for(edit day, :first, milk_at(29))
+  expect day.feed(0) is none and day.is_part_done()
+  day.picked = :fourth
+  day.restart()
+  expect day == Day { ..Day(:milk, milk_at(33)), turn: 3 }
+}
+
+// Plays a day that sells these bolts, and wastes the rest of its cloth.
+fn best_after(edit day: Day, sales: [(Customer, Plan)]) -> Score? {
+  day.restart()
+  for (customer, plan) in sales { dye_for(edit day, customer, plan) }
+  while not day.is_over() { dye_for(edit day, :fourth, plan_of([], 60)) }
+  day.best
+}
+
+test "the best day has the most customers served, and then the most seals" {
+  var day = Day(:milk, Plan {})
+  streaky = (Customer.first, plan_of([(150, 240), (310, 325), (410, 420), (200, 60)], 35))
+  clean = (Customer.first, milk_at(29))
+  expect best_after(edit day, []) == Score { served: 0, seals: 0 }
+  expect best_after(edit day, [streaky]) == Score { served: 1, seals: 2 }
+  expect best_after(edit day, [clean]) == Score { served: 1, seals: 3 }
+  expect best_after(edit day, [streaky]) == Score { served: 1, seals: 3 }
+  expect Score { served: 2, seals: 0 } > Score { served: 1, seals: 3 }
 }
