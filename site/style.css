@@ -91,6 +91,6 @@ h1, h2, h3, p { margin-block: 0 }
   [role="tablist"] { order: 1; width: 100% }
   .workshop { grid-template-columns: minmax(0, 1fr); gap: 8px }
   .floor, .desk { display: contents }
-  #order { order: -1 }
+  #work, #order { order: -1 }
   #table, #report, #tracing, #daybook { order: 1 }
 }

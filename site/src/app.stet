@@ -16,6 +16,7 @@ import ./views/seals { Seals }
 import ./views/swatch { Swatch }
 import ./views/toolbar { Toolbar }
 import ./views/trace_notes { TraceNotes }
+import ./views/work_switch { WorkSwitch }
 import ./workshop
 
 view Page() {
@@ -33,6 +34,7 @@ view Page() {
         <BoltTable/>
       </div>
       <div class="desk">
+        <WorkSwitch/>
         <OrderCard order={workshop.order} findings={inspection.findings}/>
         <Controls/>
         if inspection.bolt is some(bolt) and inspection.findings is some(findings) {

@@ -66,3 +66,11 @@ pub fn dye_at(tab: BrowserTab, speed: Int) {
   tab.click("Skip to the bolt")
   wait(2s)
 }
+
+// Milk blue's day, opened by selling its order along the chalk marks at 29 cm/s.
+pub fn milk_day() -> BrowserTab {
+  tab = threaded_mill()
+  dye_at(tab, 29)
+  tab.click("A day’s work")
+  tab
+}

@@ -1,5 +1,6 @@
-// What the player is working on: an order, and a threading and a speed for it.
+// What the player is working on: an order or its room's day, and a threading and a speed for that.
 import storage
+import ./day_work
 import ./inspection
 import ./rules/cloth { Speed }
 import ./rules/course { Course }
@@ -13,8 +14,10 @@ import ./winding
 
 live saved = storage.slot("woad-mill", Ledger {})
 live last_order = storage.slot("woad-mill-order", Text(Order.milk.name))
+live was_at_day = storage.slot("woad-mill-at-day", false)
 
 pub var order = Order.milk
+pub var is_at_day = false
 pub var editor = Editor(Order.milk.house().unthreaded(), Order.milk.rollers)
 pub var speed: Speed = Plan {}.speed
 
@@ -26,27 +29,36 @@ pub live drips = find_drips(@house, @course, @speed)
 pub live attempts = @saved.value.account(@order).attempts
 pub live best_number = find_best(@attempts, @order.terms()).map(place => @attempts[place].number)
 
-live plan = Plan {
+pub live plan = Plan {
   rollers: @editor.threading.rollers,
   is_tied: @editor.threading.is_tied,
   speed: @speed,
 }
 
-task resume { load(Order.from_name(@last_order.value) else :milk) }
+task resume { load(Order.from_name(@last_order.value) else :milk, @was_at_day.value) }
 
 pub fn best_sale(chosen: Order) -> Int? { @saved.value.account(chosen).best }
 
+pub fn is_day_open(chosen: Order) -> Bool { best_sale(chosen) is not none }
+
 pub fn open_order(chosen: Order) {
-  if chosen == @order { return }
-  winding.stop()
-  inspection.clear()
-  load(chosen)
-  @last_order.set(chosen.name)
+  if chosen != @order { turn_to(chosen) }
 }
 
-fn load(chosen: Order) {
-  draft = @saved.value.account(chosen).draft
+pub fn turn_to(chosen: Order, is_day: Bool = false) {
+  if chosen == @order and is_day == @is_at_day { return }
+  winding.stop()
+  inspection.clear()
+  load(chosen, is_day)
+  @last_order.set(chosen.name)
+  @was_at_day.set(is_day)
+}
+
+fn load(chosen: Order, is_day: Bool) {
   @order = chosen
+  @is_at_day = is_day and is_day_open(chosen)
+  ordered = @saved.value.account(chosen).draft
+  draft = if @is_at_day { day_work.take_up(ordered) } else { ordered }
   @editor = Editor(draft.threading(chosen), chosen.rollers)
   @speed = draft.speed
 }
@@ -58,10 +70,9 @@ pub fn thread(change: fn(edit Editor)) {
   inspection.stop_tracing()
   before = @editor.settled_threading()
   change(edit @editor)
-  (current, after) = (@order, @editor.settled_threading())
+  after = @editor.settled_threading()
   if after == before { return }
-  @saved.change(it => {
-    edit draft = it.open(current).draft
+  save_draft(draft => {
     draft.rollers = after.rollers
     draft.is_tied = after.is_tied
   })
@@ -71,8 +82,16 @@ pub fn set_speed(chosen: Speed) {
   if winding.is_running { return }
   inspection.stop_tracing()
   @speed = chosen
+  save_draft(draft => draft.speed = chosen)
+}
+
+fn save_draft(change: pure fn(edit Plan)) {
   current = @order
-  @saved.change(it => it.open(current).draft.speed = chosen)
+  if @is_at_day {
+    day_work.change(it => change(edit it.draft))
+  } else {
+    @saved.change(it => change(edit it.open(current).draft))
+  }
 }
 
 pub fn restore(earlier: Plan) {

@@ -149,3 +149,14 @@ pub fn Day.feed(edit self, vat: Size) -> Refusal? {
 pub fn Day.restart(edit self) {
   self = Day { ..Day(@order, @draft), turn: @turn + 1, best: @best }
 }
+
+// A room has a day here from when the player first turns to it.
+pub data Days is Json { rooms: List<Day> = [] }
+
+pub fn Days.find(self, order: Order) -> Day? { @rooms.first_where(day => day.order == order) }
+
+pub fn Days.open(edit self, order: Order, draft: Plan) -> edit Day {
+  place = @rooms.find_where(day => day.order == order) else @rooms.size
+  if place == @rooms.size { @rooms.push(Day(order, draft)) }
+  @rooms[place]
+}

@@ -1,0 +1,26 @@
+// The days' work. It's saved apart from the orders, so that it can't change them.
+import storage
+import ./rules/day { Day, Days }
+import ./rules/ledger { Plan }
+import ./workshop
+
+live saved = storage.slot("woad-mill-days", Days {})
+
+// The day that the player is working at, or none if they're at the order.
+pub live day: Day? = if workshop.is_at_day {
+  @saved.value.find(workshop.order) else Day(workshop.order, workshop.plan)
+} else {
+  none
+}
+
+// Takes up the room's day, and returns its threading and speed. A new day copies the order's.
+pub fn take_up(ordered: Plan) -> Plan {
+  order = workshop.order
+  @saved.change(it => copy it.open(order, ordered).draft)
+}
+
+// Every change to a day comes through here, and is made to the newest that any tab has saved.
+pub fn change<R: Owned>(make_change: pure fn(edit Day) -> R) -> R {
+  (order, plan) = (workshop.order, workshop.plan)
+  @saved.change(it => make_change(edit it.open(order, plan)))
+}

@@ -1,0 +1,22 @@
+// The choice between a room's order and its day's work.
+import ../workshop
+
+pub view WorkSwitch() {
+  is_open = workshop.is_day_open(workshop.order)
+
+  <section id="work" aria-label="Work in this room">
+    <div class="segmented">
+      <button aria-pressed={not workshop.is_at_day} on.click={workshop.turn_to(workshop.order)}>
+        "The order"
+      </button>
+      <button
+        aria-pressed={workshop.is_at_day}
+        disabled={not is_open}
+        on.click={workshop.turn_to(workshop.order, is_day: true)}
+      >
+        "A day’s work"
+      </button>
+    </div>
+    if not is_open { <p>"Sell this order to open a day’s work here."</p> }
+  </section>
+}
