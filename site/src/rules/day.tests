@@ -164,3 +164,94 @@ test "the best day has the most customers served, and then the most seals" {
   expect best_after(edit day, [streaky]) == Score { served: 1, seals: 3 }
   expect Score { served: 2, seals: 0 } > Score { served: 1, seals: 3 }
 }
+
+// For each customer in turn: the vats to feed first, the speed and the rollers.
+fn faultless_day(order: Order) -> List<(List<Size>, Speed, List<(Int, Int)>)> {
+  usual = solution(order).1
+  match order {
+    :milk => [([], 29, usual), ([0], 29, usual), ([], 41, usual), ([], 60, usual)]
+    :watchet => [
+      ([], 29, usual),
+      ([0, 0], 29, [(215, 215), (260, 415), (355, 45), (425, 420), (545, 50), (635, 275)]),
+      ([], 39, [(215, 215), (260, 415), (355, 45), (425, 420), (545, 50), (635, 275)]),
+      ([], 57, [(215, 215), (260, 415), (355, 45), (425, 420), (545, 50), (635, 275)]),
+    ]
+    :plunket => [
+      ([], 37, usual),
+      ([0, 1], 35, usual),
+      ([], 37, [(370, 350), (495, 385), (530, 190), (700, 430), (689, 43), (156, 160)]),
+      ([], 43, [(495, 345), (525, 225), (750, 405), (764, 28), (141, 170)]),
+    ]
+    :azure => [
+      ([], 29, usual),
+      ([1, 1, 1], 28, usual),
+      (
+        [],
+        43,
+        [
+          (115, 220), (520, 420), (545, 50), (560, 430), (605, 30), (600, 430), (680, 60),
+          (725, 410),
+        ],
+      ),
+      ([], 60, [(165, 240), (520, 420), (545, 50), (560, 430), (605, 30), (600, 430), (690, 70)]),
+    ]
+    :coventry => [
+      ([], 34, usual),
+      ([0, 0, 1], 33, usual),
+      ([], 44, usual),
+      (
+        [],
+        60,
+        [
+          (100, 315), (200, 430), (250, 195), (310, 420), (335, 28), (600, 210), (470, 420),
+          (640, 225),
+        ],
+      ),
+    ]
+    :mazarine => [
+      ([], 33, usual),
+      ([0, 0, 1, 1], 32, usual),
+      (
+        [],
+        45,
+        [
+          (145, 330), (350, 405), (420, 38), (455, 430), (455, 28), (874, 28), (795, 155),
+          (685, 195), (775, 130), (585, 125), (570, 428),
+        ],
+      ),
+      ([], 44, [(300, 395), (335, 28), (445, 365), (455, 28), (750, 150), (575, 120), (575, 393)]),
+    ]
+    :perse => [
+      ([], 25, usual),
+      ([0, 0, 1, 1, 1], 23, usual),
+      (
+        [],
+        34,
+        [
+          (340, 240), (340, 390), (435, 415), (430, 85), (540, 430), (565, 90), (635, 420),
+          (650, 95), (815, 405), (825, 30), (151, 28),
+        ],
+      ),
+      (
+        [],
+        43,
+        [
+          (480, 430), (490, 195), (535, 430), (575, 85), (640, 425), (660, 325), (855, 365),
+          (849, 28), (31, 58),
+        ],
+      ),
+    ]
+  }
+}
+
+test "every day can earn all twelve seals" {
+  set_time_limit(120s)
+  order = Order.all[each(0..Order.all.size)]
+  var day = Day(order, Plan {})
+  for index, (feeds, speed, rollers) in faultless_day(order) {
+    for vat in feeds { expect day.feed(vat) is none }
+    dye_for(edit day, Customer.all[index], plan_of(rollers, speed))
+  }
+
+  expect day.best == Score { served: 4, seals: 12 }
+}
