@@ -1,5 +1,6 @@
 import widgets/tabs
 import widgets/tooltips
+import ./day_work
 import ./inspection
 import ./keyboard
 import ./paint/color { color_of_shade }
@@ -10,9 +11,10 @@ import ./views/daybook { Daybook }
 import ./views/dye_house { DyeHouse }
 import ./views/help { Help }
 import ./views/journey { Journey }
-import ./views/order_card { OrderCard }
+import ./views/order_card { DayCard, OrderCard }
 import ./views/report { Report }
 import ./views/seals { Seals }
+import ./views/stores { Stores }
 import ./views/swatch { Swatch }
 import ./views/toolbar { Toolbar }
 import ./views/trace_notes { TraceNotes }
@@ -35,14 +37,19 @@ view Page() {
       </div>
       <div class="desk">
         <WorkSwitch/>
-        <OrderCard order={workshop.order} findings={inspection.findings}/>
+        if day_work.day is some(day) {
+          <DayCard day={day}/>
+          <Stores day={day}/>
+        } else {
+          <OrderCard order={workshop.order} findings={inspection.findings}/>
+        }
         <Controls/>
         if inspection.bolt is some(bolt) and inspection.findings is some(findings) {
-          <Report order={workshop.order} bolt={bolt} findings={findings}/>
+          <Report terms={inspection.terms} bolt={bolt} findings={findings}/>
           <TraceNotes bolt={bolt}/>
         }
       </div>
-      if not workshop.attempts.is_empty() { <Daybook/> }
+      if not workshop.is_at_day and not workshop.attempts.is_empty() { <Daybook/> }
     </tabs.Panel>
     <tooltips.Tooltips/>
   </main>

@@ -1,7 +1,9 @@
 // The days' work. It's saved apart from the orders, so that it can't change them.
 import storage
-import ./rules/day { Day, Days }
+import ./rules/day { Customer, Day, Days, Job }
 import ./rules/ledger { Plan }
+import ./rules/mill { Mill }
+import ./winding
 import ./workshop
 
 live saved = storage.slot("woad-mill-days", Days {})
@@ -11,6 +13,13 @@ pub live day: Day? = if workshop.is_at_day {
   @saved.value.find(workshop.order) else Day(workshop.order, workshop.plan)
 } else {
   none
+}
+
+// Who the bolt that's being dyed is for, or else the next one.
+pub live customer = if winding.is_running {
+  winding.job?.customer
+} else {
+  @day?.next_job()?.customer
 }
 
 // Takes up the room's day, and returns its threading and speed. A new day copies the order's.
@@ -23,4 +32,12 @@ pub fn take_up(ordered: Plan) -> Plan {
 pub fn change<R: Owned>(make_change: pure fn(edit Day) -> R) -> R {
   (order, plan) = (workshop.order, workshop.plan)
   @saved.change(it => make_change(edit it.open(order, plan)))
+}
+
+pub fn pick(chosen: Customer) { change(it => it.picked = chosen) }
+
+// Returns false if the bolt wasn't counted.
+pub fn count(job: Job, finished: Mill) -> Bool {
+  plan = workshop.plan
+  change(it => it.count(job, plan, finished))
 }

@@ -1,7 +1,13 @@
-import test_tabs { css }
-import ./player { drag, dye_at, has_roller_at, milk_day, open_mill, text_of, threaded_mill }
+import test_tabs { BrowserTab, css, wait }
+import ./player {
+  color_at, drag, dye_at, has_roller_at, milk_day, open_mill, pick_customer, text_of, threaded_mill,
+}
 
 with test_tabs
+
+fn stores(tab: BrowserTab) -> Text { text_of(tab, "#stock, #stores b") }
+
+fn picked(tab: BrowserTab) -> Text { text_of(tab, "#customers [aria-pressed=true] b") }
 
 test "a room's day opens once its order has sold, with the order's threading and speed" {
   tab = threaded_mill()
@@ -13,6 +19,13 @@ test "a room's day opens once its order has sold, with the order's threading and
   expect text_of(tab, "#work [aria-pressed=true]") == "A day’s work"
   expect has_roller_at(tab, 450, 80) and tab.value("Winding speed") == "29"
   expect tab.count(css("#report")) == 0
+  expect tab.texts(css("#customers button")) == [
+    "Goody Marsh 20.0 waiting",
+    "Brother Odo 20.0 waiting",
+    "Nan Tucker 15.0 waiting",
+    "Wat Carter 10.0 waiting",
+  ]
+  expect stores(tab) == "Cloth for 6 bolts · 2 measures of woad | 26.0"
   tab.click("Watchet")
   expect tab.is_disabled("A day’s work")
     and text_of(tab, "#work [aria-pressed=true]") == "The order"
@@ -27,6 +40,8 @@ test "a save from before there were days has one open where an order sold, even 
   tab.click(css("[role=tab]:nth-child(4)"))
   tab.click("A day’s work")
   expect tab.value("Winding speed") == "31"
+  expect text_of(tab, "#customers small")
+    == "53.0 waiting | 53.0 waiting | 39.0 waiting | 26.0 waiting"
 }
 
 test "a day has its own threading and speed, through a reload and a visit to another room" {
@@ -47,4 +62,66 @@ test "a day has its own threading and speed, through a reload and a visit to ano
   tab.type("Winding speed", "12")
   for target in ["Watchet", css("[role=tab]:first-child"), "A day’s work"] { tab.click(target) }
   expect has_roller_at(tab, 520, 100) and tab.value("Winding speed") == "41"
+}
+
+test "a bolt is judged for the customer who was picked, and stays theirs when another is" {
+  tab = milk_day()
+  deep = color_at(tab, 90, 81, canvas: "#table")
+  pick_customer(tab, 4)
+  tab.reload()
+  pale = color_at(tab, 90, 81, canvas: "#table")
+  expect picked(tab) == "Wat Carter" and pale.r > deep.r + 20
+  expect text_of(tab, "#order h3, #terms li:first-child")
+    == "Wat Carter asks for | Shade 10.0, within 1.0"
+
+  dye_at(tab, 29)
+  pick_customer(tab, 1)
+  expect text_of(tab, "#report h2") == "Sent back: 9.9 too deep"
+  expect text_of(tab, "#order h3, #terms li:first-child")
+    == "The last bolt, for Wat Carter | Shade 10.0, within 1.0 19.9 ✗"
+  expect color_at(tab, 90, 81, canvas: "#table") == pale
+  expect stores(tab) == "Cloth for 5 bolts · 2 measures of woad | 24.6"
+
+  pick_customer(tab, 3)
+  dye_at(tab, 41)
+  expect text_of(tab, "#report") == "Sold, and faultless" and picked(tab) == "Goody Marsh"
+  expect text_of(tab, "#customers :disabled") == "Nan Tucker 15.0 served"
+  expect tab.count(css("#customers .earned")) == 3
+}
+
+test "a run that's stopped, left or reloaded costs nothing, and watching is the same as skipping" {
+  set_time_limit(120s)
+  tab = milk_day()
+  fresh = tab.stored(:local, "woad-mill-days")
+  ways_out: List<List<Text>> = [["Stop"], ["The order", "A day’s work"]]
+  for way_out in ways_out {
+    tab.click("Run the mill")
+    wait(7s)
+    expect tab.count(css("#customers :disabled")) == 4
+    for target in way_out { tab.click(target) }
+  }
+
+  tab.click("Run the mill")
+  wait(7s)
+  tab.reload()
+  expect tab.stored(:local, "woad-mill-days") == fresh
+
+  tab.click("Run the mill")
+  wait(16s)
+  watched = tab.stored(:local, "woad-mill-days")
+  expect stores(tab) == "Cloth for 5 bolts · 2 measures of woad | 24.6"
+  tab.store(:local, "woad-mill-days", fresh)
+  dye_at(tab, 29)
+  expect tab.stored(:local, "woad-mill-days") == watched
+}
+
+test "the picture shows the day's vats as they were left, and the order's as fresh" {
+  tab = milk_day()
+  tab.set_reduced_motion(true)
+  tab.reload()
+  fresh = color_at(tab, 428, 400)
+  dye_at(tab, 10)
+  expect color_at(tab, 428, 400).b > fresh.b
+  tab.click("The order")
+  expect color_at(tab, 428, 400) == fresh
 }

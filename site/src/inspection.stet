@@ -1,13 +1,19 @@
 // The finished bolt that's on the table. It stays there while the player rethreads.
+import ./day_work
 import ./rules/cloth { patch_count }
+import ./rules/day { Customer }
 import ./rules/mill { Mill }
 import ./rules/tracing { nearby_stain, streaked_patches }
 import ./rules/verdict { inspect }
+import ./workshop
 
 const unrolling_milliseconds = 1500.0
 
 // The finished run, which has the cloth and all that happened to it.
 pub var bolt: Mill? = none
+
+// Who it was dyed for, in a day's work.
+var bolt_customer: Customer? = none
 
 // How much of it has been unrolled, from 0 to 1.
 pub var unrolled = 0.0
@@ -20,8 +26,13 @@ pub live traced = if @hovered is none { @pinned } else { @hovered }
 pub live findings = @bolt.map(inspect)
 pub live streaks = @bolt.map(streaked_patches) else []
 
-pub fn lay_out(take finished: Mill) {
+// A bolt keeps its own customer's swatch and terms, whoever has been picked since.
+pub live customer = if @bolt is none { day_work.customer } else { @bolt_customer }
+pub live terms = @customer?.terms(workshop.order) else workshop.order.terms()
+
+pub fn lay_out(take finished: Mill, dyed_for: Customer? = none) {
   @bolt = finished
+  @bolt_customer = dyed_for
   unroll()
 }
 

@@ -74,3 +74,6 @@ pub fn milk_day() -> BrowserTab {
   tab.click("A day’s work")
   tab
 }
+
+// Picks one of the day's customers, counting from 1.
+pub fn pick_customer(tab: BrowserTab, place: Int) { tab.click(css("#customers button:nth-child({place})")) }

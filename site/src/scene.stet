@@ -30,7 +30,7 @@ fn paint_at_rest(pen: Pen, seconds: F64) {
   house = workshop.house
   editor = workshop.editor
   threading = editor.threading
-  paint_liquids(pen, house, house.vats.map(vat => vat.fresh_liquor()), seconds)
+  paint_liquids(pen, house, workshop.liquors, seconds)
   if not threading.is_tied {
     if workshop.order == :milk { marks.paint_chalk_guide(pen, threading) }
     marks.paint_loose_end(pen, threading, seconds)

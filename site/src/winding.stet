@@ -1,23 +1,32 @@
 // The run that's under way, if there is one.
+import ./day_work
 import ./inspection
 import ./rules/cloth { patch_length }
+import ./rules/day { Job }
 import ./rules/mill { Mill }
 import ./rules/verdict { inspect }
 import ./workshop
 
 pub var mill: Mill? = none
 
+// What the run is for, if it's part of a day's work.
+pub var job: Job? = none
+
 // How far the cloth has gone toward its next step, from 0 to 1, which lets it be drawn smoothly.
 pub var creep = 0.0
 
 pub live is_running = @mill is not none
-pub live can_start = workshop.editor.threading.is_tied and workshop.snags.is_empty()
+live is_threaded = workshop.editor.threading.is_tied and workshop.snags.is_empty()
+pub live can_start = @is_threaded and not (day_work.day?.is_over() else false)
 
 // A run is recorded under the threading and the speed that the page has, so it has to be using
 // them.
 tested claim if @mill is some(running) {
-  running.course.path == workshop.path and running.speed == workshop.speed and @can_start
+  running.course.path == workshop.path and running.speed == workshop.speed and @is_threaded
 }
+
+// A day's bolt never goes into an order's daybook, nor an order's into a day.
+tested claim if @is_running { (@job is not none) == workshop.is_at_day }
 
 pub fn start_or_stop() {
   if @is_running { stop() } else { start() }
@@ -26,7 +35,8 @@ pub fn start_or_stop() {
 fn start() {
   if not @can_start or workshop.editor.is_dragging() { return }
   workshop.thread(it => it.cancel())
-  @mill = Mill(workshop.house, workshop.path, workshop.speed)
+  @mill = Mill(workshop.house, workshop.path, workshop.speed, vats: workshop.liquors)
+  @job = day_work.day?.next_job()
   @creep = 0.0
   inspection.clear()
 }
@@ -36,8 +46,12 @@ pub fn stop() { @mill = none }
 pub fn finish() {
   var finished = @mill.take() else return
   finished.run_to_end()
-  workshop.record(inspect(finished))
-  inspection.lay_out(finished)
+  if @job is some(job) {
+    if day_work.count(job, finished) { inspection.lay_out(finished, dyed_for: job.customer) }
+  } else {
+    workshop.record(inspect(finished))
+    inspection.lay_out(finished)
+  }
 }
 
 task wind {

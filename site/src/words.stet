@@ -1,8 +1,11 @@
 // How the page puts things into words.
 import ./rules/cloth { Medium }
+import ./rules/day { Customer }
+import ./rules/dye { Liquor }
 import ./rules/editor { Editor }
 import ./rules/house { vat_letter }
 import ./rules/snags { Snag }
+import ./rules/verdict { show, to_tenths }
 
 pub fn meters(centimeters: Int) -> Text {
   "{centimeters / 100}.{(centimeters % 100).zero_pad(2)} m"
@@ -15,6 +18,15 @@ pub fn seconds(milliseconds: Int) -> Text {
 
 pub fn clock(whole_seconds: Int) -> Text {
   "{whole_seconds / 60}:{(whole_seconds % 60).zero_pad(2)}"
+}
+
+pub fn strength(liquor: Liquor) -> Text { show(to_tenths(liquor.strength())) }
+
+pub table customer_name(customer: Customer) -> Str {
+  :first => "Goody Marsh"
+  :second => "Brother Odo"
+  :third => "Nan Tucker"
+  :fourth => "Wat Carter"
 }
 
 pub fn medium_name(medium: Medium) -> Text {

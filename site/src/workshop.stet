@@ -22,6 +22,7 @@ pub var editor = Editor(Order.milk.house().unthreaded(), Order.milk.rollers)
 pub var speed: Speed = Plan {}.speed
 
 pub live house = @order.house()
+pub live liquors = day_work.day?.vats else @house.fresh_liquors()
 pub live path = @editor.threading.path()
 pub live snags = find_snags(@house, @path)
 pub live course = Course(@house, @path)

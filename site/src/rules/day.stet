@@ -103,22 +103,18 @@ pub fn Day.score(self) -> Score {
 }
 
 // The next bolt is for the picked customer, or if they've been served, for the first who's waiting.
-pub fn Day.next_job(self, picked: Customer) -> Job? {
+pub fn Day.next_job(self) -> Job? {
   if @is_over() { return none }
-  customer = if @is_waiting(picked) {
-    picked
-  } else {
-    try Customer.all.first_where(it => @is_waiting(it))
-  }
-
-  Job { customer, turn: @turn }
+  if @is_waiting(@picked) { return Job { customer: @picked, turn: @turn } }
+  Job { customer: try Customer.all.first_where(it => @is_waiting(it)), turn: @turn }
 }
 
 // Counts a finished run's bolt, unless the day has changed since the run began.
 pub fn Day.count(edit self, job: Job, plan: Plan, mill: Mill) -> Bool {
   require mill.is_finished()
 
-  if @next_job(job.customer) != job or mill.found != @vats { return false }
+  if job.turn != @turn or mill.found != @vats { return false }
+  if @is_over() or not @is_waiting(job.customer) { return false }
   findings = inspect(mill)
   @bolts.insert(0, Bolt {
     attempt: Attempt { number: @bolts.size + 1, plan, findings },

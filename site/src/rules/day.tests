@@ -131,9 +131,10 @@ test "a run isn't counted once the day has been dyed, fed or restarted, whatever
 
 test "the next bolt is for the picked customer while they wait, and then for the first who does" {
   var day = Day(:milk, Plan {})
-  expect day.next_job(:third)?.customer == :third
+  day.picked = :third
+  expect day.next_job()?.customer == :third
   dye_for(edit day, :third, milk_at(42))
-  expect day.next_job(:third)?.customer == :first
+  expect day.next_job()?.customer == :first
 }
 
 test "a restart keeps the threading and the best, and a day that's part done doesn't score" {

@@ -5,7 +5,6 @@ import ../paint/bolt { paint_bare_table, paint_bolt, paint_glass, paint_table, p
 import ../paint/pen { Pen, fit }
 import ../rules/cloth { patch_count, patch_length }
 import ../words
-import ../workshop
 
 const patches_per_key = 20
 
@@ -13,7 +12,7 @@ const patches_per_key = 20
 var is_stale = true
 
 task notice_changes {
-  restart on workshop.order, inspection.unrolled, inspection.traced
+  restart on inspection.terms, inspection.unrolled, inspection.traced
 
   @is_stale = true
 }
@@ -56,7 +55,7 @@ fn keep_painted(canvas: HTMLCanvasElement) {
 }
 
 fn paint(pen: Pen) {
-  paint_table(pen, workshop.order.shade)
+  paint_table(pen, inspection.terms.shade)
   if inspection.bolt is some(bolt) {
     paint_bolt(pen, bolt.patches, inspection.unrolled)
     if inspection.traced is some(patch) { paint_glass(pen, patch) }

@@ -13,7 +13,7 @@ pub view Controls() {
       // It's one button in both states, so that it keeps the keyboard's focus.
       <button
         class.run={not winding.is_running}
-        disabled={not winding.can_start}
+        disabled={not winding.is_running and not winding.can_start}
         on.click={if is_single(event) { winding.start_or_stop() }}
       >
         <Icon name={if winding.is_running { icons.square } else { icons.play }}/>

@@ -15,6 +15,18 @@ h2 {
   font-size: 1.5rem;
 }
 
+.paper.day {
+  gap: 4px;
+  padding: 10px 12px 6px;
+}
+
+h3 {
+  margin-top: 2px;
+  font-size: 1rem;
+}
+
+.day li { min-height: 1.6em }
+
 blockquote {
   margin: 0;
   padding: 0;

@@ -1,8 +1,11 @@
-// The customer's letter.
+// The customer's letter, or in a day's work, the customers who have come.
+import ../inspection
 import ../paint/color { color_of_shade }
+import ../rules/day { Day }
 import ../rules/orders { Order }
 import ../rules/verdict { Findings, Seal, Terms, shade_tolerance, show }
 import ../words
+import ./customers { Customers }
 import ./swatch { Swatch }
 
 table customer(order: Order) -> Str {
@@ -41,6 +44,16 @@ pub view OrderCard(order: Order, findings: Findings?) {
     <blockquote>"“{letter(order)}”" <cite>{customer(order)}</cite></blockquote>
     <TermList terms={order.terms()} findings={findings}/>
     <p class="advice">{advice(order)}</p>
+  </section>
+}
+
+pub view DayCard(day: Day) {
+  <section id="order" class="paper light day" aria-label="The day’s customers">
+    <Customers day={day}/>
+    if inspection.customer.map(words.customer_name) is some(name) {
+      <h3>if inspection.bolt is none { "{name} asks for" } else { "The last bolt, for {name}" }</h3>
+      <TermList terms={inspection.terms} findings={inspection.findings}/>
+    }
   </section>
 }
 

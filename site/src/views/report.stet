@@ -2,17 +2,20 @@
 import icons { Icon }
 import ../rules/mill { Mill }
 import ../rules/orders { Order }
-import ../rules/verdict { Findings, rinsed_out, show }
+import ../rules/verdict { Findings, Terms, rinsed_out, show }
 import ../workshop
 import ./seals { Seals }
 
-pub view Report(order: Order, bolt: Mill, findings: Findings) {
-  miss = show((findings.shade - order.shade).abs())
+pub view Report(terms: Terms, bolt: Mill, findings: Findings) {
+  miss = show((findings.shade - terms.shade).abs())
 
   <section id="report" class="panel" role="status">
-    match order.terms().award(findings) {
-      some(seals) => <Sale order={order} seals={seals}/>
-      none if order.terms().compare(findings) == :too_deep => {
+    match terms.award(findings) {
+      some(seals) => {
+        <Sale seals={seals}/>
+        if not workshop.is_at_day { <Onward order={workshop.order}/> }
+      }
+      none if terms.compare(findings) == :too_deep => {
         <h2>"Sent back: {miss} too deep"</h2>
         <p>"Wind faster, or shorten a dip."</p>
       }
@@ -27,11 +30,14 @@ pub view Report(order: Order, bolt: Mill, findings: Findings) {
   </section>
 }
 
-view Sale(order: Order, seals: Int) {
+view Sale(seals: Int) {
   <h2>
     if seals == 3 { "Sold, and faultless" } else { "Sold: a true match" }
     <Seals count={seals}/>
   </h2>
+}
+
+view Onward(order: Order) {
   if order.next() is some(next) {
     <button on.click={workshop.open_order(next)}>
       "Next order"<Icon name={icons.arrow_right}/>

@@ -3,9 +3,17 @@ section {
   gap: 4px;
 }
 
-.segmented { display: flex }
+.segmented {
+  display: flex;
+  background: var(--panel);
+}
+
 button { flex: 1 }
-button[aria-pressed="true"] { color: var(--gold) }
+
+button[aria-pressed="true"] {
+  background: #2b3b66;
+  color: var(--gold);
+}
 
 p {
   color: #c3cadb;

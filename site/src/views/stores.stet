@@ -1,0 +1,21 @@
+// What the day has left: its cloth, its woad and the strength of its vats.
+import ../rules/day { Day }
+import ../rules/house { vat_letter }
+import ../words
+
+pub view Stores(day: Day) {
+  <section id="stores" class="panel" aria-label="Cloth, woad and vats">
+    <p id="stock">
+      "Cloth for {day.cloth_left().with_noun("bolt", "bolts")} · "
+      "{day.woad_left().with_noun("measure", "measures")} of woad"
+    </p>
+    for index, fresh in day.order.house().fresh_liquors() key index {
+      <div class="vat">
+        <span>
+          "Vat {vat_letter(index)} " <b>{words.strength(day.vats[index])}</b>
+          " of {words.strength(fresh)}"
+        </span>
+      </div>
+    }
+  </section>
+}
