@@ -39,11 +39,11 @@ view Page() {
         <WorkSwitch/>
         if day_work.day is some(day) {
           <DayCard day={day}/>
-          <Stores day={day}/>
         } else {
           <OrderCard order={workshop.order} findings={inspection.findings}/>
         }
         <Controls/>
+        if day_work.day is some(day) { <Stores day={day}/> }
         if inspection.bolt is some(bolt) and inspection.findings is some(findings) {
           <Report terms={inspection.terms} bolt={bolt} findings={findings}/>
           <TraceNotes bolt={bolt}/>

@@ -1,9 +1,11 @@
 // The days' work. It's saved apart from the orders, so that it can't change them.
 import storage
+import ./inspection
 import ./rules/day { Customer, Day, Days, Job }
 import ./rules/ledger { Plan }
 import ./rules/mill { Mill }
 import ./winding
+import ./words
 import ./workshop
 
 live saved = storage.slot("woad-mill-days", Days {})
@@ -22,8 +24,14 @@ pub live customer = if winding.is_running {
   @day?.next_job()?.customer
 }
 
+// Why the last thing that was tried came to nothing.
+pub var notice: Text? = none
+
+pub fn forget_notice() { @notice = none }
+
 // Takes up the room's day, and returns its threading and speed. A new day copies the order's.
 pub fn take_up(ordered: Plan) -> Plan {
+  forget_notice()
   order = workshop.order
   @saved.change(it => copy it.open(order, ordered).draft)
 }
@@ -40,4 +48,12 @@ pub fn pick(chosen: Customer) { change(it => it.picked = chosen) }
 pub fn count(job: Job, finished: Mill) -> Bool {
   plan = workshop.plan
   change(it => it.count(job, plan, finished))
+}
+
+pub fn feed(vat: Size) {
+  if winding.is_running { return }
+
+  // A trace shows the vats as they once were, which would hide the change.
+  inspection.stop_tracing()
+  @notice = change(it => it.feed(vat)).map(refusal => words.measure_refused(refusal, vat))
 }

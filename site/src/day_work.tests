@@ -1,11 +1,10 @@
 import test_tabs { BrowserTab, css, wait }
 import ./player {
-  color_at, drag, dye_at, has_roller_at, milk_day, open_mill, pick_customer, text_of, threaded_mill,
+  color_at, drag, dye_at, has_roller_at, milk_day, open_mill, pick_customer, stores, text_of,
+  threaded_mill,
 }
 
 with test_tabs
-
-fn stores(tab: BrowserTab) -> Text { text_of(tab, "#stock, #stores b") }
 
 fn picked(tab: BrowserTab) -> Text { text_of(tab, "#customers [aria-pressed=true] b") }
 

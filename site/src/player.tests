@@ -1,5 +1,9 @@
 // Steps that a player takes, for page tests. Places are in the dye house's own centimeters.
+import json
 import test_tabs { BrowserTab, TestColor, css, open_tab, wait }
+import ./rules/geometry { Point }
+import ./rules/ledger { Account, Ledger, Plan }
+import ./rules/orders { Order }
 
 pub const chalk_marks = [(200, 240), (300, 415), (450, 80)]
 
@@ -75,5 +79,21 @@ pub fn milk_day() -> BrowserTab {
   tab
 }
 
+// The cloth and woad that are left, and then each vat's strength.
+pub fn stores(tab: BrowserTab) -> Text { text_of(tab, "#stock, #stores b") }
+
 // Picks one of the day's customers, counting from 1.
 pub fn pick_customer(tab: BrowserTab, place: Int) { tab.click(css("#customers button:nth-child({place})")) }
+
+// A room's day, opened from a save in which its order has sold and has this threading.
+pub fn day_in(order: Order, rollers: [(Int, Int)]) -> BrowserTab {
+  var ledger = Ledger {}
+  draft = Plan { rollers: rollers.map(((x, y)) => Point(x, y)), is_tied: true }
+  ledger.open(order) = Account { draft, best: 0 }
+  tab = open_mill()
+  tab.store(:local, "woad-mill", json.encode(ledger))
+  tab.store(:local, "woad-mill-order", json.encode(order))
+  tab.reload()
+  tab.click("A day’s work")
+  tab
+}

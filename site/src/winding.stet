@@ -39,6 +39,7 @@ fn start() {
   @job = day_work.day?.next_job()
   @creep = 0.0
   inspection.clear()
+  day_work.forget_notice()
 }
 
 pub fn stop() { @mill = none }

@@ -1,6 +1,6 @@
 // How the page puts things into words.
 import ./rules/cloth { Medium }
-import ./rules/day { Customer }
+import ./rules/day { Customer, Refusal }
 import ./rules/dye { Liquor }
 import ./rules/editor { Editor }
 import ./rules/house { vat_letter }
@@ -27,6 +27,14 @@ pub table customer_name(customer: Customer) -> Str {
   :second => "Brother Odo"
   :third => "Nan Tucker"
   :fourth => "Wat Carter"
+}
+
+pub fn measure_refused(refusal: Refusal, vat: Size) -> Text {
+  match refusal {
+    :past_fresh => "Refused: a measure would make vat {vat_letter(vat)} stronger than fresh. It stays in the sack."
+    :sack_is_empty => "Refused: the sack is empty."
+    :day_is_over => "Refused: the day is over."
+  }
 }
 
 pub fn medium_name(medium: Medium) -> Text {

@@ -7,3 +7,12 @@
   justify-content: space-between;
   font-variant-numeric: tabular-nums;
 }
+
+small {
+  display: block;
+  color: var(--muted-foreground);
+}
+
+span { line-height: 1.2 }
+
+#notice { color: var(--fault) }

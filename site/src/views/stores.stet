@@ -1,6 +1,9 @@
 // What the day has left: its cloth, its woad and the strength of its vats.
-import ../rules/day { Day }
+import ../day_work
+import ../rules/day { Day, measure }
+import ../rules/dye { Liquor }
 import ../rules/house { vat_letter }
+import ../winding
 import ../words
 
 pub view Stores(day: Day) {
@@ -13,9 +16,18 @@ pub view Stores(day: Day) {
       <div class="vat">
         <span>
           "Vat {vat_letter(index)} " <b>{words.strength(day.vats[index])}</b>
-          " of {words.strength(fresh)}"
+          " of {words.strength(fresh)} "
+          <small>"+{words.strength(Liquor { ..fresh, dye: measure })} a measure"</small>
         </span>
+        <button
+          class="small"
+          disabled={winding.is_running or day.is_over()}
+          on.click={day_work.feed(index)}
+        >
+          "Feed vat {vat_letter(index)}"
+        </button>
       </div>
     }
+    <p id="notice" role="status">{day_work.notice else ""}</p>
   </section>
 }
