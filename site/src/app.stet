@@ -49,7 +49,7 @@ view Page() {
           <TraceNotes bolt={bolt}/>
         }
       </div>
-      if not workshop.is_at_day and not workshop.attempts.is_empty() { <Daybook/> }
+      <Daybook/>
     </tabs.Panel>
     <tooltips.Tooltips/>
   </main>

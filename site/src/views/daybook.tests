@@ -1,6 +1,7 @@
 import test_tabs { BrowserTab, css }
 import ../player {
-  chalk_marks, drag, dye_at, has_roller_at, open_mill, press_at, text_of, threaded_mill,
+  chalk_marks, drag, dye_at, has_roller_at, milk_day, open_mill, pick_customer, press_at, text_of,
+  threaded_mill,
 }
 
 with test_tabs
@@ -102,4 +103,24 @@ test "a damaged save doesn't stop the game" {
   tab.store(:local, "woad-mill", `{"accounts":{"milk":{"draft":{"speed":0}}}}`)
   tab.reload()
   expect tab.value("Winding speed") == "20"
+}
+
+test "a day lists its own bolts with their customers, and threads one again for itself alone" {
+  set_time_limit(120s)
+  tab = milk_day()
+  expect tab.count(css("#daybook")) == 0
+  dye_at(tab, 60)
+  pick_customer(tab, 3)
+  dye_at(tab, 41)
+  expect tab.texts(css("#daybook tbody tr")) == [
+    "2 Nan Tucker, 15.0 41 cm/s 15.2 0.8 0 2:12 Sold Thread again",
+    "1 Goody Marsh, 20.0 60 cm/s 11.1 0.5 0 1:31 Sent back Thread again",
+  ]
+  expect tab.count(css("#daybook .earned")) == 3
+
+  drag(tab, (450, 80), (500, 150))
+  tab.click("Thread again as for bolt 1")
+  expect has_roller_at(tab, 450, 80) and tab.value("Winding speed") == "60"
+  tab.click("The order")
+  expect bolts_listed(tab) == "1 Best" and tab.value("Winding speed") == "29"
 }
