@@ -1,3 +1,4 @@
+import widgets/dialog
 import widgets/tabs
 import widgets/tooltips
 import ./day_work
@@ -52,6 +53,7 @@ view Page() {
       <Daybook/>
     </tabs.Panel>
     <tooltips.Tooltips/>
+    <dialog.ConfirmDialog/>
   </main>
 }
 

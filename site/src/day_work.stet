@@ -1,5 +1,6 @@
 // The days' work. It's saved apart from the orders, so that it can't change them.
 import storage
+import widgets/dialog
 import ./inspection
 import ./rules/day { Customer, Day, Days, Job }
 import ./rules/ledger { Plan }
@@ -16,6 +17,9 @@ pub live day: Day? = if workshop.is_at_day {
 } else {
   none
 }
+
+pub live is_over = @day?.is_over() else false
+pub live best = @saved.value.find(workshop.order)?.best
 
 // Who the bolt that's being dyed is for, or else the next one.
 pub live customer = if winding.is_running {
@@ -34,6 +38,14 @@ pub fn take_up(ordered: Plan) -> Plan {
   forget_notice()
   order = workshop.order
   @saved.change(it => copy it.open(order, ordered).draft)
+}
+
+// No more can be dyed in an ended day, so its last bolt is put back on a bare table to be traced.
+task put_back_last_bolt {
+  run while @is_over and not winding.is_running and inspection.bolt is none
+
+  last = @day?.bolts.first() else return
+  inspection.lay_out(last.replay(workshop.order) else return, dyed_for: last.customer)
 }
 
 // Every change to a day comes through here, and is made to the newest that any tab has saved.
@@ -56,4 +68,25 @@ pub fn feed(vat: Size) {
   // A trace shows the vats as they once were, which would hide the change.
   inspection.stop_tracing()
   @notice = change(it => it.feed(vat)).map(refusal => words.measure_refused(refusal, vat))
+}
+
+pub action start_again() {
+  skip if running
+
+  if winding.is_running { return }
+  @saved.read_again()
+  if (@day?.is_part_done() else false) and not await confirm_restart() { return }
+  change(it => it.restart())
+  inspection.clear()
+  forget_notice()
+}
+
+fn confirm_restart() -> Bool {
+  await dialog.confirm(
+    "Start the day again?",
+    detail: "This day is part done, so it won’t score. Your threading and speed are kept.",
+    accept: "Start again",
+    decline: "Go on with it",
+    is_destructive: true,
+  )
 }

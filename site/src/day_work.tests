@@ -77,7 +77,7 @@ test "a bolt is judged for the customer who was picked, and stays theirs when an
   pick_customer(tab, 1)
   expect text_of(tab, "#report h2") == "Sent back: 9.9 too deep"
   expect text_of(tab, "#order h3, #terms li:first-child")
-    == "The last bolt, for Wat Carter | Shade 10.0, within 1.0 19.9 ✗"
+    == "The bolt for Wat Carter | Shade 10.0, within 1.0 19.9 ✗"
   expect color_at(tab, 90, 81, canvas: "#table") == pale
   expect stores(tab) == "Cloth for 5 bolts · 2 measures of woad | 24.6"
 
@@ -123,4 +123,82 @@ test "the picture shows the day's vats as they were left, and the order's as fre
   expect color_at(tab, 428, 400).b > fresh.b
   tab.click("The order")
   expect color_at(tab, 428, 400) == fresh
+}
+
+fn figures(tab: BrowserTab) -> Text { text_of(tab, "#terms li:first-child b, #stores b") }
+
+test "a whole day sets the room's best, which a worse day and the order both leave as it is" {
+  set_time_limit(5m)
+  tab = milk_day()
+  ledger = tab.stored(:local, "woad-mill")
+  dye_at(tab, 29)
+  expect text_of(tab, "#terms b") == "19.9 ✓ | 1.1 ✓ | 0 ✓ | 3:07 ✓"
+  expect text_of(tab, "#job") == "Dyeing for Brother Odo, 20.0"
+  dye_at(tab, 29)
+  tab.press("left")
+  expect figures(tab) == "18.8 ✗ | 23.2"
+  expect text_of(tab, "#trace") == "At 0.00 m, the shade is 19.3."
+  for _ in 0..3 { tab.click("Feed vat A") }
+  expect stores(tab) == "Cloth for 4 bolts · 0 measures of woad | 25.2"
+  expect text_of(tab, "#notice") == "Refused: the sack is empty."
+  for (speed, left) in [(29, "19.3 ✓ | 23.8"), (41, "14.5 ✓ | 22.6"), (60, "9.7 ✓ | 21.7")] {
+    expect text_of(tab, "#work p") == "Best day: none yet"
+    dye_at(tab, speed)
+    expect figures(tab) == left
+  }
+
+  // The sixth bolt can't be dyed, and the fifth stays on the table.
+  expect text_of(tab, "#job") == "The day is over: 4 served, 12 seals"
+  expect tab.is_disabled("Run the mill")
+  for key in ["r", "right"] { tab.press(key) }
+  traced = text_of(tab, "#trace, #journey li")
+  expect traced.contains("At 1.00 m, the shade is 9.9.")
+  expect tab.stored(:local, "woad-mill") == ledger
+
+  tab.click("The order")
+  expect text_of(tab, "#work p") == "Best day: 4 served, 12 seals"
+  expect tab.count(css("#daybook tbody tr")) == 1 and tab.value("Winding speed") == "29"
+  dye_at(tab, 29)
+  expect figures(tab) == "19.9 ✓"
+
+  tab.click("A day’s work")
+  tab.reload()
+  tab.press_in("Place on the bolt", "right")
+  expect text_of(tab, "#trace, #journey li") == traced and figures(tab) == "9.7 ✓ | 21.7"
+
+  // An ended day starts again without a question.
+  tab.click("Start the day again")
+  expect stores(tab) == "Cloth for 6 bolts · 2 measures of woad | 26.0"
+  expect tab.count(css("#daybook, #report")) == 0 and tab.value("Winding speed") == "60"
+  dye_at(tab, 29)
+  for shade in ["10.5", "10.1", "9.7", "9.3", "8.9"] {
+    dye_at(tab, 60)
+    expect figures(tab).starts_with("{shade} ✗")
+  }
+
+  expect text_of(tab, "#job") == "The day is over: 1 served, 3 seals"
+  expect stores(tab) == "Cloth for 0 bolts · 2 measures of woad | 19.9"
+  expect tab.is_disabled("Feed vat A") and tab.count(css("#customers :disabled")) == 4
+  expect text_of(tab, "#work p") == "Best day: 4 served, 12 seals"
+  tab.click("Watchet")
+  expect text_of(tab, "#work p") == "Sell this order to open a day’s work here."
+}
+
+test "a day that's part done asks before it starts again, and doesn't score" {
+  set_time_limit(120s)
+  tab = milk_day()
+  tab.click("Start the day again")
+  expect not tab.is_visible("Start the day again?")
+  dye_at(tab, 29)
+  tab.click("Start the day again")
+  expect tab.is_visible("Start the day again?")
+  tab.click("Go on with it")
+  expect stores(tab) == "Cloth for 5 bolts · 2 measures of woad | 24.6"
+
+  drag(tab, (450, 80), (500, 150))
+  for button in ["Start the day again", "Start again"] { tab.press_in(button, "enter") }
+  expect stores(tab) == "Cloth for 6 bolts · 2 measures of woad | 26.0"
+  expect picked(tab) == "Goody Marsh" and text_of(tab, "#work p") == "Best day: none yet"
+  tab.reload()
+  expect has_roller_at(tab, 500, 150) and tab.value("Winding speed") == "29"
 }

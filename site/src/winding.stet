@@ -17,7 +17,7 @@ pub var creep = 0.0
 
 pub live is_running = @mill is not none
 live is_threaded = workshop.editor.threading.is_tied and workshop.snags.is_empty()
-pub live can_start = @is_threaded and not (day_work.day?.is_over() else false)
+pub live can_start = @is_threaded and not day_work.is_over
 
 // A run is recorded under the threading and the speed that the page has, so it has to be using
 // them.

@@ -1,6 +1,6 @@
 // How the page puts things into words.
 import ./rules/cloth { Medium }
-import ./rules/day { Customer, Refusal }
+import ./rules/day { Customer, Refusal, Score }
 import ./rules/dye { Liquor }
 import ./rules/editor { Editor }
 import ./rules/house { vat_letter }
@@ -28,6 +28,8 @@ pub table customer_name(customer: Customer) -> Str {
   :third => "Nan Tucker"
   :fourth => "Wat Carter"
 }
+
+pub fn score(day: Score) -> Text { "{day.served} served, {day.seals.with_noun("seal", "seals")}" }
 
 pub fn measure_refused(refusal: Refusal, vat: Size) -> Text {
   match refusal {

@@ -5,7 +5,7 @@
   font-variant-numeric: tabular-nums;
 }
 
-#pace { color: var(--gold) }
+#pace, #job b { color: var(--gold) }
 
 #estimate {
   margin-inline-start: auto;

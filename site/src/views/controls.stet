@@ -1,13 +1,17 @@
 // The winding speed, and the buttons that work the mill.
 import icons { Icon }
+import ../day_work
 import ../rules/cloth { fastest, slowest }
+import ../rules/day { Day }
 import ../rules/mill { run_time }
+import ../rules/verdict { show }
 import ../winding
 import ../words
 import ../workshop
 
 pub view Controls() {
   <section class="panel" aria-label="Winding">
+    if day_work.day is some(day) { <NextJob day={day}/> }
     <SpeedSlider/>
     <div class="buttons">
       // It's one button in both states, so that it keeps the keyboard's focus.
@@ -26,6 +30,16 @@ pub view Controls() {
       }
     </div>
   </section>
+}
+
+view NextJob(day: Day) {
+  <p id="job" role="status">
+    if day_work.customer is some(customer) {
+      "Dyeing for " <b>"{words.customer_name(customer)}, {show(customer.terms(day.order).shade)}"</b>
+    } else {
+      "The day is over: " <b>{words.score(day.score())}</b>
+    }
+  </p>
 }
 
 // The second half of a double click on Run would otherwise land on Stop.

@@ -29,5 +29,8 @@ pub view Stores(day: Day) {
       </div>
     }
     <p id="notice" role="status">{day_work.notice else ""}</p>
+    <button class="small" disabled={winding.is_running} on.click={day_work.start_again()}>
+      "Start the day again"
+    </button>
   </section>
 }

@@ -1,4 +1,6 @@
 // The choice between a room's order and its day's work.
+import ../day_work
+import ../words
 import ../workshop
 
 pub view WorkSwitch() {
@@ -17,6 +19,12 @@ pub view WorkSwitch() {
         "A day’s work"
       </button>
     </div>
-    if not is_open { <p>"Sell this order to open a day’s work here."</p> }
+    <p>
+      if is_open {
+        "Best day: {day_work.best.map(words.score) else "none yet"}"
+      } else {
+        "Sell this order to open a day’s work here."
+      }
+    </p>
   </section>
 }
