@@ -59,7 +59,9 @@ pub fn pick(chosen: Customer) { change(it => it.picked = chosen) }
 // Returns false if the bolt wasn't counted.
 pub fn count(job: Job, finished: Mill) -> Bool {
   plan = workshop.plan
-  change(it => it.count(job, plan, finished))
+  (is_counted, latest) = change(it => (it.count(job, plan, finished), it.latest))
+  if not is_counted { @notice = words.bolt_not_counted(latest) }
+  is_counted
 }
 
 pub fn feed(vat: Size) {

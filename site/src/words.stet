@@ -1,6 +1,6 @@
 // How the page puts things into words.
 import ./rules/cloth { Medium }
-import ./rules/day { Customer, Refusal, Score }
+import ./rules/day { Customer, Event, Refusal, Score }
 import ./rules/dye { Liquor }
 import ./rules/editor { Editor }
 import ./rules/house { vat_letter }
@@ -37,6 +37,16 @@ pub fn measure_refused(refusal: Refusal, vat: Size) -> Text {
     :sack_is_empty => "Refused: the sack is empty."
     :day_is_over => "Refused: the day is over."
   }
+}
+
+pub fn bolt_not_counted(latest: Event) -> Text {
+  deed = match latest {
+    :dyed => "dyed a bolt"
+    :fed => "fed a vat"
+    :restarted => "started this day again"
+  }
+
+  "That bolt wasn’t counted, because another tab {deed} during the run. It cost no dye and no cloth."
 }
 
 pub fn medium_name(medium: Medium) -> Text {

@@ -1,6 +1,7 @@
 // The winding speed, and the buttons that work the mill.
 import icons { Icon }
 import ../day_work
+import ../inspection
 import ../rules/cloth { fastest, slowest }
 import ../rules/day { Day }
 import ../rules/mill { run_time }
@@ -45,10 +46,10 @@ view NextJob(day: Day) {
 // The second half of a double click on Run would otherwise land on Stop.
 fn is_single(click: PointerEvent) -> Bool { click.click_count < 2 }
 
-// The button is about to go, so the focus moves on to the bolt.
+// The button is about to go, so the focus moves on to the bolt, or to why it wasn't counted.
 fn skip() {
   winding.finish()
-  Window.focus("table")
+  Window.focus(if day_work.notice is some(_) and inspection.bolt is none { "notice" } else { "table" })
 }
 
 view SpeedSlider() {

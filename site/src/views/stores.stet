@@ -28,7 +28,7 @@ pub view Stores(day: Day) {
         </button>
       </div>
     }
-    <p id="notice" role="status">{day_work.notice else ""}</p>
+    <p id="notice" role="status" tabindex="-1">{day_work.notice else ""}</p>
     <button class="small" disabled={winding.is_running} on.click={day_work.start_again()}>
       "Start the day again"
     </button>

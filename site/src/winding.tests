@@ -1,0 +1,91 @@
+// Two tabs that work at the same day.
+import test_tabs { BrowserTab, css, wait }
+import ./player { dye_at, milk_day, open_mill, pick_customer, stores, text_of }
+
+with test_tabs
+
+fn skip(tab: BrowserTab) { tab.press_in("Skip to the bolt", "enter") }
+
+fn is_uncounted(tab: BrowserTab, deed: Str) -> Bool {
+  text_of(tab, "#notice")
+    == "That bolt wasn’t counted, because another tab {deed} during the run. It cost no dye and no cloth."
+}
+
+test "a bolt isn't counted if another tab feeds a vat during its run" {
+  set_time_limit(120s)
+  first = milk_day()
+  dye_at(first, 29)
+  second = open_mill()
+  first.click("Run the mill")
+  second.click("Feed vat A")
+  wait(16s)
+  expect is_uncounted(first, "fed a vat") and first.count(css("#report")) == 0
+  for tab in [first, second] {
+    expect stores(tab) == "Cloth for 5 bolts · 1 measure of woad | 25.6"
+  }
+}
+
+test "nor if it restarts the day, even one that was fresh" {
+  set_time_limit(120s)
+  first = milk_day()
+  second = open_mill()
+  first.click("Run the mill")
+  second.click("Start the day again")
+  skip(first)
+  expect is_uncounted(first, "started this day again") and first.is_focused(css("#notice"))
+  expect stores(first) == "Cloth for 6 bolts · 2 measures of woad | 26.0"
+}
+
+test "of two tabs that run at once, only the first to finish has its bolt counted" {
+  set_time_limit(120s)
+  first = milk_day()
+  second = open_mill()
+  for tab in [first, second] { tab.click("Run the mill") }
+  for tab in [second, first] { skip(tab) }
+  expect is_uncounted(first, "dyed a bolt") and text_of(second, "#notice") == ""
+  expect stores(first) == "Cloth for 5 bolts · 2 measures of woad | 24.6"
+}
+
+test "a run keeps its customer and is counted, though another tab picks, rethreads or sells an order" {
+  set_time_limit(120s)
+  first = milk_day()
+  second = open_mill()
+  first.click("Run the mill")
+  pick_customer(second, 4)
+  second.click("Untie")
+  second.click("The order")
+  dye_at(second, 29)
+  expect text_of(first, "#job") == "Dyeing for Goody Marsh, 20.0"
+  skip(first)
+  expect text_of(first, "#daybook tbody tr").starts_with("1 Goody Marsh, 20.0 29 cm/s 19.9")
+}
+
+test "a run can still be stopped after another tab has ended the day" {
+  set_time_limit(120s)
+  first = milk_day()
+  second = open_mill()
+  second.type("Winding speed", "60")
+  first.click("Run the mill")
+  for _ in 0..6 {
+    second.press_in("Run the mill", "enter")
+    skip(second)
+  }
+
+  first.click("Stop")
+  expect first.is_disabled("Run the mill") and text_of(first, "#terms li b").starts_with("9.0")
+}
+
+test "a tab that hasn't yet heard of another's work can't spend its measure again, or undo it" {
+  set_time_limit(120s)
+  tab = milk_day()
+  dye_at(tab, 29)
+  unfed = tab.stored(:local, "woad-mill-days")
+  tab.click("Feed vat A")
+  fed = tab.stored(:local, "woad-mill-days")
+  for buttons in [("Feed vat A", "Feed vat A"), ("Run the mill", "Skip to the bolt")] {
+    tab.store(:local, "woad-mill-days", unfed)
+    tab.store(:local, "woad-mill-days", fed, is_heard: false)
+    for button in [buttons.0, buttons.1] { tab.press_in(button, "enter") }
+    expect tab.stored(:local, "woad-mill-days") == fed
+  }
+}
