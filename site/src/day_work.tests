@@ -149,7 +149,7 @@ test "a whole day sets the room's best, which a worse day and the order both lea
 
   // The sixth bolt can't be dyed, and the fifth stays on the table.
   expect text_of(tab, "#job") == "The day is over: 4 served, 12 seals"
-  expect tab.is_disabled("Run the mill")
+  expect tab.is_disabled("Run the mill") and tab.is_disabled("Dip a strip")
   for key in ["r", "right"] { tab.press(key) }
   traced = text_of(tab, "#trace, #journey li")
   expect traced.contains("At 1.00 m, the shade is 9.9.")

@@ -1,9 +1,10 @@
 // The keyboard's shortcuts.
 import widgets/shortcuts { Command }
+import ./strip
 import ./winding
 import ./workshop
 
-pub type Action = add | next | previous | remove | tie | run | undo | redo | cancel
+pub type Action = add | next | previous | remove | tie | run | dip | undo | redo | cancel
 
 pub const commands: List<Command<Action>> = [
   Command { id: :add, label: "Add a roller", keys: "a" },
@@ -12,6 +13,7 @@ pub const commands: List<Command<Action>> = [
   Command { id: :remove, label: "Take down the chosen roller", keys: "backspace" },
   Command { id: :tie, label: "Tie on, or untie", keys: "t" },
   Command { id: :run, label: "Run the mill, or stop it", keys: "r" },
+  Command { id: :dip, label: "Dip a strip, in a day’s work", keys: "s" },
   Command { id: :undo, label: "Undo", keys: "mod+z" },
   Command { id: :redo, label: "Redo", keys: "mod+shift+z" },
   Command { id: :cancel, label: "Let go, or stop tracing", keys: "escape" },
@@ -28,6 +30,7 @@ pub fn press_key(event: KeyEvent) {
     :remove => workshop.thread(it => it.remove_selected())
     :tie => workshop.thread(it => it.tie_or_untie())
     :run => winding.start_or_stop()
+    :dip => strip.dip()
     :undo => workshop.thread(it => it.undo())
     :redo => workshop.thread(it => it.redo())
     :cancel => workshop.thread(it => it.cancel())

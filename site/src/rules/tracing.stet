@@ -54,6 +54,12 @@ pub fn nearby_stain(mill: Mill, pointed: Int) -> Int? {
   none
 }
 
+// The ground that a run would give its head. The rest of the cloth needn't be waited for.
+pub fn head_of(take mill: Mill) -> Dye {
+  while mill.steps < mill.course.stations.size { mill.advance() }
+  mill.patches[0].ground
+}
+
 // The vats as this patch last found them. One that it didn't visit was never weakened.
 pub fn liquors_met(mill: Mill, patch: Int) -> List<Liquor> {
   var liquors = copy mill.liquors

@@ -128,3 +128,19 @@ test "in any room, a patch's diary accounts for all of its blue" (
     expect Set.of(patch.stains.map(stain => stain.drip)).size == patch.stains.size
   }
 }
+
+type Percent = Int where 0 <= it <= 100
+
+test "in any room, however tired its vats, a strip is just what the bolt's head will be" (
+  order: Order,
+  seed: u32,
+  speed: Speed,
+  left: Percent,
+) {
+  set_time_limit(120s)
+  vats = order.house().fresh_liquors().map(fresh => Liquor { ..fresh, dye: fresh.dye * left / 100 })
+  var mill = Mill(order.house(), random_path(order, seed), speed, vats: vats)
+  strip = head_of(mill)
+  mill.run_to_end()
+  expect strip == mill.patches[0].ground
+}

@@ -9,11 +9,13 @@ import ../rules/verdict { show }
 import ../winding
 import ../words
 import ../workshop
+import ./test_strip { TestStrip }
 
 pub view Controls() {
   <section class="panel" aria-label="Winding">
     if day_work.day is some(day) { <NextJob day={day}/> }
     <SpeedSlider/>
+    if workshop.is_at_day { <TestStrip/> }
     <div class="buttons">
       // It's one button in both states, so that it keeps the keyboard's focus.
       <button
