@@ -83,7 +83,9 @@ pub fn milk_day() -> BrowserTab {
 pub fn stores(tab: BrowserTab) -> Text { text_of(tab, "#stock, #stores b") }
 
 // Picks one of the day's customers, counting from 1.
-pub fn pick_customer(tab: BrowserTab, place: Int) { tab.click(css("#customers button:nth-child({place})")) }
+pub fn pick_customer(tab: BrowserTab, place: Int) {
+  tab.click(css("#customers button:nth-child({place})"))
+}
 
 // A room's day, opened from a save in which its order has sold and has this threading.
 pub fn day_in(order: Order, rollers: [(Int, Int)]) -> BrowserTab {

@@ -1,8 +1,8 @@
 // What the picture of the dye house shows, read back a pixel at a time.
 import test_tabs { BrowserTab, TestColor, css, wait }
 import ./player {
-  chalk_marks, color_at, drag, dripping_mill, dye_at, in_pixels, open_mill, point, press_at,
-  threaded_mill,
+  chalk_marks, color_at, drag, dripping_mill, dye_at, in_pixels, milk_day, open_mill, point,
+  press_at, threaded_mill,
 }
 import ./rules/geometry { Point }
 import ./rules/mill { Mill }
@@ -197,5 +197,25 @@ test "on a phone, the rollers' numbers can be read before, during and after a ru
     tab.click(target)
     wait(600ms)
     for (x, y) in chalk_marks { expect has_legible_figure(tab, x, y) }
+  }
+}
+
+// How many of the screen's pixels tall the pale lettering is, between these places on the floor.
+fn lettering_height(tab: BrowserTab, left: Int, right: Int) -> Int {
+  scale = in_pixels(tab, 1)
+  rows = List.filled_by(48, row => 478.0 * scale - F64(row) / 3.0)
+  columns = List.filled_by(right - left, column => F64(left + column) * scale)
+  rows.count(y => columns.any(x => tab.color_at(css("#mill"), x, y).b > 150)) / 3
+}
+
+test "on a phone, a vat's strength is in 11 pixel type, at rest and in a trace" {
+  set_time_limit(120s)
+  tab = milk_day()
+  tab.resize(390, 800, pixel_ratio: 3.0)
+  dye_at(tab, 29)
+  for key in ["escape", "left"] {
+    tab.press(key)
+    wait(200ms)
+    expect lettering_height(tab, 335, 350) >= 8
   }
 }

@@ -23,13 +23,15 @@ pub fn clock(whole_seconds: Int) -> Text {
 pub fn strength(liquor: Liquor) -> Text { show(to_tenths(liquor.strength())) }
 
 pub table customer_name(customer: Customer) -> Str {
-  :first => "Goody Marsh"
+  :first  => "Goody Marsh"
   :second => "Brother Odo"
-  :third => "Nan Tucker"
+  :third  => "Nan Tucker"
   :fourth => "Wat Carter"
 }
 
-pub fn score(day: Score) -> Text { "{day.served} served, {day.seals.with_noun("seal", "seals")}" }
+pub fn score(day: Score) -> Text {
+  "{day.served} served, {day.seals.with_noun("seal", "seals")}"
+}
 
 pub fn measure_refused(refusal: Refusal, vat: Size) -> Text {
   match refusal {

@@ -36,7 +36,9 @@ pub live plan = Plan {
   speed: @speed,
 }
 
-task resume { load(Order.from_name(@last_order.value) else :milk, @was_at_day.value) }
+task resume {
+  load(Order.from_name(@last_order.value) else :milk, @was_at_day.value)
+}
 
 pub fn best_sale(chosen: Order) -> Int? { @saved.value.account(chosen).best }
 

@@ -9,6 +9,11 @@ pub type Pen = CanvasRenderingContext2D
 // This is in the screen's pixels, and is a little over 9 so that rounding can't take it under.
 const smallest_numeral = 9.1
 
+const largest_caption = 19.0
+
+// A vat's strength is never smaller than this, in the screen's pixels.
+const smallest_reading = 11.0
+
 // Gives the canvas one pixel for each of the screen's. Returns true if that changed its size.
 pub fn fit(canvas: HTMLCanvasElement) -> Bool {
   width = (F64(canvas.client_width) * window.device_pixel_ratio).round().to_int_clamped(1)
@@ -86,7 +91,9 @@ pub fn label(pen: Pen, text: Str, at: Spot, size: F64, color: Str) {
 }
 
 // Captions grow as the picture shrinks, so that they can still be read on a phone.
-pub fn caption_size(pen: Pen) -> F64 { (8500.0 / F64(pen.canvas.client_width)).clamp(11.0, 19.0) }
+pub fn caption_size(pen: Pen) -> F64 {
+  (8500.0 / F64(pen.canvas.client_width)).clamp(11.0, largest_caption)
+}
 
 // The number on a roller or a chalk mark. In a small picture it outgrows what it's written on, so
 // it brings a rim of that color with it.
@@ -104,7 +111,19 @@ pub fn numeral(pen: Pen, text: Str, at: Spot, usual_size: F64, color: Str, groun
 
 // Words on a rounded plate.
 pub fn tag(pen: Pen, text: Str, at: Spot, color: Str, background: Str) {
-  size = caption_size(pen)
+  sized_tag(pen, text, at, caption_size(pen), color, background)
+}
+
+// A tag with a figure that has to be read. In a small picture it outgrows the other tags, so it
+// grows upward and takes the `brief` wording.
+pub fn reading(pen: Pen, text: Str, brief: Str, at: Spot, color: Str, background: Str) {
+  usual = caption_size(pen)
+  size = max(usual, smallest_reading * F64(house_width) / F64(pen.canvas.client_width))
+  wording = if size > largest_caption { brief } else { text }
+  sized_tag(pen, wording, at.shifted(0, (usual - size) / 2.0), size, color, background)
+}
+
+fn sized_tag(pen: Pen, text: Str, at: Spot, size: F64, color: Str, background: Str) {
   set_type(pen, size)
   width = pen.measure_text(text).width + 14.0
   pen.fill_style = background

@@ -4,12 +4,15 @@ import ../rules/dye { Liquor, in_points }
 import ../rules/geometry { Rect }
 import ../rules/house { House, liquid_in, staves_of, vat_letter }
 import ../rules/wrap { Spot }
+import ../words
 import ./color { Color }
-import ./pen { Pen, block, disc, oval, ring, scatter, tag }
+import ./pen { Pen, block, disc, oval, reading, ring, scatter, tag }
 
 const spent_liquor = Color(150, 138, 104)
 const strong_liquor = Color(104, 122, 22)
 const water = Color(132, 190, 200)
+const lettering = "#f3ead2"
+const plate = "#1d1815e0"
 
 pub fn paint_tub_backs(pen: Pen, house: House) {
   for tub in house.vats.map(vat => vat.tub) + [house.trough] {
@@ -32,11 +35,25 @@ pub fn paint_liquids(pen: Pen, house: House, liquors: [Liquor], seconds: F64) {
       seconds,
     )
     paint_ferment(pen, liquid_in(vat.tub), seconds)
-    paint_staves(pen, vat.tub, "Vat {vat_letter(index)} · strength {strength.to_fixed(1)}")
+    paint_staves(pen, vat.tub)
+    (name, figure) = ("Vat {vat_letter(index)}", words.strength(liquors[index]))
+    reading(
+      pen,
+      "{name} · strength {figure}",
+      "{name} · {figure}",
+      below(vat.tub),
+      lettering,
+      plate,
+    )
   }
 
   paint_liquid(pen, liquid_in(house.trough), water, seconds)
-  paint_staves(pen, house.trough, "Rinse")
+  paint_staves(pen, house.trough)
+  tag(pen, "Rinse", below(house.trough), lettering, plate)
+}
+
+fn below(tub: Rect) -> Spot {
+  Spot(F64(tub.left + tub.right) / 2.0, F64(tub.bottom) + 13.0)
 }
 
 fn paint_liquid(pen: Pen, liquid: Rect, color: Color, seconds: F64) {
@@ -70,7 +87,7 @@ fn paint_ferment(pen: Pen, liquid: Rect, seconds: F64) {
   }
 }
 
-fn paint_staves(pen: Pen, tub: Rect, caption: Str) {
+fn paint_staves(pen: Pen, tub: Rect) {
   pen.stroke_style = "#2b1a0f"
   pen.line_width = 1.2
   for stave in staves_of(tub) {
@@ -81,7 +98,4 @@ fn paint_staves(pen: Pen, tub: Rect, caption: Str) {
   for x in [tub.left - 2, tub.right - 1] {
     for y in [tub.top + 12, tub.bottom - 24] { block(pen, Rect(x, y, x + 3, y + 9), "#26262b") }
   }
-
-  below = Spot(F64(tub.left + tub.right) / 2.0, F64(tub.bottom) + 13.0)
-  tag(pen, caption, below, "#f3ead2", "#1d1815e0")
 }

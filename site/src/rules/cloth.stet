@@ -64,12 +64,11 @@ pub spec fn dye_in(patch: Patch) -> Int {
 pub spec fn dye_in_vats(liquors: [Liquor]) -> Int { liquors.sum(liquor => liquor.dye) }
 
 pub spec fn are_no_stronger(before: [Liquor], after: [Liquor]) -> Bool {
-  after.size == before.size
-    and every i in 0..before.size {
-      after[i].strength() <= before[i].strength()
-        and after[i].dye <= before[i].dye
-        and after[i].volume == before[i].volume
-    }
+  after.size == before.size and every i in 0..before.size {
+    after[i].strength() <= before[i].strength()
+      and after[i].dye <= before[i].dye
+      and after[i].volume == before[i].volume
+  }
 }
 
 // What a stay does to a stain. It does the same to the ground, except that a vat soaks that.

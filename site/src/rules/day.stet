@@ -42,11 +42,12 @@ pub data Bolt is Json {
   left: List<Liquor>,
 }
 
-// A run has no chance in it, so this is the very cloth. It's none if a save's plan was tampered with.
+// A run has no chance in it, so this is the very cloth. It's none if a save's plan was tampered
+// with.
 pub fn Bolt.replay(self, order: Order) -> Mill? {
   threading = @attempt.plan.threading(order)
   if not threading.is_tied { return none }
-  var mill = Mill(order.house(), threading.path(), @attempt.plan.speed, vats: @found)
+  var mill = Mill(order.house(), threading.path(), @attempt.plan.speed, vats: copy @found)
   mill.run_to_end()
   mill
 }

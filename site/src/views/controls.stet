@@ -38,7 +38,8 @@ pub view Controls() {
 view NextJob(day: Day) {
   <p id="job" role="status">
     if day_work.customer is some(customer) {
-      "Dyeing for " <b>"{words.customer_name(customer)}, {show(customer.terms(day.order).shade)}"</b>
+      "Dyeing for "
+      <b>"{words.customer_name(customer)}, {show(customer.terms(day.order).shade)}"</b>
     } else {
       "The day is over: " <b>{words.score(day.score())}</b>
     }
@@ -51,7 +52,9 @@ fn is_single(click: PointerEvent) -> Bool { click.click_count < 2 }
 // The button is about to go, so the focus moves on to the bolt, or to why it wasn't counted.
 fn skip() {
   winding.finish()
-  Window.focus(if day_work.notice is some(_) and inspection.bolt is none { "notice" } else { "table" })
+  Window.focus(
+    if day_work.notice is not none and inspection.bolt is none { "notice" } else { "table" }
+  )
 }
 
 view SpeedSlider() {

@@ -51,7 +51,9 @@ pub view DayCard(day: Day) {
   <section id="order" class="paper light day" aria-label="The day’s customers">
     <Customers day={day}/>
     if inspection.customer.map(words.customer_name) is some(name) {
-      <h3>if inspection.bolt is none { "{name} asks for" } else { "The bolt for {name}" }</h3>
+      <h3>
+        if inspection.bolt is none { "{name} asks for" } else { "The bolt for {name}" }
+      </h3>
       <TermList terms={inspection.terms} findings={inspection.findings}/>
     }
   </section>
