@@ -1,6 +1,8 @@
 import json
 import test_tabs { css, open_tab, wait }
-import ./player { chalk_marks, color_at, dye_at, in_pixels, open_mill, text_of }
+import ./player {
+  chalk_marks, color_at, day_in, drag, dye_at, in_pixels, milk_day, open_mill, stores, text_of,
+}
 import ./rules/geometry { Point }
 import ./rules/ledger { Ledger, Plan }
 import ./rules/samples { solution }
@@ -63,6 +65,32 @@ test "each order has its own swatch, and its bolt is judged by its own terms" {
     expect tab.count(css("#daybook .earned")) == 3 and text_of(tab, "#daybook .badge") == "Best"
     expect tab.count(css("[role=tab] .earned")) == 3 * (index + 1)
   }
+}
+
+test "Perse's day can be worked on a phone, where nothing spills sideways" {
+  set_time_limit(5m)
+  tab = day_in(:perse, solution(:perse).1)
+  tab.resize(360, 800)
+  dye_at(tab, 25)
+  expect text_of(tab, "#stores b") == "24.5 | 27.4"
+  for vat in ["A", "A", "A", "B", "B"] { tab.tap("Feed vat {vat}") }
+  expect stores(tab) == "Cloth for 5 bolts · 0 measures of woad | 26.9 | 29.0"
+  dye_at(tab, 23)
+  tab.tap("Dip a strip")
+  expect not tab.overflows_horizontally(css("html"))
+
+  // The last two moves are to the centimeter, which takes a larger picture.
+  tab.resize(1280, 800)
+  drag(tab, (635, 430), (635, 335))
+  drag(tab, (795, 430), (794, 374))
+  dye_at(tab, 24)
+  expect text_of(tab, "#daybook tbody tr > :nth-child(4)") == "69.8 | 94.3 | 93.9"
+  expect tab.count(css("#daybook .earned")) == 9
+}
+
+test "a day survives random use" {
+  set_time_limit(120s)
+  milk_day().run_random_steps(60)
 }
 
 test "the page survives random use" {

@@ -1,5 +1,5 @@
-import test_tabs
-import ./player { has_roller_at, open_mill, point, text_of, threaded_mill }
+import test_tabs { BrowserTab, css }
+import ./player { has_roller_at, open_mill, point, stores, text_of, threaded_mill }
 
 with test_tabs
 
@@ -32,7 +32,37 @@ test "the help opens and closes, and the shortcuts wait for it" {
   tab = open_mill()
   tab.click("How to dye")
   tab.press("a")
-  expect tab.is_visible("The way of woad")
+  expect tab.is_visible("The way of woad") and tab.texts(css("dialog h2")).has("A day’s work")
   tab.click("To the mill")
   expect not tab.is_visible("The way of woad") and text_of(tab, "#spares") == "4 rollers left"
+}
+
+fn tab_to(tab: BrowserTab, target: Str) {
+  for _ in 0..40 {
+    if not tab.is_focused(target) { tab.press("tab") }
+  }
+
+  expect tab.is_focused(target)
+}
+
+fn use(tab: BrowserTab, target: Str) {
+  tab_to(tab, target)
+  tab.press("enter")
+}
+
+test "a day can be worked by keys alone" {
+  set_time_limit(120s)
+  tab = threaded_mill()
+  tab.type("Winding speed", "29")
+  tab.press("r")
+  for target in ["Skip to the bolt", "A day’s work", css("#customers button:nth-child(2)")] {
+    use(tab, target)
+  }
+
+  tab.press("r")
+  for target in ["Skip to the bolt", "Feed vat A", "Dip a strip"] { use(tab, target) }
+  expect text_of(tab, "#customers :disabled") == "Brother Odo 20.0 served"
+  expect text_of(tab, "#strip b") == "20.0 | 20.1"
+  for target in ["Start the day again", "Start again"] { use(tab, target) }
+  expect stores(tab) == "Cloth for 6 bolts · 2 measures of woad | 26.0"
 }

@@ -1,5 +1,5 @@
 .help {
-  width: min(52rem, 100vw - 2rem);
+  width: min(68rem, 100vw - 2rem);
   max-width: none;
   background: var(--panel);
 }

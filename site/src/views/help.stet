@@ -11,6 +11,7 @@ pub view Help() {
     <dialog.Dialog aria-label="How to dye" class="help" on.close={@is_open = false}>
       <div class="columns">
         <Lore/>
+        <DayLore/>
         <Keys/>
       </div>
       <footer><button class="primary" on.click={@is_open = false}>"To the mill"</button></footer>
@@ -47,6 +48,37 @@ view Lore() {
       "Match the swatch with the bolt’s average shade. It then earns a seal each for being even, "
       "clean and on time. The daybook keeps an order’s latest twelve bolts, and its best however old: "
       "the sold bolt with the most seals, and the latest of equals."
+    </p>
+  </section>
+}
+
+view DayLore() {
+  <section>
+    <h2>"A day’s work"</h2>
+    <p>
+      <b>"Serve. "</b>
+      "Selling a room’s order opens its day. Two customers want that shade, one three quarters of it "
+      "and one half. Pick any who’s waiting, and the bolt is judged for them alone. The day ends when "
+      "all four are served, or six bolts are dyed."
+    </p>
+    <p>
+      <b>"Feed. "</b>
+      "Each bolt finds the vats as the last one left them, sold or not, so take the deepest blues "
+      "first. The sack has two to five measures of woad, to feed between runs. One raises Milk blue’s "
+      "vat by a point, and a smaller vat by more, but never past fresh. Undo takes back no measure "
+      "or bolt."
+    </p>
+    <p>
+      <b>"Test. "</b>
+      "A strip is free, and shows the shade at the bolt’s head. The bolt’s average is usually paler. "
+      "A run that you stop, leave or reload is free too, as is one that isn’t counted because another "
+      "tab dyed, fed or restarted the day."
+    </p>
+    <p>
+      <b>"Score. "</b>
+      "A day scores its customers served, and then its seals, and each room keeps its best ended "
+      "day. Starting again renews all but your threading and speed, which are the day’s own. Nothing "
+      "in a day changes the order."
     </p>
   </section>
 }

@@ -1,4 +1,8 @@
-#stores { gap: 4px }
+#stores {
+  gap: 4px;
+  padding-block: 10px 6px;
+}
+
 #stock, b { color: var(--gold) }
 
 .vat {
@@ -8,11 +12,6 @@
   font-variant-numeric: tabular-nums;
 }
 
-small {
-  display: block;
-  color: var(--muted-foreground);
-}
-
-span { line-height: 1.2 }
+small { color: var(--muted-foreground) }
 
 #notice { color: var(--fault) }

@@ -17,7 +17,7 @@ pub view Stores(day: Day) {
         <span>
           "Vat {vat_letter(index)} " <b>{words.strength(day.vats[index])}</b>
           " of {words.strength(fresh)} "
-          <small>"+{words.strength(Liquor { ..fresh, dye: measure })} a measure"</small>
+          <small>"+{words.strength(Liquor { ..fresh, dye: measure })} a feed"</small>
         </span>
         <button
           class="small"
@@ -29,8 +29,5 @@ pub view Stores(day: Day) {
       </div>
     }
     <p id="notice" role="status" tabindex="-1">{day_work.notice else ""}</p>
-    <button class="small" disabled={winding.is_running} on.click={day_work.start_again()}>
-      "Start the day again"
-    </button>
   </section>
 }

@@ -38,7 +38,7 @@ test "each vat is fed by itself, and a trace finds it as it was for that bolt" {
   dye_at(tab, 40)
   expect text_of(tab, "#report h2") == "Sent back: 7.5 too pale"
   expect tab.texts(css("#stores .vat span"))
-    == ["Vat A 51.6 of 60.0 +3.5 a measure", "Vat B 22.0 of 22.0 +0.5 a measure"]
+    == ["Vat A 51.6 of 60.0 +3.5 a feed", "Vat B 22.0 of 22.0 +0.5 a feed"]
   tab.click("Feed vat B")
   expect text_of(tab, "#notice") == too_strong.replace("vat A", "vat B")
   for strength in ["55.0", "58.5", "58.5"] {

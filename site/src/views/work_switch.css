@@ -8,15 +8,25 @@ section {
   background: var(--panel);
 }
 
-button { flex: 1 }
+.segmented button { flex: 1 }
 
 button[aria-pressed="true"] {
   background: #2b3b66;
   color: var(--gold);
 }
 
+.record {
+  display: flex;
+  align-items: center;
+  justify-content: space-between;
+}
+
+.record button {
+  padding-inline: 8px;
+  background: #2b3b66;
+}
+
 p {
   color: #c3cadb;
-  font-size: 0.85rem;
-  text-align: center;
+  font-size: 0.8rem;
 }

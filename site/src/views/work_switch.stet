@@ -1,5 +1,6 @@
 // The choice between a room's order and its day's work.
 import ../day_work
+import ../winding
 import ../words
 import ../workshop
 
@@ -19,12 +20,19 @@ pub view WorkSwitch() {
         "A day’s work"
       </button>
     </div>
-    <p>
-      if is_open {
-        "Best day: {day_work.best.map(words.score) else "none yet"}"
-      } else {
-        "Sell this order to open a day’s work here."
+    <div class="record">
+      <p>
+        if is_open {
+          "Best day: {day_work.best.map(words.score) else "none yet"}"
+        } else {
+          "Sell this order to open a day’s work here."
+        }
+      </p>
+      if workshop.is_at_day {
+        <button class="small" disabled={winding.is_running} on.click={day_work.start_again()}>
+          "Start the day again"
+        </button>
       }
-    </p>
+    </div>
   </section>
 }
