@@ -54,7 +54,7 @@ pub fn change<R: Owned>(make_change: pure fn(edit Day) -> R) -> R {
   @saved.change(it => make_change(edit it.open(order, plan)))
 }
 
-pub fn pick(chosen: Customer) { change(it => it.picked = chosen) }
+pub fn pick(chosen: Customer) { change(it => it.pick(chosen)) }
 
 // Returns false if the bolt wasn't counted.
 pub fn count(job: Job, finished: Mill) -> Bool {

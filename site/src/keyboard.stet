@@ -6,7 +6,7 @@ import ./workshop
 
 pub type Action = add | next | previous | remove | tie | run | dip | undo | redo | cancel
 
-pub const commands: List<Command<Action>> = [
+pub live commands: List<Command<Action>> = [
   Command { id: :add, label: "Add a roller", keys: "a" },
   Command { id: :next, label: "Choose the next roller", keys: "n" },
   Command { id: :previous, label: "Choose the previous roller", keys: "p" },
@@ -22,7 +22,7 @@ pub const commands: List<Command<Action>> = [
 var listener = shortcuts.Listener()
 
 pub fn press_key(event: KeyEvent) {
-  chosen = @listener.press(event, commands) else return
+  chosen = @listener.press(event, @commands) else return
   match chosen {
     :add => workshop.thread(it => it.add_roller())
     :next => workshop.thread(it => it.select_neighbor(1))

@@ -91,7 +91,7 @@ pub fn set_speed(chosen: Speed) {
 fn save_draft(change: pure fn(edit Plan)) {
   current = @order
   if @is_at_day {
-    day_work.change(it => change(edit it.draft))
+    day_work.change(it => it.change_draft(change))
   } else {
     @saved.change(it => change(edit it.open(current).draft))
   }

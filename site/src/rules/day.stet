@@ -8,8 +8,14 @@ import ./verdict { Terms, inspect }
 
 pub const bolts_a_day = 6
 
+// These are worked out in the build, so that testing a saved day against them can't panic.
+const fresh_by_room = Order.all.map(order => order.house().fresh_liquors())
+
+fn fresh_vats(order: Order) -> read List<Liquor> { fresh_by_room[Int(order)] }
+
 // A measure of woad is one point for each of the 12,200 patches' worth that Milk blue's vat holds.
 pub const measure: Amount = 12_200 * per_point
+claim measure == fresh_vats(:milk)[0].volume * 10_000
 
 table measures_in_sack(order: Order) -> Int {
   :milk or :watchet      => 2
@@ -29,6 +35,11 @@ pub table Customer | quarters: Int {
 pub Customer is Json
 
 pub fn Customer.terms(self, order: Order) -> Terms {
+  // The shade is that share of the order's, rounded down to a whole point.
+  spec share = order.shade * (if self == :fourth { 2 } else if self == :third { 3 } else { 4 })
+  claim result.shade % 10 == 0 and 4 * result.shade <= share < 4 * (result.shade + 10)
+  claim result.fade == order.fade and result.seconds == order.seconds
+
   Terms { ..order.terms(), shade: order.shade * @quarters / 40 * 10 }
 }
 
@@ -67,8 +78,8 @@ pub data Job { customer: Customer, turn: Int }
 pub type Day {
   pub readonly order: Order,
   // The day's own threading and speed, and the customer who was picked last.
-  pub draft: Plan,
-  pub picked: Customer = :first,
+  pub readonly draft: Plan,
+  pub readonly picked: Customer = :first,
   pub readonly vats: List<Liquor>,
   // The newest bolt is first.
   pub readonly bolts: List<Bolt> = [],
@@ -81,12 +92,52 @@ pub type Day {
   // This is among all the room's ended days.
   pub readonly best: Score? = none,
 }
+  // No more cloth or woad is spent than there was.
+  claim @bolts.size <= 6 and @fed.size <= measures_in_sack(@order)
+  claim @vats.size == fresh_vats(@order).size
+  claim every bolt in @bolts {
+    bolt.found.size == @vats.size and bolt.left.size == @vats.size
+  }
+  // A vat holds just its fresh dye, less what the bolts took, plus its measures. It's never
+  // stronger than fresh.
+  claim every vat, fresh in fresh_vats(@order) {
+    i128(@vats[vat].dye)
+        == i128(fresh.dye) - taken_from(vat, @bolts) + measure * @fed.count(it => it == vat)
+      and @vats[vat].dye <= fresh.dye
+      and @vats[vat].volume == fresh.volume
+  }
+  // Nobody buys twice.
+  claim every customer in Customer.all {
+    @bolts.count(bolt => bolt.customer == customer and bolt.seals is not none) <= 1
+  }
+  // Nothing makes the best day worse, or takes the day back to an earlier turn.
+  claim every method {
+    is_no_worse(@best, old @best) and @turn >= old @turn and @order == old @order
+  }
+
+fn taken_from(vat: Int, bolts: [Bolt]) -> i128 {
+  bolts.sum(bolt => dye_at(vat, bolt.found) - dye_at(vat, bolt.left))
+}
+
+fn dye_at(vat: Int, liquors: [Liquor]) -> i128 { i128(liquors.get(vat)?.dye else 0) }
+
+spec fn is_no_worse(score: Score?, rival: Score?) -> Bool {
+  other = rival else return true
+  score is some(own)
+    and (own.served > other.served or (own.served == other.served and own.seals >= other.seals))
+}
 
 pub Day is Json
 
 pub fn Day.new(order: Order, take draft: Plan) -> Day {
-  Day { order, draft, vats: order.house().fresh_liquors() }
+  claim result.vats == fresh_vats(order) and result.bolts.is_empty() and result.fed.is_empty()
+
+  Day { order, draft, vats: fresh_vats(order) }
 }
+
+pub fn Day.pick(edit self, customer: Customer) { @picked = customer }
+
+pub fn Day.change_draft(edit self, change: pure fn(edit Plan)) { change(edit @draft) }
 
 pub fn Day.cloth_left(self) -> Int { bolts_a_day - @bolts.size }
 
@@ -97,9 +148,15 @@ pub fn Day.seals_from(self, customer: Customer) -> Int? {
   @bolts.first_where(bolt => bolt.customer == customer and bolt.seals is not none)?.seals
 }
 
-pub fn Day.is_waiting(self, customer: Customer) -> Bool { @seals_from(customer) is none }
+pub fn Day.is_waiting(self, customer: Customer) -> Bool {
+  claim result == every bolt in @bolts { bolt.customer != customer or bolt.seals is none }
+
+  @seals_from(customer) is none
+}
 
 pub fn Day.is_over(self) -> Bool {
+  claim result == (@bolts.size == 6 or every customer: Customer { not @is_waiting(customer) })
+
   @cloth_left() == 0 or not Customer.all.any(customer => @is_waiting(customer))
 }
 
@@ -114,6 +171,13 @@ pub fn Day.score(self) -> Score {
 
 // The next bolt is for the picked customer, or if they've been served, for the first who's waiting.
 pub fn Day.next_job(self) -> Job? {
+  claim (result is none) == @is_over()
+  claim if result is some(job) {
+    job.turn == @turn
+      and @is_waiting(job.customer)
+      and (job.customer == @picked or not @is_waiting(@picked))
+  }
+
   if @is_over() { return none }
   if @is_waiting(@picked) { return Job { customer: @picked, turn: @turn } }
   Job { customer: try Customer.all.first_where(it => @is_waiting(it)), turn: @turn }
@@ -122,6 +186,33 @@ pub fn Day.next_job(self) -> Job? {
 // Counts a finished run's bolt, unless the day has changed since the run began.
 pub fn Day.count(edit self, job: Job, plan: Plan, mill: Mill) -> Bool {
   require mill.is_finished()
+  claim result
+    == (job.turn == old @turn
+      and mill.found == old @vats
+      and old @is_waiting(job.customer)
+      and not old @is_over())
+  claim if not result { identical(self, old self) }
+
+  // It takes one bolt of cloth and a turn, so it can't be counted again, and it's judged for its
+  // own customer.
+  claim if result {
+    @bolts.size == old @bolts.size + 1
+      and @bolts[1..] == old @bolts
+      and @bolts[0].customer == job.customer
+      and @bolts[0].seals == job.customer.terms(@order).award(inspect(mill))
+      and @bolts[0].found == old @vats
+      and @bolts[0].left == mill.liquors
+      and @vats == mill.liquors
+      and @fed == old @fed
+      and @turn > old @turn
+  }
+
+  // Only an ended day scores.
+  claim if result and @is_over() {
+    is_no_worse(@best, @score()) and (@best == old @best or @best == @score())
+  } else {
+    @best == old @best
+  }
 
   if job.turn != @turn or mill.found != @vats { return false }
   if @is_over() or not @is_waiting(job.customer) { return false }
@@ -142,10 +233,18 @@ pub fn Day.count(edit self, job: Job, plan: Plan, mill: Mill) -> Bool {
 
 pub fn Day.feed(edit self, vat: Size) -> Refusal? {
   require vat < @vats.size
+  spec has_room = (old @vats)[vat].dye + measure <= fresh_vats(old @order)[vat].dye
+  claim (result is none)
+    == (has_room and old @fed.size < measures_in_sack(@order) and not old @is_over())
+  claim if result is none {
+    @fed == old @fed + [vat] and @bolts == old @bolts and @best == old @best and @turn > old @turn
+  } else {
+    identical(self, old self)
+  }
 
   if @is_over() { return :day_is_over }
   if @woad_left() == 0 { return :sack_is_empty }
-  if @vats[vat].dye + measure > @order.house().fresh_liquors()[vat].dye { return :past_fresh }
+  if @vats[vat].dye + measure > fresh_vats(@order)[vat].dye { return :past_fresh }
   @vats[vat].dye += measure
   @fed.push(vat)
   (@turn, @latest) = (@turn + 1, :fed)
@@ -153,6 +252,9 @@ pub fn Day.feed(edit self, vat: Size) -> Refusal? {
 }
 
 pub fn Day.restart(edit self) {
+  claim @vats == fresh_vats(@order) and @bolts.is_empty() and @fed.is_empty()
+  claim @draft == old @draft and @best == old @best and @turn > old @turn
+
   self = Day { ..Day(@order, @draft), turn: @turn + 1, best: @best }
 }
 

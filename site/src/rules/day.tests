@@ -1,3 +1,4 @@
+import json
 import ./cloth { Speed }
 import ./geometry { Point }
 import ./samples { solution }
@@ -131,7 +132,7 @@ test "a run isn't counted once the day has been dyed, fed or restarted, whatever
 
 test "the next bolt is for the picked customer while they wait, and then for the first who does" {
   var day = Day(:milk, Plan {})
-  day.picked = :third
+  day.pick(:third)
   expect day.next_job()?.customer == :third
   dye_for(edit day, :third, milk_at(42))
   expect day.next_job()?.customer == :first
@@ -142,7 +143,7 @@ test "a restart keeps the threading and the best, and a day that's part done doe
   expect not day.is_part_done()
   dye_for(edit day, :first, milk_at(29))
   expect day.feed(0) is none and day.is_part_done()
-  day.picked = :fourth
+  day.pick(:fourth)
   day.restart()
   expect day == Day { ..Day(:milk, milk_at(33)), turn: 3 }
 }
@@ -164,6 +165,21 @@ test "the best day has the most customers served, and then the most seals" {
   expect best_after(edit day, [clean]) == Score { served: 1, seals: 3 }
   expect best_after(edit day, [streaky]) == Score { served: 1, seals: 3 }
   expect Score { served: 2, seals: 0 } > Score { served: 1, seals: 3 }
+}
+
+test "each room's day is saved by itself, and one that has been tampered with isn't read" {
+  var days = Days {}
+  dye_for(edit days.open(:milk, milk_at(29)), :first, milk_at(29))
+  expect days.open(:milk, Plan {}).feed(0) is none
+  milk = copy days.open(:milk, Plan {})
+  days.open(:azure, Plan {}).restart()
+  expect days.find(:milk) == milk and days.find(:azure)?.turn == 1 and days.find(:perse) is none
+
+  saved = json.encode(days)
+  expect json.try_decode<Days>(saved) == days
+  for (right, wrong) in [(`"fed":[0]`, `"fed":[]`), (`"milk"`, `"perse"`)] {
+    expect json.try_decode<Days>(saved.replace(right, wrong)) is none
+  }
 }
 
 // For each customer in turn: the vats to feed first, the speed and the rollers.
