@@ -1,7 +1,7 @@
 #!/usr/bin/env python3
 """Plants one display mistake at a time in a copy of the project, and checks that a page test fails.
 
-It takes about 15 minutes. Give it a word to try only the mistakes that have that in their names.
+It takes about half an hour. Give it a word to try only the mistakes that have that in their names.
 """
 import shutil
 import subprocess
@@ -13,17 +13,26 @@ from pathlib import Path
 MISTAKES = {
     "app.tests": [
         ("the swatch stays as the last order's", "views/bolt_table.stet",
-         "restart on workshop.order, ", "restart on "),
+         "restart on inspection.terms, ", "restart on "),
         ("every order has the first swatch", "views/bolt_table.stet",
-         "workshop.order.shade", "min(workshop.order.shade, 200)"),
+         "inspection.terms.shade", "min(inspection.terms.shade, 200)"),
         ("every order lists the first one's terms", "views/order_card.stet",
          "terms={order.terms()}", "terms={Order.milk.terms()}"),
         ("every order's report is by the first one's terms", "views/report.stet",
-         "match order.terms()", "match Order.milk.terms()"),
+         "match terms", "match Order.milk.terms()"),
         ("every order's seals are by the first one's terms", "workshop.stet",
          "current.terms()", "Order.milk.terms()"),
         ("every order's best is by the first one's terms", "workshop.stet",
          "@order.terms()", "Order.milk.terms()"),
+    ],
+    "day_work.tests": [
+        ("a day's picture has fresh vats", "scene.stet",
+         "house, workshop.liquors,", "house, house.fresh_liquors(),"),
+        ("a day's bolt is judged again for whoever is picked", "inspection.stet",
+         "if @bolt is none { day_work.customer }",
+         "if @bolt_customer is none or day_work.customer is not none { day_work.customer }"),
+        ("a day's last bolt is traced through fresh vats", "rules/day.stet",
+         ", vats: copy @found)", ")"),
     ],
     "scene.tests": [
         ("every trace lights the first streak's drip", "paint/retraced.stet",
@@ -31,7 +40,7 @@ MISTAKES = {
         ("every vat is drawn as the first", "paint/tubs.stet",
          "liquors[index].strength()", "liquors[min(index, 0)].strength()"),
         ("a vat's caption never changes", "paint/tubs.stet",
-         "{strength.to_fixed(1)}", "{F64(vat.strength).to_fixed(1)}"),
+         "words.strength(liquors[index])", "words.strength(vat.fresh_liquor())"),
         ("every trace shows the head's vats", "scene.stet",
          "liquors_met(bolt, patch)", "liquors_met(bolt, 0)"),
         ("every trace shows the head's colors", "paint/retraced.stet",
@@ -52,6 +61,8 @@ MISTAKES = {
          "@course, @speed)", "@course, 26)"),
         ("rollers' numbers are 7 pixels on a phone", "paint/pen.stet",
          "smallest_numeral = 9.1", "smallest_numeral = 7.0"),
+        ("a vat's strength is 8 pixels on a phone", "paint/pen.stet",
+         "smallest_reading = 11.0", "smallest_reading = 8.0"),
     ],
     "views/bolt_table.tests": [
         ("the glass is at the wrong end of the bolt", "paint/bolt.stet",
@@ -87,6 +98,12 @@ MISTAKES = {
          "place < count", "place <= count"),
         ("two seals are called faultless", "views/report.stet",
          "seals == 3", "seals >= 2"),
+    ],
+    "views/test_strip.tests": [
+        ("a day's strip is dipped in fresh vats", "strip.stet",
+         ", vats: workshop.liquors)", ")"),
+        ("a day's strip outlasts a feed", "strip.stet",
+         "workshop.speed, workshop.liquors, ", "workshop.speed, "),
     ],
     "views/trace_notes.tests": [
         ("two streaks on one patch count as one", "rules/verdict.stet",
