@@ -35,7 +35,8 @@ pub fn score(day: Score) -> Text {
 
 pub fn measure_refused(refusal: Refusal, vat: Size) -> Text {
   match refusal {
-    :past_fresh => "Refused: a measure would make vat {vat_letter(vat)} stronger than fresh. It stays in the sack."
+    :past_fresh => "Refused: a measure would make vat {vat_letter(vat)} stronger than fresh. "
+      + "It stays in the sack."
     :sack_is_empty => "Refused: the sack is empty."
     :day_is_over => "Refused: the day is over."
   }

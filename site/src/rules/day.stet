@@ -119,6 +119,7 @@ fn taken_from(vat: Int, bolts: [Bolt]) -> i128 {
   bolts.sum(bolt => dye_at(vat, bolt.found) - dye_at(vat, bolt.left))
 }
 
+// Day's claims call this, so it mustn't panic. They also rule out a missing vat.
 fn dye_at(vat: Int, liquors: [Liquor]) -> i128 { i128(liquors.get(vat)?.dye else 0) }
 
 spec fn is_no_worse(score: Score?, rival: Score?) -> Bool {

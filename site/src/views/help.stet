@@ -57,28 +57,28 @@ view DayLore() {
     <h2>"A day’s work"</h2>
     <p>
       <b>"Serve. "</b>
-      "Selling a room’s order opens its day. Two customers want that shade, one three quarters of it "
-      "and one half. Pick any who’s waiting, and the bolt is judged for them alone. The day ends when "
-      "all four are served, or six bolts are dyed."
+      "Selling a room’s order opens its day. Two customers want that shade, one three quarters of "
+      "it and one half. Pick any who’s waiting, and the bolt is judged for them alone. The day "
+      "ends when all four are served, or six bolts are dyed."
     </p>
     <p>
       <b>"Feed. "</b>
       "Each bolt finds the vats as the last one left them, sold or not, so take the deepest blues "
-      "first. The sack has two to five measures of woad, to feed between runs. One raises Milk blue’s "
-      "vat by a point, and a smaller vat by more, but never past fresh. Undo takes back no measure "
-      "or bolt."
+      "first. The sack has two to five measures of woad, to feed between runs. One raises Milk "
+      "blue’s vat by a point, and a smaller vat by more, but never past fresh. Undo takes back no "
+      "measure or bolt."
     </p>
     <p>
       <b>"Test. "</b>
-      "A strip is free, and shows the shade at the bolt’s head. The bolt’s average is usually paler. "
-      "A run that you stop, leave or reload is free too, as is one that isn’t counted because another "
-      "tab dyed, fed or restarted the day."
+      "A strip is free, and shows the shade at the bolt’s head. The bolt’s average is usually "
+      "paler. A run that you stop, leave or reload is free too, as is one that isn’t counted "
+      "because another tab dyed, fed or restarted the day."
     </p>
     <p>
       <b>"Score. "</b>
       "A day scores its customers served, and then its seals, and each room keeps its best ended "
-      "day. Starting again renews all but your threading and speed, which are the day’s own. Nothing "
-      "in a day changes the order."
+      "day. Starting again renews all but your threading and speed, which are the day’s own. "
+      "Nothing in a day changes the order."
     </p>
   </section>
 }
