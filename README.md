@@ -2,7 +2,8 @@
 
 A puzzle about dyeing. Cloth leaves a woad vat yellowish green, and turns blue only in the air. Lead
 forty meters of it round a cramped dye house, so that it reaches the bolt in exactly the customer's
-blue. There are seven orders, from milk blue to perse, each in a different room.
+blue. There are seven orders, from milk blue to perse, each in a different room, and then a day's
+work in each.
 
 It's a web page written in Stet, and drawn on 2D canvases. Stet's pages are experimental, and this
 one has been tried only in Chromium.
@@ -55,19 +56,22 @@ Once a room's order has sold, even with no seals, you can switch between it and 
 | The cloth visits the rollers in the threaded order | The path is the feed reel, the rollers in order and, once tied on, the rinse. Adding, moving or removing one leaves the others in order. The path is measured into stations, whose span numbers never go back, and every patch of a finished bolt has been at each station once, in order. | Where the stations lie: that each is on the span that it's numbered for, that no span is left out, and that they touch every roller in turn. |
 | Time follows from length and speed | Every patch of a finished bolt was in each dip, airing and rinse for its measured length over the speed, to a millisecond. A run takes its course and 40 m over the speed. | Measuring the lengths, to 5 cm, and telling which spots are in a vat, the rinse or a breeze. That a whole run gives the shade that those times predict. |
 | Only aired dye survives the rinse | A finished bolt has no loose dye, in its ground or its stains. Cloth starts undyed, and a drop lands with no blue. After that only air changes the blue. At each step it turns the share of the loose dye that the step's time sets, and a breeze doubles that time. The rinse takes all the loose dye and none of the blue. | That cloth which is tied on ends with a rinse, and then only air. The proof rests on that, so it's also checked at the start of every run. |
-| Deep shades need repeated dips, and vats weaken | Each step of a dip brings the loose dye toward the vat's strength, by the share that its time sets and never past it, and the vat loses just what the cloth gains. No vat gets stronger, and a run makes no dye out of nothing. | How much a fresh vat holds, that a run takes nothing else out of it, and that the tail comes out paler. That the ground is no deeper than its dips' strengths add up to. |
+| Deep shades need repeated dips, and vats weaken | Each step of a dip brings the loose dye toward the vat's strength, by the share that its time sets and never past it, and the vat loses just what the cloth gains. No vat gets stronger in a run, and a run makes no dye out of nothing. | How much a fresh vat holds, that a run takes nothing else out of it, and that the tail comes out paler. That the ground is no deeper than its dips' strengths add up to. |
 | Wet spans drip on those below, and streaks can be traced | A run has just the drips that can be found before it, and a patch is stained only while it's at the station where one lands. The stain names that drip from then on, and is never lost. In tenths, a patch's ground and what each drop is said to add sum to its whole blue, and each amount is within a tenth of the truth. | That cloth drips at all, and that every 20 cm of overhang stains the bolt. That each staining drip is shown in red. Where the drops land, how often and with how much dye. The diaries, and what a trace says and shows. |
 | The blue has to be exact | A bolt's shade is its ground's average blue, and its fade is the widest gap between two patches, each to the nearest tenth. It sells just when that shade is within one point. It then has one seal each for meeting the order's fade, meeting its time, and having no stain of half a point or more. | The number of streaks, if there are any. That each order can earn all three seals. |
 | The best threading is never lost | Recording a bolt never lowers an order's seals. The daybook keeps the latest twelve, and past those only the best, unchanged. A sold bolt leaves only if one with more seals stays, or a later one with as many. | The bolts' numbers, and that the right one is marked "Best". |
+| A day's dye, woad and cloth are accounted for | Each vat holds exactly its fresh dye, less what the counted bolts' runs took from it, plus its measures, and never more than fresh. A day spends at most six bolts and its sack. A measure is one point in Milk blue's vat, and is refused just when the day is over, the sack is empty or it would pass fresh. A run is counted just when it began from the day's present vats, nothing has been dyed, fed or restarted since, its customer waits and the day isn't over. So none is counted twice, and a refusal changes nothing. | How much each sack holds. That the page gives a run the day's vats, counts it only when it ends, and makes each change to the newest save. That a strip matches the head, and changes nothing. |
+| A day's bolt is judged for one customer | Each wants their share of the order's shade, rounded down, on its other terms. A bolt is judged by its own customer's terms, and nobody buys twice. The day is over just when all four are served or six bolts are dyed. | That the page dyes for the customer it shows. That every day can earn all twelve seals. |
+| The best day never gets worse | Nothing that's done to a day lowers its room's best. That changes only when a bolt ends the day, to the better of it and the day's score. A restart renews the vats, sack and bolts, and keeps the threading, speed and best. | Adding up the score. That a day leaves its order and the other rooms alone. That a restart asks first. |
 
 The proofs are about calls that return, so they don't rule out a panic. The tests of stations,
 lengths, shades, drips and diaries run on generated threadings in all seven rooms.
 
 Gestures, snags, saving, and all that the page draws and says are only tested. So is that a run uses
 the threading and the speed that the page shows. `slow/plant_mistakes.py` checks the page tests, by
-planting 37 display mistakes in a copy of the project, one at a time. The tests catch them all, but
+planting 43 display mistakes in a copy of the project, one at a time. The tests catch them all, but
 were written to, so others may get through. They can't read words that are drawn on a canvas, so of
-a vat's caption they see only that it changes, and of a roller's number only its height.
+a vat's caption they see only its height and that it changes, and of a roller's number only its height.
 
 ## Where the brief was silent
 
@@ -94,19 +98,35 @@ a vat's caption they see only that it changes, and of a roller's number only its
   place, it leaves unless it's among the latest twelve.
 - Recorded figures and seals never change, even if that threading would streak today. An older save
   may have lost the bolt that earned its seals, and then the best that it still has is marked.
-- The numbers on rollers and chalk marks are never under 9 pixels, however small the picture is.
-- Undo covers the threading, but not the speed or another tab's changes. A reload or a change of order
-  empties it.
+- The numbers on rollers and chalk marks are never under 9 pixels, however small the picture is. A
+  vat's strength is never under 11, and in a small picture its caption drops the word "strength".
+- Undo covers the threading, but not the speed or another tab's changes. A reload, a change of order
+  or a switch between the order and the day empties it.
 - The browser keeps each order's threading, its speed, its seals and its daybook. If two tabs
   rethread one order, the later threading is kept, and likewise the later speed. A saved threading
   that no player could have made is left unthreaded.
+- A day copies its order's threading and speed when it's first turned to. Choosing a room opens its
+  order, and a reload returns to whichever was open last.
+- A day starts with its first customer picked. Once the picked one is served, it's the first who's
+  still waiting. A bolt on the table keeps its own customer's swatch and terms, whoever is picked.
+- A day is part done from its first bolt until it ends. One that ends with nobody served scores too.
+  No bolt in its list is marked "Best".
+- A reload or a switch clears the table, but an ended day's last bolt is put back. A bolt that wasn't
+  counted isn't unrolled. Another tab's picking or rethreading doesn't spoil a run.
+- A strip shows the head's ground, without any stain, as a trace's shade does.
+- Days are saved apart from the orders. If a saved day's accounts don't add up, as after editing by
+  hand, all the days start afresh. The browser has no lock, so if two tabs save within a few
+  milliseconds of each other, one's change may be lost whole.
 
 ## The code
 
 - `site/src/rules/` has the rules, with no vars or views. A `Threading` is wrapped round its rollers
   and measured into a `Course`, a `Mill` moves patches of cloth along that, and `verdict` judges them.
-- `workshop`, `winding` and `inspection` hold the state before, during and after a run.
+  A `Day` keeps a room's vats, sack and bolts from one run to the next.
+- `workshop`, `winding` and `inspection` hold the state before, during and after a run, and `day_work`
+  and `strip` hold a day's.
 - `site/src/paint/` draws on the canvases, and `site/src/views/` has the markup.
 
 The page uses Stet's look, tabs, dialog, tooltips, shortcuts, icons, data table and undo. It leaves
 out toasts, since a refusal comes and goes during a drag, and so suits a fixed line above the picture.
+A day's refusals have a fixed line too, under the vats that they're about.
