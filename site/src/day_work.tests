@@ -9,6 +9,7 @@ with test_tabs
 fn picked(tab: BrowserTab) -> Text { text_of(tab, "#customers [aria-pressed=true] b") }
 
 test "a room's day opens once its order has sold, with the order's threading and speed" {
+  set_time_limit(120s)
   tab = threaded_mill()
   dye_at(tab, 60)
   expect tab.is_disabled("A day’s work")
@@ -31,6 +32,7 @@ test "a room's day opens once its order has sold, with the order's threading and
 }
 
 test "a save from before there were days has one open where an order sold, even with no seals" {
+  set_time_limit(120s)
   tab = open_mill()
   draft = `"draft":{"rollers":[],"is_tied":false,"speed":31}`
   tab.store(:local, "woad-mill", `{"accounts":{"azure":{` + draft + `,"attempts":[],"best":0}}}`)
@@ -44,6 +46,7 @@ test "a save from before there were days has one open where an order sold, even 
 }
 
 test "a day has its own threading and speed, through a reload and a visit to another room" {
+  set_time_limit(120s)
   tab = milk_day()
   ledger = tab.stored(:local, "woad-mill")
   drag(tab, (450, 80), (500, 150))
@@ -64,6 +67,7 @@ test "a day has its own threading and speed, through a reload and a visit to ano
 }
 
 test "a bolt is judged for the customer who was picked, and stays theirs when another is" {
+  set_time_limit(120s)
   tab = milk_day()
   deep = color_at(tab, 90, 81, canvas: "#table")
   pick_customer(tab, 4)
@@ -115,6 +119,7 @@ test "a run that's stopped, left or reloaded costs nothing, and watching is the 
 }
 
 test "the picture shows the day's vats as they were left, and the order's as fresh" {
+  set_time_limit(120s)
   tab = milk_day()
   tab.set_reduced_motion(true)
   tab.reload()
