@@ -13,6 +13,12 @@ one has been tried only in Chromium.
     stet prove          # proves the claims
     stet release        # writes the site to site/dist
 
+## An open question
+
+Should a measure come back after a bolt has drawn dye from its vat? The ticket doesn't say. Here it
+can't, since putting the vat back to its earlier strength would undo what the bolt took, and the same
+woad could be used all day. A bolt that took nothing from that vat doesn't stand in the way.
+
 ## How to play
 
 1. **Thread.** Press on the wall to hang each roller, and on the rinse to tie on. Drag a roller to
@@ -40,13 +46,17 @@ Once a room's order has sold, even with no seals, you can switch between it and 
 - **The sack** holds 2, 2, 3, 3, 4, 4 or 5 measures of woad, from Milk blue's room to Perse's. Feed any
   vat between runs. A measure raises Milk blue's vat by one point, and a smaller vat by more. One that
   would take a vat past fresh is refused, and stays in the sack. Undo takes back no measure or bolt.
+- **"Take back a measure"** returns the latest one to the sack, free, and its vat to exactly the
+  strength that it had before. Press again for the one before. It stops at a measure whose vat a bolt
+  has since drawn on, and like feeding, it can't be used during a run or once the day is over.
 - **A test strip** is free whenever the mill could run. It shows the color and shade that the bolt's
   head would have, and goes once the threading, speed or vats change.
 - **A day scores** its customers served, and then its seals, and each room shows its best ended day.
   "Start the day again" keeps only the threading and speed. It asks first if the day is part done,
   and such a day doesn't score.
 - **A day is saved** with a threading and a speed of its own, first copied from its order's. It never
-  changes the order. If another tab dyes, feeds or restarts it during a run, that bolt isn't counted.
+  changes the order. If another tab dyes, feeds, takes back a measure or restarts it during a run, that
+  bolt isn't counted.
 
 ## The rules
 
