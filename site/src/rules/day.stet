@@ -70,6 +70,8 @@ pub type Refusal = day_is_over | sack_is_empty | past_fresh
 pub data Score is Json { served: Int, seals: Int }
 pub Score is Ordered
 
+// Taking back a measure is saved as `fed`. A tab that still has an older page couldn't read a new
+// case, and would save fresh days over these.
 pub type Event is Json = dyed | fed | restarted
 
 // What a run is for, and the day's turn when it began.
@@ -83,12 +85,14 @@ pub type Day {
   pub readonly vats: List<Liquor>,
   // The newest bolt is first.
   pub readonly bolts: List<Bolt> = [],
-  // The vat that each measure went into.
+  // The vat that each measure went into, unless it was taken back.
   fed: List<Size> = [],
   // Each event takes a turn, and a restart doesn't set the count back. So a run can tell if it has
   // been overtaken, even when the vats have come back to what they were.
   pub readonly turn: Int = 0,
   pub readonly latest: Event = :restarted,
+  // The latest turn that took back a measure.
+  taken_back_on: Int? = none,
   // This is among all the room's ended days.
   pub readonly best: Score? = none,
 }
@@ -117,6 +121,14 @@ pub type Day {
 
 fn taken_from(vat: Int, bolts: [Bolt]) -> i128 {
   bolts.sum(bolt => dye_at(vat, bolt.found) - dye_at(vat, bolt.left))
+}
+
+// What the last bolt to draw on a vat left in it. Any more that it has was fed since.
+fn last_left_in(vat: Int, order: Order, bolts: [Bolt]) -> i128 {
+  match bolts.first_where(bolt => dye_at(vat, bolt.left) != dye_at(vat, bolt.found)) {
+    some(bolt) => dye_at(vat, bolt.left)
+    none => dye_at(vat, fresh_vats(order))
+  }
 }
 
 // Day's claims call this, so it mustn't panic. They also rule out a missing vat.
@@ -251,6 +263,25 @@ pub fn Day.feed(edit self, vat: Size) -> Refusal? {
   (@turn, @latest) = (@turn + 1, :fed)
   none
 }
+
+// The vat that has the latest measure, unless a bolt has drawn on it since or the day is over.
+pub fn Day.vat_to_take_back_from(self) -> Size? {
+  vat = try @fed.last()
+  if @is_over() or dye_at(vat, @vats) - measure < last_left_in(vat, @order, @bolts) { return none }
+  vat
+}
+
+// Returns the vat that the measure came from, or none if there was none to take back.
+pub fn Day.take_back(edit self) -> Size? {
+  vat = try @vat_to_take_back_from()
+  @vats[vat].dye -= measure
+  @fed.truncate(@fed.size - 1)
+  (@turn, @latest) = (@turn + 1, :fed)
+  @taken_back_on = @turn
+  vat
+}
+
+pub fn Day.has_just_taken_back(self) -> Bool { @taken_back_on == @turn }
 
 pub fn Day.restart(edit self) {
   claim @vats == fresh_vats(@order) and @bolts.is_empty() and @fed.is_empty()

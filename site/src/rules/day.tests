@@ -104,6 +104,105 @@ test "Perse's sack is enough for a second bolt of the deepest blue" {
   expect dye_for(edit day, :third, plan_of(rollers, 24)) == (698, some(3))
 }
 
+test "a measure that's taken straight back leaves the next bolt as it would have been" {
+  var day = Day(:milk, milk_at(29))
+  expect day.take_back() is none
+  dye_for(edit day, :first, milk_at(29))
+  expect day.take_back() is none
+  var unfed = copy day
+  expect day.feed(0) is none and day.take_back() == 0 and day.take_back() is none
+  expect day.vats == unfed.vats and day.woad_left() == 2
+  expect dye_for(edit day, :second, milk_at(29)) == (188, none) and strengths(day) == [232]
+  dye_for(edit unfed, :second, milk_at(29))
+  expect day.bolts == unfed.bolts
+}
+
+test "a measure is spent once a bolt draws on its vat, and holds back those before it" {
+  var day = Day(:perse, Plan {})
+  dye_for(edit day, :first, plan_of(solution(:perse).1, 25))
+  for vat in [1, 0, 1] { expect day.feed(vat) is none }
+  dye_for(edit day, :second, through(:a))
+  expect day.feed(0) is none and day.take_back() == 0
+
+  // The bolt took nothing from vat B.
+  expect day.take_back() == 1 and strengths(day)[1] == 282
+  before = copy day
+  expect day.take_back() is none and day == before and day.woad_left() == 3
+}
+
+test "no measure comes back once the day is over, even one that no bolt drew on" {
+  var day = Day(:milk, Plan {})
+  dye_for(edit day, :first, milk_at(29))
+  expect day.feed(0) is none
+  for _ in 0..5 {
+    expect day.vat_to_take_back_from() == 0
+    dye_for(edit day, :second, plan_of([], 60))
+  }
+
+  expect day.take_back() is none and strengths(day) == [256]
+}
+
+type Route = a | b | both | neither
+type Step = feed_a | feed_b | take_back | dye(Route)
+
+// A way through those of Perse's vats.
+fn through(route: Route) -> Plan {
+  plan_of(
+    match route {
+      :a => [(320, 300), (400, 400), (430, 85), (151, 28)]
+      :b => [(400, 250), (450, 100), (640, 100), (660, 400), (800, 400), (825, 30), (151, 28)]
+      :both => solution(:perse).1
+      :neither => [(125, 240)]
+    },
+    60,
+  )
+}
+
+// The model remembers each measure's vat as it was before, and forgets that if a bolt changes it.
+test "taking back agrees with a plain stack of measures" (steps: List<Step>) {
+  set_time_limit(120s)
+  var day = Day(:perse, Plan {}), stack = List<(Size, Liquor?)>()
+  dye_for(edit day, :first, plan_of(solution(:perse).1, 25))
+  for step in steps {
+    var vats = copy day.vats
+    match step {
+      :feed_a | :feed_b => {
+        vat: Size = if step == :feed_a { 0 } else { 1 }
+        if day.feed(vat) is none { stack.push((vat, vats[vat])) }
+      }
+      :take_back => {
+        if day.cloth_left() > 0 and stack.last() is some((vat, some(before))) {
+          expect day.take_back() == vat
+          vats[vat] = before
+          _ = stack.pop()
+        } else {
+          expect day.take_back() is none
+        }
+
+        expect day.vats == vats
+      }
+      :dye(route) => {
+        if day.cloth_left() == 0 { continue }
+        dye_for(edit day, :second, through(route))
+        for edit fed in stack {
+          if day.vats[fed.0] != vats[fed.0] { fed.1 = none }
+        }
+      }
+    }
+
+    expect day.woad_left() == 5 - stack.size
+  }
+}
+
+test "a run isn't counted if a measure was fed and taken back meanwhile" {
+  var day = Day(:milk, Plan {})
+  dye_for(edit day, :first, milk_at(29))
+  (job, mill) = (Job { customer: :second, turn: day.turn }, run(day, milk_at(29)))
+  expect day.feed(0) is none and day.take_back() == 0 and day.has_just_taken_back()
+  expect not day.count(job, milk_at(29), mill)
+  expect day.feed(0) is none and not day.has_just_taken_back()
+}
+
 test "a run isn't counted twice, or for a customer who's been served" {
   var day = Day(:milk, Plan {})
   first = run(day, milk_at(29))
