@@ -28,8 +28,11 @@ pub live customer = if winding.is_running {
   @day?.next_job()?.customer
 }
 
-// Why the last thing that was tried came to nothing.
-pub var notice: Text? = none
+pub live can_take_back = not winding.is_running and @day?.vat_to_take_back_from() is not none
+
+// Why the last thing that was tried came to nothing, or which vat a measure came back from.
+pub data Notice { text: Text, is_fault: Bool = true }
+pub var notice: Notice? = none
 
 pub fn forget_notice() { @notice = none }
 
@@ -59,8 +62,12 @@ pub fn pick(chosen: Customer) { change(it => it.pick(chosen)) }
 // Returns false if the bolt wasn't counted.
 pub fn count(job: Job, finished: Mill) -> Bool {
   plan = workshop.plan
-  (is_counted, latest) = change(it => (it.count(job, plan, finished), it.latest))
-  if not is_counted { @notice = words.bolt_not_counted(latest) }
+  (is_counted, latest, took_back) =
+    change(it => (it.count(job, plan, finished), it.latest, it.has_just_taken_back()))
+  if not is_counted {
+    @notice = Notice { text: words.bolt_not_counted(latest, took_back) }
+  }
+
   is_counted
 }
 
@@ -69,7 +76,15 @@ pub fn feed(vat: Size) {
 
   // A trace shows the vats as they once were, which would hide the change.
   inspection.stop_tracing()
-  @notice = change(it => it.feed(vat)).map(refusal => words.measure_refused(refusal, vat))
+  refusal = change(it => it.feed(vat))
+  @notice = refusal.map(why => Notice { text: words.measure_refused(why, vat) })
+}
+
+pub fn take_back() {
+  if winding.is_running { return }
+  inspection.stop_tracing()
+  vat = change(it => it.take_back())
+  @notice = Notice { text: words.measure_taken_back(vat), is_fault: vat is none }
 }
 
 pub action start_again() {

@@ -63,6 +63,8 @@ test "a day can be worked by keys alone" {
   for target in ["Skip to the bolt", "Feed vat A", "Dip a strip"] { use(tab, target) }
   expect text_of(tab, "#customers :disabled") == "Brother Odo 20.0 served"
   expect text_of(tab, "#strip b") == "20.0 | 20.1"
+  use(tab, "Take back a measure")
+  expect text_of(tab, "#stores b") == "24.6" and tab.is_focused(css("#notice"))
   for target in ["Start the day again", "Start again"] { use(tab, target) }
   expect stores(tab) == "Cloth for 6 bolts · 2 measures of woad | 26.0"
 }

@@ -89,3 +89,32 @@ test "a tab that hasn't yet heard of another's work can't spend its measure agai
     expect tab.stored(:local, "woad-mill-days") == fed
   }
 }
+
+test "a bolt isn't counted if another tab takes back a measure during its run" {
+  set_time_limit(120s)
+  first = milk_day()
+  dye_at(first, 29)
+  second = open_mill()
+  for button in ["Feed vat A", "Run the mill"] { first.click(button) }
+  second.click("Take back a measure")
+  skip(first)
+  expect is_uncounted(first, "took back a measure")
+  for tab in [first, second] {
+    expect stores(tab) == "Cloth for 5 bolts · 2 measures of woad | 24.6"
+  }
+}
+
+test "a tab that hasn't yet heard can't take back a measure that another has returned or used" {
+  set_time_limit(120s)
+  tab = milk_day()
+  dye_at(tab, 29)
+  tab.click("Feed vat A")
+  fed = tab.stored(:local, "woad-mill-days")
+  if each(true, false) { tab.click("Take back a measure") } else { dye_at(tab, 29) }
+  newest = tab.stored(:local, "woad-mill-days")
+  tab.store(:local, "woad-mill-days", fed)
+  tab.store(:local, "woad-mill-days", newest, is_heard: false)
+  tab.press_in("Take back a measure", "enter")
+  expect text_of(tab, "#notice.fault") == "Refused: no measure can be taken back."
+  expect tab.stored(:local, "woad-mill-days") == newest
+}

@@ -42,10 +42,15 @@ pub fn measure_refused(refusal: Refusal, vat: Size) -> Text {
   }
 }
 
-pub fn bolt_not_counted(latest: Event) -> Text {
+pub fn measure_taken_back(from: Size?) -> Text {
+  vat = from else return "Refused: no measure can be taken back."
+  "Took back a measure from vat {vat_letter(vat)}."
+}
+
+pub fn bolt_not_counted(latest: Event, took_back: Bool) -> Text {
   deed = match latest {
     :dyed => "dyed a bolt"
-    :fed => "fed a vat"
+    :fed => if took_back { "took back a measure" } else { "fed a vat" }
     :restarted => "started this day again"
   }
 

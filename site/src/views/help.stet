@@ -69,10 +69,16 @@ view DayLore() {
       "measure or bolt."
     </p>
     <p>
+      <b>"Take back. "</b>
+      "“Take back a measure” returns the latest one to the sack, free, and its vat to the strength "
+      "it had. Press again for the one before. It stops at a measure whose vat a bolt has since "
+      "drawn on."
+    </p>
+    <p>
       <b>"Test. "</b>
       "A strip is free, and shows the shade at the bolt’s head. The bolt’s average is usually "
       "paler. A run that you stop, leave or reload is free too, as is one that isn’t counted "
-      "because another tab dyed, fed or restarted the day."
+      "because another tab dyed, fed, took back a measure or restarted the day."
     </p>
     <p>
       <b>"Score. "</b>

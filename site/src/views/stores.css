@@ -14,4 +14,7 @@
 
 small { color: var(--muted-foreground) }
 
-#notice { color: var(--fault) }
+/* It's away from the feed buttons, so that a slip on one of those doesn't land on it. */
+#take-back { justify-self: start }
+
+#notice.fault { color: var(--fault) }

@@ -28,6 +28,22 @@ pub view Stores(day: Day) {
         </button>
       </div>
     }
-    <p id="notice" role="status" tabindex="-1">{day_work.notice else ""}</p>
+    <button
+      id="take-back"
+      class="small"
+      disabled={not day_work.can_take_back}
+      on.click={take_back()}
+    >
+      "Take back a measure"
+    </button>
+    <p id="notice" role="status" tabindex="-1" class.fault={day_work.notice?.is_fault else false}>
+      {day_work.notice?.text else ""}
+    </p>
   </section>
+}
+
+// After the last measure the button is disabled, so the focus moves on to what the page says.
+fn take_back() {
+  day_work.take_back()
+  if not day_work.can_take_back { Window.focus("notice") }
 }

@@ -1,5 +1,8 @@
-import test_tabs { css, wait }
-import ../player { day_in, drag, dye_at, milk_day, pick_customer, stores, text_of }
+import test_tabs { BrowserTab, css, wait }
+import ../player {
+  color_at, day_in, drag, dye_at, has_roller_at, milk_day, pick_customer, stores, text_of,
+}
+import ../rules/samples { solution }
 
 with test_tabs
 
@@ -55,4 +58,151 @@ test "each vat is fed by itself, and a trace finds it as it was for that bolt" {
   dye_at(tab, 40)
   tab.press("left")
   expect text_of(tab, "#journey .dip small") == "strength 58.3"
+}
+
+const take_one_back = "Take back a measure"
+const unfed = "Cloth for 5 bolts · 2 measures of woad | 24.6"
+
+fn after_one_bolt() -> BrowserTab {
+  tab = milk_day()
+  dye_at(tab, 29)
+  tab
+}
+
+test "a measure that's taken back is in the sack, and the next bolt is as it would have been" {
+  set_time_limit(120s)
+  tab = milk_day()
+  expect tab.is_disabled(take_one_back)
+  dye_at(tab, 29)
+  expect tab.is_disabled(take_one_back)
+  tab.click("Feed vat A")
+  expect text_of(tab, "#stores b") == "25.6"
+  tab.click(take_one_back)
+  expect text_of(tab, "#notice:not(.fault)") == "Took back a measure from vat A."
+  expect stores(tab) == unfed and tab.is_disabled(take_one_back)
+  expect text_of(tab, "#customers :disabled") == "Goody Marsh 20.0 served"
+  expect tab.value("Winding speed") == "29"
+  dye_at(tab, 29)
+  expect text_of(tab, "#terms li:first-child b, #stores b") == "18.8 ✗ | 23.2"
+  expect text_of(tab, "#notice") == ""
+  tab.click("The order")
+  expect not tab.is_visible(take_one_back)
+}
+
+test "taking back a measure throws the strip away" {
+  set_time_limit(120s)
+  tab = after_one_bolt()
+  for button in ["Feed vat A", "Dip a strip"] { tab.click(button) }
+  expect text_of(tab, "#strip b") == "20.0 | 20.1"
+  tab.click(take_one_back)
+  expect text_of(tab, "#strip") == ""
+  tab.click("Dip a strip")
+  expect text_of(tab, "#strip b") == "20.0 | 19.3"
+}
+
+test "measures come back latest first, and can be fed to any vat, by finger on a phone" {
+  set_time_limit(5m)
+  tab = day_in(:perse, solution(:perse).1)
+  tab.resize(360, 800)
+  dye_at(tab, 25)
+  for vat in ["A", "B", "A"] { tab.tap("Feed vat {vat}") }
+  expect stores(tab) == "Cloth for 5 bolts · 2 measures of woad | 26.1 | 28.2"
+  for (vat, left) in [("A", "25.3 | 28.2"), ("B", "25.3 | 27.4"), ("A", "24.5 | 27.4")] {
+    tab.tap(take_one_back)
+    expect text_of(tab, "#stores b, #notice") == "{left} | Took back a measure from vat {vat}."
+  }
+
+  expect text_of(tab, "#stock") == "Cloth for 5 bolts · 5 measures of woad"
+  for vat in ["A", "A", "A", "B", "B"] { tab.tap("Feed vat {vat}") }
+  expect stores(tab) == "Cloth for 5 bolts · 0 measures of woad | 26.9 | 29.0"
+  tab.tap(take_one_back)
+  expect stores(tab) == "Cloth for 5 bolts · 1 measure of woad | 26.9 | 28.2"
+  expect not tab.overflows_horizontally(css("html"))
+  tab.tap("Feed vat B")
+  dye_at(tab, 23)
+  expect text_of(tab, "#terms li:first-child b") == "94.3 ✓"
+
+  // That bolt has had the measures.
+  expect tab.is_disabled(take_one_back)
+}
+
+test "a measure that was refused isn't the one that's taken back" {
+  set_time_limit(120s)
+  tab = day_in(:azure, [(115, 220), (175, 420), (215, 200), (500, 200)])
+  dye_at(tab, 40)
+  for button in ["Feed vat A", "Feed vat B"] { tab.click(button) }
+  expect text_of(tab, "#stores b") == "55.0 | 22.0"
+  expect text_of(tab, "#notice.fault") == too_strong.replace("vat A", "vat B")
+  tab.click(take_one_back)
+  expect stores(tab) == "Cloth for 5 bolts · 3 measures of woad | 51.6 | 22.0"
+}
+
+test "a measure can't be taken back during a run, but can after a Stop, a reload and another room" {
+  set_time_limit(120s)
+  tab = after_one_bolt()
+  for button in ["Feed vat A", "Run the mill"] { tab.click(button) }
+  wait(7s)
+  expect tab.is_disabled(take_one_back)
+  tab.click("Stop")
+  tab.reload()
+  for target in ["Watchet", css("[role=tab]:first-child"), "A day’s work"] { tab.click(target) }
+  expect text_of(tab, "#stores b") == "25.6"
+  tab.click(take_one_back)
+  expect stores(tab) == unfed
+}
+
+// What the page saved after one bolt and a feed, before a measure could be taken back.
+const older_save = `{"rooms":[{"order":"milk","draft":{"rollers":[{"x":200,"y":240},`
+  + `{"x":300,"y":415},{"x":450,"y":80}],"is_tied":true,"speed":29},"picked":"first",`
+  + `"vats":[{"dye":3117562958,"volume":12200}],"bolts":[{"attempt":{"number":1,`
+  + `"plan":{"rollers":[{"x":200,"y":240},{"x":300,"y":415},{"x":450,"y":80}],"is_tied":true,`
+  + `"speed":29},"findings":{"shade":199,"fade":11,"streaks":0,"seconds":187}},`
+  + `"customer":"first","seals":3,"found":[{"dye":3172000000,"volume":12200}],`
+  + `"left":[{"dye":2995562958,"volume":12200}]}],"fed":[0],"turn":2,"latest":"fed"}]}`
+
+test "a measure can be taken back in a day that an older page saved" {
+  set_time_limit(120s)
+  tab = milk_day()
+  tab.store(:local, "woad-mill-days", older_save)
+  tab.reload()
+  expect text_of(tab, "#stores b") == "25.6"
+  tab.click(take_one_back)
+  expect stores(tab) == unfed and tab.is_disabled(take_one_back)
+}
+
+test "taking back a measure leaves the threading, and Undo and Redo leave the measure" {
+  set_time_limit(120s)
+  tab = after_one_bolt()
+  drag(tab, (450, 80), (500, 150))
+  for button in ["Feed vat A", take_one_back] { tab.click(button) }
+  expect has_roller_at(tab, 500, 150)
+  tab.click("Undo")
+  expect has_roller_at(tab, 450, 80) and stores(tab) == unfed
+  tab.click("Redo")
+  expect has_roller_at(tab, 500, 150) and stores(tab) == unfed
+}
+
+test "a day that starts again has no measure to take back" {
+  set_time_limit(120s)
+  tab = after_one_bolt()
+  for button in ["Feed vat A", "Start the day again", "Start again"] {
+    tab.press_in(button, "enter")
+  }
+
+  expect stores(tab) == "Cloth for 6 bolts · 2 measures of woad | 26.0"
+  expect tab.is_disabled(take_one_back)
+}
+
+test "the picture shows a vat as it was before the measure, even if a bolt was being traced" {
+  set_time_limit(120s)
+  tab = milk_day()
+  tab.set_reduced_motion(true)
+  tab.reload()
+  dye_at(tab, 29)
+  before = color_at(tab, 428, 400)
+  tab.click("Feed vat A")
+  expect color_at(tab, 428, 400) != before
+  tab.press_in("Place on the bolt", "left")
+  tab.click(take_one_back)
+  expect color_at(tab, 428, 400) == before
 }
