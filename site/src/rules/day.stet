@@ -110,6 +110,9 @@ pub type Day {
       and @vats[vat].dye <= fresh.dye
       and @vats[vat].volume == fresh.volume
   }
+  // No vat goes below what the last bolt to draw on it left, so spent woad never comes out.
+  // allow(slow-guard): The claims above limit a day to its room's vats and six bolts.
+  claim every vat, liquor in @vats { i128(liquor.dye) >= last_left_in(vat, @order, @bolts) }
   // Nobody buys twice.
   claim every customer in Customer.all {
     @bolts.count(bolt => bolt.customer == customer and bolt.seals is not none) <= 1
@@ -220,6 +223,11 @@ pub fn Day.count(edit self, job: Job, plan: Plan, mill: Mill) -> Bool {
       and @turn > old @turn
   }
 
+  // Woad that cloth has drawn on doesn't come back to be used again.
+  claim if result and @fed.last() is some(vat) and mill.liquors.get(vat) != mill.found.get(vat) {
+    @vat_to_take_back_from() is none
+  }
+
   // Only an ended day scores.
   claim if result and @is_over() {
     is_no_worse(@best, @score()) and (@best == old @best or @best == @score())
@@ -273,12 +281,43 @@ pub fn Day.vat_to_take_back_from(self) -> Size? {
 
 // Returns the vat that the measure came from, or none if there was none to take back.
 pub fn Day.take_back(edit self) -> Size? {
+  claim if old @is_over() { result is none }
+  claim if result is some(vat) {
+    old @fed == @fed + [vat] and @turn > old @turn
+  } else {
+    identical(self, old self)
+  }
+
+  // It never changes the threading, the speed, the cloth or who has been served.
+  claim @draft == old @draft and @bolts == old @bolts
+  claim @picked == old @picked and @best == old @best
+
   vat = try @vat_to_take_back_from()
   @vats[vat].dye -= measure
   @fed.truncate(@fed.size - 1)
   (@turn, @latest) = (@turn + 1, :fed)
   @taken_back_on = @turn
   vat
+}
+
+// A measure that's fed can be taken straight back. That leaves the day as it was but for its turn,
+// so the next bolt is the same, and so is the next measure to take back.
+pub proof fn taking_back_undoes_feeding(before: Day, vat: Size) {
+  require vat < before.vats.size
+  claim is_undone(before, vat)
+}
+
+spec fn is_undone(before: Day, vat: Size) -> Bool {
+  var day = before
+  if day.feed(vat) is not none { return true }
+  from = day.take_back()
+  from == vat
+    and day.vats == before.vats
+    and day.fed == before.fed
+    and day.bolts == before.bolts
+    and day.draft == before.draft
+    and day.picked == before.picked
+    and day.best == before.best
 }
 
 pub fn Day.has_just_taken_back(self) -> Bool { @taken_back_on == @turn }
