@@ -70,7 +70,8 @@ Once a room's order has sold, even with no seals, you can switch between it and 
 | Wet spans drip on those below, and streaks can be traced | A run has just the drips that can be found before it, and a patch is stained only while it's at the station where one lands. The stain names that drip from then on, and is never lost. In tenths, a patch's ground and what each drop is said to add sum to its whole blue, and each amount is within a tenth of the truth. | That cloth drips at all, and that every 20 cm of overhang stains the bolt. That each staining drip is shown in red. Where the drops land, how often and with how much dye. The diaries, and what a trace says and shows. |
 | The blue has to be exact | A bolt's shade is its ground's average blue, and its fade is the widest gap between two patches, each to the nearest tenth. It sells just when that shade is within one point. It then has one seal each for meeting the order's fade, meeting its time, and having no stain of half a point or more. | The number of streaks, if there are any. That each order can earn all three seals. |
 | The best threading is never lost | Recording a bolt never lowers an order's seals. The daybook keeps the latest twelve, and past those only the best, unchanged. A sold bolt leaves only if one with more seals stays, or a later one with as many. | The bolts' numbers, and that the right one is marked "Best". |
-| A day's dye, woad and cloth are accounted for | Each vat holds exactly its fresh dye, less what the counted bolts' runs took from it, plus its measures, and never more than fresh. A day spends at most six bolts and its sack. A measure is one point in Milk blue's vat, and is refused just when the day is over, the sack is empty or it would pass fresh. A run is counted just when it began from the day's present vats, nothing has been dyed, fed or restarted since, its customer waits and the day isn't over. So none is counted twice, and a refusal changes nothing. | How much each sack holds. That the page gives a run the day's vats, counts it only when it ends, and makes each change to the newest save. That a strip matches the head, and changes nothing. |
+| A day's dye, woad and cloth are accounted for | Each vat holds exactly its fresh dye, less what the counted bolts' runs took from it, plus its measures, and never more than fresh. A day spends at most six bolts and its sack. A measure is one point in Milk blue's vat, and is refused just when the day is over, the sack is empty or it would pass fresh. A run is counted just when it began from the day's present vats, nothing has been dyed, fed, taken back or restarted since, its customer waits and the day isn't over. So none is counted twice, and a refusal changes nothing. | How much each sack holds. That the page gives a run the day's vats, counts it only when it ends, and makes each change to the newest save. That a strip matches the head, and changes nothing. |
+| A measure can be taken back | Feeding one and taking it straight back always works, and leaves the vats, the sack and the bolts exactly as they were. Taking back moves just the latest measure from its vat to the sack, and never changes the day's threading, speed, bolts, picked customer or best. It's refused once the day is over, or just after a bolt has drawn on that measure's vat, and a refusal changes nothing. | That over any mix of feeds and bolts, just the unspent measures come back, each to its vat's earlier strength. That the next bolt is then the same. That it can't be used during a run, and works in an older save. |
 | A day's bolt is judged for one customer | Each wants their share of the order's shade, rounded down, on its other terms. A bolt is judged by its own customer's terms, and nobody buys twice. The day is over just when all four are served or six bolts are dyed. | That the page dyes for the customer it shows. That every day can earn all twelve seals. |
 | The best day never gets worse | Nothing that's done to a day lowers its room's best. That changes only when a bolt ends the day, to the better of it and the day's score. A restart renews the vats, sack and bolts, and keeps the threading, speed and best. | Adding up the score. That a day leaves its order and the other rooms alone. That a restart asks first. |
 
@@ -79,7 +80,7 @@ lengths, shades, drips and diaries run on generated threadings in all seven room
 
 Gestures, snags, saving, and all that the page draws and says are only tested. So is that a run uses
 the threading and the speed that the page shows. `slow/plant_mistakes.py` checks the page tests, by
-planting 43 display mistakes in a copy of the project, one at a time. The tests catch them all, but
+planting 46 display mistakes in a copy of the project, one at a time. The tests catch them all, but
 were written to, so others may get through. They can't read words that are drawn on a canvas, so of
 a vat's caption they see only its height and that it changes, and of a roller's number only its height.
 
@@ -123,6 +124,9 @@ a vat's caption they see only its height and that it changes, and of a roller's 
   No bolt in its list is marked "Best".
 - A reload or a switch clears the table, but an ended day's last bolt is put back. A bolt that wasn't
   counted isn't unrolled. Another tab's picking or rethreading doesn't spoil a run.
+- Measures come back strictly latest first, so a spent one holds back those before it, in any vat. Any
+  tab can take back a measure that another fed. After the last, the focus moves to the line that says
+  which vat it came from.
 - A strip shows the head's ground, without any stain, as a trace's shade does.
 - Days are saved apart from the orders. If a saved day's accounts don't add up, as after editing by
   hand, all the days start afresh. The browser has no lock, so if two tabs save within a few

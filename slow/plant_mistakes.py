@@ -99,6 +99,14 @@ MISTAKES = {
         ("two seals are called faultless", "views/report.stet",
          "seals == 3", "seals >= 2"),
     ],
+    "views/stores.tests": [
+        ("every measure is said to come back from vat A", "words.stet",
+         "from vat {vat_letter(vat)}", "from vat {vat_letter(min(vat, 0))}"),
+        ("a measure seems able to come back during a run", "day_work.stet",
+         "can_take_back = not winding.is_running and ", "can_take_back = "),
+        ("a trace hides that a measure has come back", "day_work.stet",
+         "  inspection.stop_tracing()\n  vat = ", "  vat = "),
+    ],
     "views/test_strip.tests": [
         ("a day's strip is dipped in fresh vats", "strip.stet",
          ", vats: workshop.liquors)", ")"),
