@@ -60,29 +60,42 @@ Once a room's order has sold, even with no seals, you can switch between it and 
 
 ## The rules
 
+A *span* is the cloth between two rollers. The mill follows the bolt as 800 *patches* of 5 cm, each of
+which steps through *stations* that are about 5 cm apart along the threading. A patch's *ground* is its
+color without any stains. *Loose* dye has soaked in, but hasn't yet turned blue.
+
 | Rule | Proved | Only tested |
 |-|-|-|
-| A path that crosses itself is refused | In any threading, measured from axle to axle, no two spans share a point, except for the roller between neighbors. A threading refuses a change just when the crossing check finds a clash, and then nothing changes. | That the check refuses nothing needlessly. That unsnagged cloth doesn't cross as it's drawn, round the rollers' rims. |
-| The cloth visits the rollers in the threaded order | The path is the feed reel, the rollers in order and, once tied on, the rinse. Adding, moving or removing one leaves the others in order. The path is measured into stations, whose span numbers never go back, and every patch of a finished bolt has been at each station once, in order. | Where the stations lie: that each is on the span that it's numbered for, that no span is left out, and that they touch every roller in turn. |
-| Time follows from length and speed | Every patch of a finished bolt was in each dip, airing and rinse for its measured length over the speed, to a millisecond. A run takes its course and 40 m over the speed. | Measuring the lengths, to 5 cm, and telling which spots are in a vat, the rinse or a breeze. That a whole run gives the shade that those times predict. |
-| Only aired dye survives the rinse | A finished bolt has no loose dye, in its ground or its stains. Cloth starts undyed, and a drop lands with no blue. After that only air changes the blue. At each step it turns the share of the loose dye that the step's time sets, and a breeze doubles that time. The rinse takes all the loose dye and none of the blue. | That cloth which is tied on ends with a rinse, and then only air. The proof rests on that, so it's also checked at the start of every run. |
-| Deep shades need repeated dips, and vats weaken | Each step of a dip brings the loose dye toward the vat's strength, by the share that its time sets and never past it, and the vat loses just what the cloth gains. No vat gets stronger in a run, and a run makes no dye out of nothing. | How much a fresh vat holds, that a run takes nothing else out of it, and that the tail comes out paler. That the ground is no deeper than its dips' strengths add up to. |
-| Wet spans drip on those below, and streaks can be traced | A run has just the drips that can be found before it, and a patch is stained only while it's at the station where one lands. The stain names that drip from then on, and is never lost. In tenths, a patch's ground and what each drop is said to add sum to its whole blue, and each amount is within a tenth of the truth. | That cloth drips at all, and that every 20 cm of overhang stains the bolt. That each staining drip is shown in red. Where the drops land, how often and with how much dye. The diaries, and what a trace says and shows. |
-| The blue has to be exact | A bolt's shade is its ground's average blue, and its fade is the widest gap between two patches, each to the nearest tenth. It sells just when that shade is within one point. It then has one seal each for meeting the order's fade, meeting its time, and having no stain of half a point or more. | The number of streaks, if there are any. That each order can earn all three seals. |
-| The best threading is never lost | Recording a bolt never lowers an order's seals. The daybook keeps the latest twelve, and past those only the best, unchanged. A sold bolt leaves only if one with more seals stays, or a later one with as many. | The bolts' numbers, and that the right one is marked "Best". |
-| A day's dye, woad and cloth are accounted for | Each vat holds exactly its fresh dye, less what the counted bolts' runs took from it, plus its measures, and never more than fresh. A day spends at most six bolts and its sack. A measure is one point in Milk blue's vat, and is refused just when the day is over, the sack is empty or it would pass fresh. A run is counted just when it began from the day's present vats, nothing has been dyed, fed, taken back or restarted since, its customer waits and the day isn't over. So none is counted twice, and a refusal changes nothing. | How much each sack holds. That the page gives a run the day's vats, counts it only when it ends, and makes each change to the newest save. That a strip matches the head, and changes nothing. |
-| A measure can be taken back | Feeding one and taking it straight back always works, and leaves the vats, the sack and the bolts exactly as they were. Taking back moves just the latest measure from its vat to the sack, and never changes the day's threading, speed, bolts, picked customer or best. It's refused once the day is over, or just after a bolt has drawn on that measure's vat, and a refusal changes nothing. | That over any mix of feeds and bolts, just the unspent measures come back, each to its vat's earlier strength. That the next bolt is then the same. That it can't be used during a run, and works in an older save. |
-| A day's bolt is judged for one customer | Each wants their share of the order's shade, rounded down, on its other terms. A bolt is judged by its own customer's terms, and nobody buys twice. The day is over just when all four are served or six bolts are dyed. | That the page dyes for the customer it shows. That every day can earn all twelve seals. |
-| The best day never gets worse | Nothing that's done to a day lowers its room's best. That changes only when a bolt ends the day, to the better of it and the day's score. A restart renews the vats, sack and bolts, and keeps the threading, speed and best. | Adding up the score. That a day leaves its order and the other rooms alone. That a restart asks first. |
+| A path that crosses itself is refused | Measured from axle to axle, no two spans touch, except at the roller between neighbors. A change that fails the crossing check changes nothing, and one that passes is made. | That the check refuses nothing needlessly. That cloth which can run doesn't cross as it's drawn, round the rollers' rims. |
+| The cloth visits the rollers in the threaded order | The path runs from the feed reel, through the rollers in order, to the rinse once it's tied on. Adding, moving or removing a roller leaves the others in order. Every patch of a finished bolt has been at each station once, in order, and the stations never go back to an earlier span. | That the stations lie on their spans, leave none out, and touch every roller in turn. |
+| Time follows from length and speed | A patch's time in each dip, airing and rinse is its measured length over the speed, to a millisecond. A run's time is the threading's length plus 40 m, over the speed. | Measuring the lengths, to 5 cm, and telling which spots are in a vat, the rinse or a window's breeze. That a whole run gives the shade that those times predict. |
+| Only aired dye survives the rinse | Cloth starts undyed, and a drop lands with no blue. Only air turns loose dye blue, at a set rate, and time in a breeze counts double. The rinse takes all the loose dye and none of the blue, so a finished bolt has no loose dye, even in its stains. | That tied-on cloth ends with a rinse, and then only air. The proof rests on that, so it's also checked at the start of every run. |
+| Deep shades need repeated dips, and vats weaken | A dip brings a patch's loose dye toward the vat's strength at a set rate, and never past it. The vat loses just what the patch gains. No vat gets stronger in a run, and a run makes no dye out of nothing. | How much a fresh vat holds, that a run takes nothing else out of it, and that the tail comes out paler. That the ground is no deeper than its dips' strengths add up to. |
+| Wet spans drip on those below, and streaks can be traced | The drips are fixed before a run, and a patch is stained only where one lands. A stain is never lost, and always records which drip made it. A trace's figures for the ground and the drops add up to the patch's blue, and each is right to a tenth. | That cloth drips at all, and that every 20 cm of overhang stains the bolt. That each staining drip is shown in red. Where the drops land, how often and with how much dye. The colors and strengths that a trace gives along the way. |
+| The blue has to be exact | A bolt's shade is its ground's average blue, and its fade is the gap between the deepest and palest ground, each to the nearest tenth. It sells if its shade is within one point, and never otherwise. It then gets a seal each for meeting the order's fade, meeting its time, and having no stain of half a point or more. | The number of streaks, if there are any. That each order can earn all three seals. |
+| Dyeing more bolts never loses the best threading | A new bolt never lowers an order's seals. The daybook keeps the latest twelve bolts and the best one, unchanged. A sold bolt drops out only if one with more seals stays, or a later one with as many. | The bolts' numbers, and that the right one is marked "Best". |
+| A day's dye, woad and cloth are accounted for | Each vat holds exactly its fresh dye, less what the counted bolts took, plus its measures, and never more than fresh. A day has at most six bolts and one sack. A measure is one point in Milk blue's vat. It's refused if the day is over, the sack is empty or the vat would pass fresh, and never otherwise. A refusal changes nothing. | How much each sack holds. That a strip matches the head, and changes nothing. |
+| A day counts each bolt once | A bolt isn't counted if anything was dyed, fed, taken back or restarted during its run, and then it costs nothing. Nor is it if it began from other vats, its customer has been served or the day is over. | That nothing else spoils a run. That the page gives a run the day's vats, and counts it only when it ends. That the day's list keeps each bolt's own threading and figures. |
+| A measure can be taken back | A measure that's just been fed can always be taken back, which leaves the vats, sack and bolts exactly as they were. Taking back moves only the latest measure from its vat to the sack. It never changes the threading, speed, bolts, picked customer or best day. It's refused if the day is over, or if the last thing done was a bolt that drew on that measure's vat. A refusal changes nothing. | Which measures come back after a longer mix of feeds and bolts, and that the next bolt is then the same. That it can't be used during a run, and works in an older save. |
+| A day's bolt is judged for one customer | Each customer wants their share of the order's shade, rounded down, on its other terms. A bolt is judged by its own customer's terms, and nobody buys twice. The day ends when all four are served or six bolts are dyed, and no sooner. | That the page dyes for the customer it shows. That every day can earn all twelve seals. |
+| The best day never gets worse | No move in a day lowers its room's best. The bolt that ends a day keeps the better of the old best and the day's score. Other bolts, feeding and restarting leave the best alone. A restart renews the vats, sack and bolts, and keeps the threading and speed. | Adding up the score. That a day leaves its order and the other rooms alone. That a restart asks first. |
 
-The proofs are about calls that return, so they don't rule out a panic. The tests of stations,
-lengths, shades, drips and diaries run on generated threadings in all seven rooms.
+These gaps are shared by several rules:
 
-Gestures, snags, saving, and all that the page draws and says are only tested. So is that a run uses
-the threading and the speed that the page shows. `slow/plant_mistakes.py` checks the page tests, by
-planting 46 display mistakes in a copy of the project, one at a time. The tests catch them all, but
-were written to, so others may get through. They can't read words that are drawn on a canvas, so of
-a vat's caption they see only its height and that it changes, and of a roller's number only its height.
+- **Saving is only tested.** That includes finding a room's own day and daybook in the save, and making
+  each change to the newest one. If the saved orders or the saved days can't be read, they all start
+  afresh, and their seals and bests go with them.
+- **Picking a customer, rethreading and changing speed** aren't proved to leave the rest of a day alone.
+  That they don't renew its vats, cloth or sack, or raise its best, is only tested.
+- **The page is only tested:** gestures, snags, all that it draws and says, and that a run uses the
+  threading and speed that it shows.
+- **The proofs don't rule out a panic,** since they're about calls that return.
+
+The tests of stations, lengths, shades, drips and traces run on generated threadings in all seven
+rooms. `slow/plant_mistakes.py` checks the page tests, by planting 46 display mistakes in a copy of the
+project, one at a time. The tests catch them all, but were written to, so others may get through. They
+can't read words that are drawn on a canvas, so of a vat's caption they see only its height and that it
+changes, and of a roller's number only its height.
 
 ## Where the brief was silent
 
