@@ -70,3 +70,73 @@ to 1280 pixels. No other browser was tried.
   can leave no streak, but none of another 14,000 threadings earned three seals with such an overhang.
   Threadings of about 60 m, with drips over 40 m apart, skip to the bolt in about 0.2 s. Their
   streaks' figures add up.
+
+## 2027-01-08, a second review, of 61db97b
+
+This one looked where the first didn't. The code hasn't changed since, so the first's findings stand.
+M is as above.
+
+### Bugs
+
+**1. On a phone held sideways, the dye house traps the page, and swiping to get out rethreads it.**
+
+- Input: on a touch screen of 844 by 390, have M threaded in Milk blue's room. From the top of the page,
+  flick up toward "Run the mill", so that the page comes to rest with the dye house filling the screen.
+  A flick of 300 pixels in 0.28 s did it, and any scroll from 462 to 512 pixels would. Then swipe to
+  scroll on, or back.
+- Right answer: the player can still reach the speed, "Run the mill" and Undo. TICKET.md and the ticket
+  for a day's work (ec82ce0) both ask that it works on a phone.
+- Seen: the picture is 442 pixels tall, so no control is on the screen, and no swipe scrolls the page,
+  up or down, even from the margins at its sides. A swipe up from the cloth, at pixel (253,300), instead
+  hung a fourth roller at (266,120), which was saved. A reload came back to the same place, with the
+  extra roller and nothing to undo. Turning the phone upright freed the page.
+- It also happens at 844 by 340 and 932 by 430. At 844 by 390, slow swipes never got past the picture
+  to "Run the mill". Only a flick that carried over it did.
+
+**2. With two tabs, "Thread again" can save a bolt's speed but not its threading.**
+
+- Input: in a new game, sell Milk blue with M at 29 cm/s. In a second tab, press "Unthread all", thread
+  (150,240) (310,325) (410,420) (200,60), tie on, and choose 40 cm/s. Go back to the first tab, which
+  still shows M. Press "Thread again" on bolt 1, and reload.
+- Right answer: M at 29 cm/s. That was the last threading asked for, and README.md says "If two tabs
+  rethread one order, the later threading is kept, and likewise the later speed."
+- Seen: the first tab shows M at 29 cm/s until the reload, and then the second tab's four rollers at
+  29 cm/s, a pair that neither tab chose. Nothing says so. The bolt is still in the daybook, and a
+  second "Thread again" brings M back.
+- It also happens in a day. After "Unthread all" in the second tab, and "Thread again" in the first, a
+  reload left the first with no rollers.
+
+### For the owner to decide
+
+- **A run that's left for another page can still cost a bolt.** In a fresh day in Milk blue's room,
+  start M at 60 cm/s, go to another address, and press Back five seconds later. The run goes on by
+  itself, is sent back, and leaves cloth for five bolts. "How to dye" says that a run that you "stop,
+  leave or reload is free". It can still be stopped after coming back.
+- **A measure can be refused where the figures say that it fits.** In a fresh day, dye (200,240)
+  (300,403) (450,80) at 60 cm/s. The page says "Vat A 25.0 of 26.0 +1.0 a feed", and refuses a measure
+  as "stronger than fresh". With roller 2 at (300,406), it shows the same figures and takes one. The
+  rule is kept, since the first vat is a little over 25.0.
+- **In a high-contrast theme, earned seals look unearned.** With forced colors, "Sold, and faultless"
+  has three empty rings. The small swatches vanish too, including the test strip's, though its figures
+  stay. Only the chosen tab and customer keep their colors.
+- **A pinch on the dye house doesn't zoom, and can hang a roller.** At 390 by 844, with M's rollers not
+  yet tied on, a pinch on the wall hung a fourth. Undo is in sight there.
+
+### What was tried, and held
+
+The site from `stet release` was played in Chromium, with touch emulated. No real phone or other
+browser was tried.
+
+- In all seven rooms, a day's bolt that was watched to its end, while the window changed size, had the
+  same figures and left the same vats as one that was skipped. The page raised no error in any trial.
+- Threading, selling, dipping and feeding by keys alone. Held keys, Caps Lock and Alt. Eight different
+  keys pressed in the middle of a drag.
+- Sorting the daybook, "Thread again" from a sorted one, and thirteen bolts in it on a phone.
+- Storage that the browser blocks altogether. The game plays on, and says that it can't save.
+- A day saved by a real build of the page from before taking back (d7b95bc). It opens, and its measure
+  comes back. An old tab that's still open can't save its day after that, and says so.
+- Through the rules alone, 43 generated threadings at every speed from 10 to 60. Winding faster never
+  gave a deeper bolt, so the advice on a bolt that's sent back points the right way. At every tenth
+  speed, the strip matched the head, and each trace tried ended at its patch's blue.
+- About 2,200 moves of one roller by 2 cm. None changed a run's time by more than a second. The shade
+  moved by 2.0 at most, in a threading that barely touched the vat.
