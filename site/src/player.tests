@@ -1,6 +1,6 @@
 // Steps that a player takes, for page tests. Places are in the dye house's own centimeters.
 import json
-import test_tabs { BrowserTab, TestColor, css, open_tab, wait }
+import test_tabs { BrowserTab, TestColor, css, open_blank_tab, open_tab, wait }
 import ./rules/geometry { Point }
 import ./rules/ledger { Account, Ledger, Plan }
 import ./rules/orders { Order }
@@ -12,6 +12,19 @@ pub fn open_mill() -> BrowserTab {
   tab.set_frame_rate(5)
   tab
 }
+
+// Opens a tab's saved game on a touch screen instead, where the type and the buttons are larger.
+pub fn on_touch_screen(earlier: BrowserTab, width: Int, height: Int) -> BrowserTab {
+  earlier.close()
+  tab = open_blank_tab()
+  tab.add_touch_screen()
+  tab.resize(width, height, pixel_ratio: 3.0)
+  tab.set_frame_rate(5)
+  tab.visit("/")
+  tab
+}
+
+pub fn scrolled(tab: BrowserTab) -> F64 { -tab.bounding_box(css("main")).y }
 
 // The first order, threaded along its chalk marks and ready to run.
 pub fn threaded_mill() -> BrowserTab {
@@ -60,6 +73,21 @@ pub fn color_at(tab: BrowserTab, x: Int, y: Int, canvas: Str = "#mill") -> TestC
 pub fn has_roller_at(tab: BrowserTab, x: Int, y: Int) -> Bool {
   brass = color_at(tab, x - 6, y)
   brass.a == 255 and brass.r > 180 and brass.b < 110
+}
+
+// Whether a dark figure here is 6 pixels tall, as those of 9 pixel type are. It takes a screen
+// with a pixel ratio of 3.
+pub fn has_legible_figure(tab: BrowserTab, x: Int, y: Int) -> Bool {
+  scale = in_pixels(tab, 1)
+  inked = List.filled_by(25, row => {
+    [0, -2, 2, -4, 4, -6, 6].any(column => {
+      across = F64(x) * scale + F64(column) / 3.0
+      color = tab.color_at(css("#mill"), across, F64(y) * scale + F64(row - 12) / 3.0)
+      color.a > 200 and color.r < 140
+    })
+  })
+
+  inked.chunks_by(it => it).any(rows => rows[0] and rows.size >= 3 * 6)
 }
 
 pub fn text_of(tab: BrowserTab, selector: Str) -> Text { tab.texts(css(selector)).join(" | ") }

@@ -1,8 +1,8 @@
 // What the picture of the dye house shows, read back a pixel at a time.
 import test_tabs { BrowserTab, TestColor, css, wait }
 import ./player {
-  chalk_marks, color_at, drag, dripping_mill, dye_at, in_pixels, milk_day, open_mill, point,
-  press_at, threaded_mill,
+  has_legible_figure, chalk_marks, color_at, drag, dripping_mill, dye_at, in_pixels, milk_day,
+  open_mill, point, press_at, threaded_mill,
 }
 import ./rules/geometry { Point }
 import ./rules/mill { Mill }
@@ -163,20 +163,6 @@ fn on_a_phone() -> BrowserTab {
   tab = open_mill()
   tab.resize(390, 800, pixel_ratio: 3.0)
   tab
-}
-
-// Whether a dark figure here is 6 pixels tall, as those of 9 pixel type are.
-fn has_legible_figure(tab: BrowserTab, x: Int, y: Int) -> Bool {
-  scale = in_pixels(tab, 1)
-  inked = List.filled_by(25, row => {
-    [0, -2, 2, -4, 4, -6, 6].any(column => {
-      across = F64(x) * scale + F64(column) / 3.0
-      color = tab.color_at(css("#mill"), across, F64(y) * scale + F64(row - 12) / 3.0)
-      color.a > 200 and color.r < 140
-    })
-  })
-
-  inked.chunks_by(it => it).any(rows => rows[0] and rows.size >= 3 * 6)
 }
 
 test "on a phone, the chalk marks' numbers can be read" {
