@@ -1,13 +1,14 @@
 // Getting round the page by finger, on a phone that's held either way.
-import test_tabs { BrowserTab, css }
+import random
+import test_tabs { BoundingBox, BrowserTab, css }
 import ./player {
-  chalk_marks, has_legible_figure, has_roller_at, in_pixels, milk_day, on_touch_screen, scrolled,
-  text_of, threaded_mill,
+  chalk_marks, dye_at, has_legible_figure, has_roller_at, in_pixels, milk_day, on_touch_screen,
+  scrolled, text_of, threaded_mill,
 }
 
 with test_tabs
 
-// A slow swipe from this place on the screen, which should scroll the page `down`, or else up.
+// A slow swipe from this place on the screen, by so many pixels `down` the page.
 fn swipe(tab: BrowserTab, x: F64, y: F64, down: F64) {
   on_page = scrolled(tab) + y
   tab.finger_down(css("main"), x, on_page)
@@ -34,6 +35,7 @@ test "held sideways, slow swipes go to Run the mill and back, and a finger can s
   }
 
   expect scrolled(tab) == 0.0 and text_of(tab, "#spares") == "1 roller left"
+  tab.resize(width, height, pixel_ratio: 3.0)
   expect chalk_marks.all(((x, y)) => has_roller_at(tab, x, y))
 
   tab.scroll_by(css("main"), 0.0, (tab.bounding_box(css("#mill")).y - 1.0).floor())
@@ -42,4 +44,45 @@ test "held sideways, slow swipes go to Run the mill and back, and a finger can s
   tab.finger_move(css("#mill"), in_pixels(tab, 500), in_pixels(tab, 150))
   tab.finger_up()
   expect has_roller_at(tab, 500, 150) and has_legible_figure(tab, 500, 150)
+}
+
+const thumb = 44.0
+
+// Of the places that size in the screen's corners, the one that's furthest from the picture.
+fn clearest_place(picture: BoundingBox, width: Int, height: Int) -> (F64, F64) {
+  (right, bottom) = (F64(width) - thumb, F64(height) - thumb)
+  corners = [(0.0, 0.0), (right, 0.0), (0.0, bottom), (right, bottom)]
+  corners.max_by(((x, y)) => {
+    across = max(picture.x - x - thumb, x - picture.x - picture.width)
+    max(across, max(picture.y - y - thumb, y - picture.y - picture.height)).to_int_clamped(0)
+  }) else panic("a screen has corners")
+}
+
+// A phone's shorter side is 280 to 480 pixels, and its longer one is up to 2.6 times that.
+test "on any phone, wherever the page rests, there's a place from which swipes only scroll it" {
+  set_time_limit(5m)
+  draw = each(0..8)
+  var rng = random.new(draw)
+  short = 280 + rng.below(201)
+  long = short * (130 + 16 * draw + rng.below(19)) / 100
+  (width, height) = if draw % 4 == 0 { (short, long) } else { (long, short) }
+  tab = on_touch_screen(if rng.below(2) == 0 { milk_day() } else { threaded_mill() }, width, height)
+  dye_at(tab, 29)
+  saves = ["woad-mill", "woad-mill-days"].map(key => tab.stored(:local, key))
+  expect tab.bounding_box(css("#mill")).height <= F64(height)
+  expect not tab.overflows_horizontally(css("html"))
+
+  // Each swipe is from the next of the place's own corners, toward the middle of the screen.
+  last = (tab.bounding_box(css("main")).height - F64(height)).to_int_clamped(0)
+  for rest in 0..last / 80 {
+    tab.scroll_by(css("main"), 0.0, F64(80 * rest + 1 + rng.below(78)) - scrolled(tab))
+    before = scrolled(tab)
+    (x, y) = clearest_place(tab.bounding_box(css("#mill")), width, height)
+    across = if rest % 2 == 0 { 1.0 } else { thumb - 1.0 }
+    along = if rest % 4 < 2 { 1.0 } else { thumb - 1.0 }
+    swipe(tab, x + across, y + along, if y == 0.0 { -60.0 } else { 60.0 })
+    expect scrolled(tab) != before
+  }
+
+  expect ["woad-mill", "woad-mill-days"].map(key => tab.stored(:local, key)) == saves
 }

@@ -18,7 +18,7 @@ pub fn on_touch_screen(earlier: BrowserTab, width: Int, height: Int) -> BrowserT
   earlier.close()
   tab = open_blank_tab()
   tab.add_touch_screen()
-  tab.resize(width, height, pixel_ratio: 3.0)
+  tab.resize(width, height)
   tab.set_frame_rate(5)
   tab.visit("/")
   tab
