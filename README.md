@@ -124,6 +124,8 @@ changes, and of a roller's number only its height.
   may have lost the bolt that earned its seals, and then the best that it still has is marked.
 - The numbers on rollers and chalk marks are never under 9 pixels, however small the picture is. A
   vat's strength is never under 11, and in a small picture its caption drops the word "strength".
+- A finger on the dye house threads, and never scrolls. So the picture shrinks until it fits the screen
+  whole, and leaves 64 pixels to swipe from, at its sides or else above and below.
 - Undo covers the threading, but not the speed or another tab's changes. A reload, a change of order
   or a switch between the order and the day empties it.
 - The browser keeps each order's threading, its speed, its seals and its daybook. If two tabs
