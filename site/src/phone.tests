@@ -1,10 +1,11 @@
 // Getting round the page by finger, on a phone that's held either way.
 import random
-import test_tabs { BoundingBox, BrowserTab, css }
+import test_tabs { BoundingBox, BrowserTab, css, wait }
 import ./player {
-  chalk_marks, dye_at, has_legible_figure, has_roller_at, in_pixels, milk_day, on_touch_screen,
-  scrolled, text_of, threaded_mill,
+  chalk_marks, day_in, dye_at, has_legible_figure, has_roller_at, in_pixels, milk_day,
+  on_touch_screen, scrolled, stores, text_of, threaded_mill,
 }
+import ./rules/samples { solution }
 
 with test_tabs
 
@@ -85,4 +86,39 @@ test "on any phone, wherever the page rests, there's a place from which swipes o
   }
 
   expect ["woad-mill", "woad-mill-days"].map(key => tab.stored(:local, key)) == saves
+}
+
+// Perse's day after one bolt, which leaves room for three measures in vat A and two in vat B.
+fn perse_day(width: Int, height: Int) -> BrowserTab {
+  tab = on_touch_screen(day_in(:perse, solution(:perse).1), width, height)
+  dye_at(tab, 25)
+  tab
+}
+
+fn store_buttons(tab: BrowserTab) -> List<BoundingBox> { tab.bounding_boxes(css("#stores button")) }
+
+// Touches the screen where a button was. Unlike `tap`, it doesn't follow one that has moved.
+fn touch(tab: BrowserTab, button: BoundingBox) {
+  (x, y) = (button.x + button.width / 2.0, button.y + button.height / 2.0)
+  tab.finger_down(css("main"), x - tab.bounding_box(css("main")).x, scrolled(tab) + y)
+  tab.finger_up()
+  wait(500ms)
+}
+
+test "five taps in one spot all go to vat A, though the fourth is refused" {
+  set_time_limit(5m)
+  tab = perse_day(390, each(844, 740))
+  tab.scroll_by(css("main"), 0.0, tab.bounding_box("Feed vat A").y.round() - 190.0)
+  buttons = store_buttons(tab)
+  expect buttons[0].y.round() == 190.0
+  for _ in 0..5 {
+    touch(tab, buttons[0])
+    expect store_buttons(tab) == buttons
+  }
+
+  expect stores(tab) == "Cloth for 5 bolts · 2 measures of woad | 26.9 | 27.4"
+  expect text_of(tab, "#notice").starts_with("Refused: a measure would make vat A stronger")
+  touch(tab, buttons[2])
+  expect stores(tab) == "Cloth for 5 bolts · 3 measures of woad | 26.1 | 27.4"
+  expect store_buttons(tab) == buttons
 }
