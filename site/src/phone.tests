@@ -1,6 +1,6 @@
 // Getting round the page by finger, on a phone that's held either way.
 import random
-import test_tabs { BoundingBox, BrowserTab, css, wait }
+import test_tabs { BoundingBox, BrowserTab, becomes_true, css, wait }
 import ./player {
   chalk_marks, day_in, dye_at, has_legible_figure, has_roller_at, in_pixels, milk_day,
   on_touch_screen, scrolled, stores, text_of, threaded_mill,
@@ -88,7 +88,7 @@ test "on any phone, wherever the page rests, there's a place from which swipes o
   expect ["woad-mill", "woad-mill-days"].map(key => tab.stored(:local, key)) == saves
 }
 
-// Perse's day after one bolt, which leaves room for three measures in vat A and two in vat B.
+// Perse's day after one bolt, which leaves room for three measures in each vat.
 fn perse_day(width: Int, height: Int) -> BrowserTab {
   tab = on_touch_screen(day_in(:perse, solution(:perse).1), width, height)
   dye_at(tab, 25)
@@ -121,4 +121,50 @@ test "five taps in one spot all go to vat A, though the fourth is refused" {
   touch(tab, buttons[2])
   expect stores(tab) == "Cloth for 5 bolts · 3 measures of woad | 26.1 | 27.4"
   expect store_buttons(tab) == buttons
+}
+
+// A share of 0 puts the buttons at the top of the screen, or as near as the page's end allows, and
+// 1 puts them at its foot.
+fn rest_buttons_at(tab: BrowserTab, share: F64, height: Int) {
+  buttons = store_buttons(tab)
+  room = F64(height) - (buttons[2].y + buttons[2].height - buttons[0].y) - 4.0
+  tab.scroll_by(css("main"), 0.0, (buttons[0].y - 2.0 - share * room).round())
+  wait(200ms)
+}
+
+test "on any screen, wherever the page rests, no message moves the feed buttons as it comes or goes" {
+  set_time_limit(5m)
+  (width, height) = each((320, 650), (412, 915), (844, 390), (1024, 700))
+  tab = perse_day(width, height)
+  unfed = tab.stored(:local, "woad-mill-days")
+  tab.press_in("Place on the bolt", "right")
+  rest_buttons_at(tab, each(0.0, 0.4, 1.0), height)
+  buttons = store_buttons(tab)
+  (feed_a, feed_b, take_back) = (buttons[0], buttons[1], buttons[2])
+
+  // The strip and the trace go at the first feed.
+  tab.press("s")
+  expect text_of(tab, "#strip") != "" and store_buttons(tab) == buttons
+  for (button, times, message) in [
+    (feed_a, 4, "Refused: a measure would make vat A stronger"),
+    (feed_b, 3, "Refused: the sack is empty."),
+    (take_back, 5, "Took back a measure from vat A."),
+    (feed_b, 4, "Refused: a measure would make vat B stronger"),
+  ] {
+    for _ in 0..times {
+      touch(tab, button)
+      expect store_buttons(tab) == buttons
+    }
+
+    expect text_of(tab, "#notice").starts_with(message)
+  }
+
+  // A run clears the refusal and the last bolt's report, and another tab then overtakes it.
+  tab.press("r")
+  expect text_of(tab, "#notice, #report") == "" and store_buttons(tab) == buttons
+  tab.store(:local, "woad-mill-days", unfed)
+  expect becomes_true(40s, () => text_of(tab, "#notice").starts_with("That bolt wasn’t counted"))
+  expect store_buttons(tab) == buttons
+  touch(tab, feed_a)
+  expect text_of(tab, "#notice") == "" and store_buttons(tab) == buttons
 }
