@@ -142,6 +142,8 @@ changes, and of a roller's number only its height.
 - Measures come back strictly latest first, so a spent one holds back those before it, in any vat. Any
   tab can take back a measure that another fed. After the last, the focus moves to the line that says
   which vat it came from.
+- The feed buttons and "Take back a measure" stay still on the screen when any message comes or goes,
+  even if that leaves a gap at the page's end. "Skip to the bolt" does scroll, to show how the run ended.
 - A strip shows the head's ground, without any stain, as a trace's shade does.
 - Days are saved apart from the orders. If a saved day's accounts don't add up, as after editing by
   hand, all the days start afresh. The browser has no lock, so if two tabs save within a few

@@ -8,11 +8,12 @@
   --panel: #1a2440;
   --gold: #ecc673;
   --fault: #ffa594;
+  background: #10172b;
 }
 
 body {
   min-height: 100dvh;
-  background: #10172b radial-gradient(120% 700px at 50% 0, #1c2a52, #10172b) no-repeat;
+  background: radial-gradient(120% 700px at 50% 0, #1c2a52, #10172b) no-repeat;
 }
 
 /* The page is only as wide as lets the mill and the bolt be seen together. */
@@ -69,6 +70,12 @@ h1, h2, h3, p { margin-block: 0 }
 :where(.panel) button { background: #2b3b66 }
 :where(.panel) button:where(:hover) { background: #374b80 }
 
+/* These change above a day's feed buttons, and a second line would move those. */
+#job, .readout, #stock {
+  font-size: min(1em, 4.5vw);
+  white-space: nowrap;
+}
+
 .order-name {
   display: grid;
   line-height: 1.25;
@@ -93,4 +100,8 @@ h1, h2, h3, p { margin-block: 0 }
   .floor, .desk { display: contents }
   #work, #order { order: -1 }
   #table, #report, #tracing, #daybook { order: 1 }
+
+  /* As the page changes, the browser holds still the first thing in sight, by the markup's order.
+     That mustn't be the table, or a message would push up the controls that are shown above it. */
+  #table { overflow-anchor: none }
 }

@@ -140,19 +140,18 @@ test "on any screen, wherever the page rests, no message moves the feed buttons 
   tab.press_in("Place on the bolt", "right")
   rest_buttons_at(tab, each(0.0, 0.4, 1.0), height)
   buttons = store_buttons(tab)
-  (feed_a, feed_b, take_back) = (buttons[0], buttons[1], buttons[2])
 
   // The strip and the trace go at the first feed.
   tab.press("s")
   expect text_of(tab, "#strip") != "" and store_buttons(tab) == buttons
   for (button, times, message) in [
-    (feed_a, 4, "Refused: a measure would make vat A stronger"),
-    (feed_b, 3, "Refused: the sack is empty."),
-    (take_back, 5, "Took back a measure from vat A."),
-    (feed_b, 4, "Refused: a measure would make vat B stronger"),
+    ("Feed vat A", 4, "Refused: a measure would make vat A stronger"),
+    ("Feed vat B", 3, "Refused: the sack is empty."),
+    ("Take back a measure", 5, "Took back a measure from vat A."),
+    ("Feed vat B", 4, "Refused: a measure would make vat B stronger"),
   ] {
     for _ in 0..times {
-      touch(tab, button)
+      tab.tap(button)
       expect store_buttons(tab) == buttons
     }
 
@@ -165,6 +164,6 @@ test "on any screen, wherever the page rests, no message moves the feed buttons 
   tab.store(:local, "woad-mill-days", unfed)
   expect becomes_true(40s, () => text_of(tab, "#notice").starts_with("That bolt wasn’t counted"))
   expect store_buttons(tab) == buttons
-  touch(tab, feed_a)
+  tab.tap("Feed vat A")
   expect text_of(tab, "#notice") == "" and store_buttons(tab) == buttons
 }

@@ -1,4 +1,5 @@
 // What the day has left: its cloth, its woad and the strength of its vats.
+import browser
 import ../day_work
 import ../rules/day { Day, measure }
 import ../rules/dye { Liquor }
@@ -39,11 +40,33 @@ pub view Stores(day: Day) {
     <p id="notice" role="status" tabindex="-1" class.fault={day_work.notice?.is_fault else false}>
       {day_work.notice?.text else ""}
     </p>
+    <Prop/>
   </section>
 }
 
+// A page that's scrolled to its end slides down if it gets shorter, as it does when a message goes.
+// So while the panel is in sight, this reaches from its top to the screen's foot, and holds it up.
+view Prop() {
+  var height = 0.0
+
+  task follow_screen {
+    loop {
+      await next_draw()
+      panel = document.element("#stores").get_bounding_client_rect()
+
+      // Some phones can be pulled past the page's end, which mustn't lengthen it.
+      foot = min(window.inner_height, F64(document.element("html").scroll_height) - window.scroll_y)
+      @height = if panel.top < foot and panel.bottom > 0.0 { foot - panel.top } else { 0.0 }
+      await Window.wait_for(["scroll", "resize"])
+    }
+  }
+
+  <div class="prop" style.height="{@height}px"></div>
+}
+
 // After the last measure the button is disabled, so the focus moves on to what the page says.
+// Scrolling to that would move the buttons.
 fn take_back() {
   day_work.take_back()
-  if not day_work.can_take_back { Window.focus("notice") }
+  if not day_work.can_take_back { document.element("#notice").focus(prevent_scroll: true) }
 }
