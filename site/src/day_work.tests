@@ -207,3 +207,21 @@ test "a day that's part done asks before it starts again, and doesn't score" {
   tab.reload()
   expect has_roller_at(tab, 500, 150) and tab.value("Winding speed") == "29"
 }
+
+test "a run waits while another browser tab is looked at, and then goes on" {
+  set_time_limit(120s)
+  tab = milk_day()
+  tab.type("Winding speed", "60")
+  tab.click("Run the mill")
+  wait(3s)
+  clock = text_of(tab, "#estimate")
+  tab.hide()
+  wait(12s)
+  expect text_of(tab, "#estimate") == clock
+  tab.show()
+  wait(5s)
+  expect tab.is_visible("Stop")
+  wait(2s)
+  expect text_of(tab, "#report h2") == "Sent back: 8.9 too pale"
+  expect stores(tab) == "Cloth for 5 bolts · 2 measures of woad | 24.9"
+}
