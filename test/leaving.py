@@ -20,6 +20,14 @@ FRESH_DAY = "Cloth for 6 bolts · 2 measures of woad | 26.0"
 
 
 class Site(http.server.SimpleHTTPRequestHandler):
+    def do_GET(self):
+        if self.path != "/slow":
+            return super().do_GET()
+
+        # A page stays up until the next one answers, and this takes longer than a whole run.
+        time.sleep(11)
+        self.send_error(404)
+
     def log_message(self, *_):
         pass
 
@@ -57,7 +65,7 @@ class Tab:
 
     def value(self, script):
         """It's None between pages, or if the script throws."""
-        reply = self.call("Runtime.evaluate", expression=script, returnByValue=True)
+        reply = self.call("Runtime.evaluate", expression=script, returnByValue=True, awaitPromise=True)
         return reply.get("result", {}).get("value")
 
     def wait_for(self, script):
@@ -113,6 +121,7 @@ def go_away_and_back(tab, address, seconds=0):
 
 def is_running(tab):
     tab.wait_for(f"!!({button('Run the mill')} ?? {button('Stop')})")
+    tab.value("new Promise(requestAnimationFrame)")
     return tab.value(f"!!{button('Stop')}")
 
 
@@ -129,6 +138,44 @@ def test_a_day_is_as_fresh_after_a_run_that_was_left(tab, site):
     tab.click("Skip to the bolt")
     tab.wait_for("!!document.querySelector('#report')")
     assert tab.text("#terms li:first-child b, #stores b") == "19.9 ✓ | 24.6"
+
+
+def go_back_and_forward(tab):
+    tab.value("history.back()")
+    tab.wait_for("location.pathname == '/icon.svg'")
+    tab.value("history.forward()")
+    tab.wait_for("!!document.querySelector('#mill')")
+
+
+def reload(tab):
+    tab.value("window.isKept = true; location.reload()")
+    tab.wait_for("!window.isKept")
+
+
+def test_every_way_of_leaving_ends_a_run_just_as_stop_does(tab, site):
+    ways = {
+        "another address": lambda: go_away_and_back(tab, f"{site}/icon.svg"),
+        "Back": lambda: go_back_and_forward(tab),
+        "a reload": lambda: reload(tab),
+        "a slow address": lambda: go_away_and_back(tab, f"{site}/slow"),
+        # Safari on a phone gives no earlier warning.
+        "pagehide alone": lambda: tab.value("dispatchEvent(new PageTransitionEvent('pagehide'))"),
+    }
+
+    def outcome(is_day, end_run):
+        open_mill(tab, site, is_day)
+        start_run(tab)
+        end_run()
+        saves = tab.value("['woad-mill', 'woad-mill-days'].map(key => localStorage[key] ?? '')")
+        return is_running(tab), tab.text("main"), saves
+
+    costly = []
+    for work, is_day in [("the order", False), ("a day", True)]:
+        stopped = outcome(is_day, lambda: tab.click("Stop"))
+        assert not stopped[0]
+        costly += [f"{way} in {work}" for way in ways if outcome(is_day, ways[way]) != stopped]
+
+    assert not costly, f"These aren't the same as Stop: {', '.join(costly)}."
 
 
 def main():
