@@ -9,7 +9,7 @@ It's a web page written in Stet, and drawn on 2D canvases. Stet's pages are expe
 one has been tried only in Chromium.
 
     stet run --watch    # serves the page, and needs Node 22.15 or later
-    stet test           # runs the tests, which need Chromium
+    stet test           # runs the tests, which need Chromium. --scripts adds test/, in Python
     stet prove          # proves the claims
     stet release        # writes the site to site/dist
 
@@ -102,6 +102,8 @@ changes, and of a roller's number only its height.
 - Touching counts as crossing. Cloth that scrapes woodwork, or passes within 26 cm of another
   roller's axle, is marked in red. It can still be worked on, but the mill won't run it.
 - Every run for an order starts with fresh vats, and no run has any chance in it.
+- Setting off for another address ends a run just as Stop does, in an order or a day. Looking at another
+  browser tab doesn't: the mill waits, and then goes on.
 - A bolt's shade is its average without the streaks. A stain of under half a point can be traced,
   but isn't counted as a streak.
 - What a drop added is rounded so that a trace's figures sum to the strip's last blue.

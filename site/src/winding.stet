@@ -55,6 +55,15 @@ pub fn finish() {
   }
 }
 
+// A browser may keep a page that's left, and wake it on Back. It sends beforeunload as soon as the
+// player sets off, though the next page may be slow to come, but some phones send only pagehide.
+task stop_on_leaving {
+  run while @is_running
+
+  await Window.wait_for(["beforeunload", "pagehide"])
+  stop()
+}
+
 task wind {
   run while @is_running
 
