@@ -1,7 +1,7 @@
 import test_tabs { BrowserTab, css }
 import ../player {
-  chalk_marks, drag, dye_at, has_roller_at, milk_day, open_mill, pick_customer, press_at, text_of,
-  threaded_mill,
+  chalk_marks, drag, dye_at, has_roller_at, milk_day, open_mill, pick_customer, press_at, stores,
+  text_of, threaded_mill,
 }
 
 with test_tabs
@@ -123,4 +123,43 @@ test "a day lists its own bolts with their customers, and threads one again for 
   expect has_roller_at(tab, 450, 80) and tab.value("Winding speed") == "60"
   tab.click("The order")
   expect bolts_listed(tab) == "1 Best" and tab.value("Winding speed") == "29"
+}
+
+const other_rollers = [(150, 240), (310, 325), (410, 420), (200, 60)]
+
+fn has_rollers(tab: BrowserTab, places: [(Int, Int)]) -> Bool {
+  places.all(((x, y)) => has_roller_at(tab, x, y))
+    and text_of(tab, "#spares").starts_with("{4 - places.size} roller")
+    and tab.is_visible("Untie")
+}
+
+test "Thread again is saved after another tab has rethreaded, and a change of speed keeps theirs" {
+  set_time_limit(5m)
+  first = threaded_mill()
+  dye_at(first, 29)
+  second = open_mill()
+  second.click("Unthread all")
+  press_at(second, other_rollers)
+  second.click("Tie on")
+  second.type("Winding speed", "40")
+  if each(true, false) {
+    first.click("Thread again as for bolt 1")
+    first.reload()
+    expect has_rollers(first, chalk_marks) and first.value("Winding speed") == "29"
+  } else {
+    first.type("Winding speed", "35")
+    first.reload()
+    expect has_rollers(first, other_rollers) and first.value("Winding speed") == "35"
+  }
+}
+
+test "Thread again is saved in a day that another tab has unthreaded, and costs nothing" {
+  set_time_limit(5m)
+  first = milk_day()
+  dye_at(first, 29)
+  open_mill().click("Unthread all")
+  first.click("Thread again as for bolt 1")
+  first.reload()
+  expect has_rollers(first, chalk_marks) and first.value("Winding speed") == "29"
+  expect stores(first) == "Cloth for 5 bolts · 2 measures of woad | 24.6"
 }
