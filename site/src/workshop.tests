@@ -1,7 +1,8 @@
 import json
 import random
 import test_tabs { BrowserTab }
-import ./player { drag, open_mill, point, text_of, threaded_mill }
+import ./player { drag, dye_at, milk_day, open_mill, point, text_of, threaded_mill }
+import ./rules/day { Days }
 import ./rules/geometry { Point }
 
 with test_tabs
@@ -88,5 +89,67 @@ test "whatever a player does, a tab saves what it changed, and keeps the rest of
     }
 
     expect tab.stored(:local, "woad-mill") == saved_as(expected)
+  }
+}
+
+fn saved_plan(tab: BrowserTab, is_day: Bool) -> Plan {
+  if is_day {
+    json.decode<Days>(tab.stored(:local, "woad-mill-days") else "").rooms[0].draft
+  } else {
+    json.decode<Ledger>(tab.stored(:local, "woad-mill") else "").account(:milk).draft
+  }
+}
+
+fn save_from_another_tab(tab: BrowserTab, is_day: Bool, theirs: Plan, is_heard: Bool) {
+  if is_day {
+    var days = json.decode<Days>(tab.stored(:local, "woad-mill-days") else "")
+    days.rooms[0].change_draft(draft => draft = theirs)
+    tab.store(:local, "woad-mill-days", json.encode(days), is_heard: is_heard)
+  } else {
+    var ledger = json.decode<Ledger>(tab.stored(:local, "woad-mill") else "")
+    ledger.open(:milk).draft = theirs
+    tab.store(:local, "woad-mill", json.encode(ledger), is_heard: is_heard)
+  }
+}
+
+test "the threading and the speed that are saved are the last that any tab asked for" {
+  set_time_limit(5m)
+  is_day = each(false, true)
+  tab = milk_day()
+  if is_day { dye_at(tab, 29) } else { tab.click("The order") }
+  drag(tab, (450, 80), (500, 150))
+  dye_at(tab, 41)
+  bolts = [(29, Point(450, 80)), (41, Point(500, 150))].map(((speed, last)) => {
+    Plan { rollers: [Point(200, 240), Point(300, 415), last], is_tied: true, speed }
+  })
+
+  // Either part of what's asked for may be what this tab shows already, or what's saved already.
+  theirs = bolts + [Plan { speed: 57 }]
+  var rng = random.new(1), shown = copy bolts[1], asked = copy bolts[1]
+  for _ in 0..50 {
+    if rng.below(3) > 0 {
+      asked = copy theirs[rng.below(3)]
+      save_from_another_tab(tab, is_day, asked, rng.below(2) == 0)
+    }
+
+    bolt = rng.below(2)
+    match rng.below(5) {
+      0 => {
+        chosen = if shown.speed == 29 { 41 } else { 29 }
+        tab.type("Winding speed", "{chosen}")
+        (shown.speed, asked.speed) = (chosen, chosen)
+      }
+      1 => {
+        tab.press("t")
+        shown.is_tied = not shown.is_tied
+        asked = Plan { ..shown, speed: asked.speed }
+      }
+      else => {
+        tab.press_in("Thread again as for bolt {bolt + 1}", "enter")
+        (shown, asked) = (copy bolts[bolt], copy bolts[bolt])
+      }
+    }
+
+    expect saved_plan(tab, is_day) == asked
   }
 }
