@@ -131,8 +131,9 @@ changes, and of a roller's number only its height.
 - Undo covers the threading, but not the speed or another tab's changes. A reload, a change of order
   or a switch between the order and the day empties it.
 - The browser keeps each order's threading, its speed, its seals and its daybook. If two tabs
-  rethread one order, the later threading is kept, and likewise the later speed. A saved threading
-  that no player could have made is left unthreaded.
+  rethread one order, the later threading is kept, and likewise the later speed. "Thread again"
+  saves both, even in a tab that shows them already.
+- A saved threading that can be read, but that no player could have made, is left unthreaded.
 - A day copies its order's threading and speed when it's first turned to. Choosing a room opens its
   order, and a reload returns to whichever was open last.
 - A day starts with its first customer picked. Once the picked one is served, it's the first who's

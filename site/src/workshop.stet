@@ -97,10 +97,14 @@ fn save_draft(change: pure fn(edit Plan)) {
   }
 }
 
+// The player has asked for the whole plan, so it's all saved, even if this tab shows it already.
 pub fn restore(earlier: Plan) {
+  if winding.is_running { return }
   threading = earlier.threading(@order)
   thread(it => it.replace_threading(threading))
-  set_speed(earlier.speed)
+  @speed = earlier.speed
+  restored = @plan
+  save_draft(draft => draft = restored)
 }
 
 pub fn record(findings: Findings) {
