@@ -1,5 +1,7 @@
-import test_tabs { BrowserTab, css }
-import ../player { color_at, dripping_mill, dye_at, in_pixels, open_mill, press_at, text_of }
+import test_tabs { BrowserTab, TestColor, css, wait }
+import ../player {
+  color_at, dripping_mill, dye_at, in_pixels, milk_day, open_mill, press_at, text_of,
+}
 import ../rules/geometry { Point }
 import ../rules/mill { Mill }
 import ../rules/orders { Order }
@@ -79,4 +81,35 @@ test "every stain on a bolt can be traced, both by pointing and by keys alone" {
     expect tab.attribute(css("#table"), "aria-valuenow") == "{index}"
     expect tab.count(css("#trace .stain")) == patch.stains.size
   }
+}
+
+// Milk blue's day, ended by six bolts for Goody Marsh that were all too pale.
+fn ended_day(is_motion_reduced: Bool) -> BrowserTab {
+  tab = milk_day()
+  tab.set_reduced_motion(is_motion_reduced)
+  tab.type("Winding speed", "60")
+  for _ in 0..6 {
+    for button in ["Run the mill", "Skip to the bolt"] { tab.press_in(button, "enter") }
+  }
+
+  wait(2s)
+  tab
+}
+
+// The swatch, and then the bolt from its head to its roll.
+fn colors_on_table(tab: BrowserTab) -> List<TestColor> {
+  [90, 140, 300, 499, 700, 860, 876].map(x => color_at(tab, x, 100, canvas: "#table"))
+}
+
+test "an ended day's own bolt is back on the table after one has been dyed for the order" {
+  set_time_limit(5m)
+  tab = ended_day(each(true, false))
+  ended = colors_on_table(tab)
+  tab.click("The order")
+  dye_at(tab, 10)
+  expect text_of(tab, "#terms li:first-child b") == "24.8 ✗"
+  tab.click("A day’s work")
+  wait(2s)
+  expect text_of(tab, "#terms li:first-child b, #report h2") == "9.0 ✗ | Sent back: 11.0 too pale"
+  expect colors_on_table(tab) == ended and ended[3].r > ended[0].r + 20
 }
