@@ -1,7 +1,9 @@
+import random
 import test_tabs { BrowserTab, TestColor, css, wait }
 import ../player {
   color_at, dripping_mill, dye_at, in_pixels, milk_day, open_mill, press_at, text_of,
 }
+import ../paint/color { color_of_shade }
 import ../rules/geometry { Point }
 import ../rules/mill { Mill }
 import ../rules/orders { Order }
@@ -112,4 +114,43 @@ test "an ended day's own bolt is back on the table after one has been dyed for t
   wait(2s)
   expect text_of(tab, "#terms li:first-child b, #report h2") == "9.0 ✗ | Sent back: 11.0 too pale"
   expect colors_on_table(tab) == ended and ended[3].r > ended[0].r + 20
+}
+
+// The weave moves a color by a few levels, and a point of shade is about four.
+fn has_shade(tab: BrowserTab, x: Int, figure: Str) -> Bool {
+  tenths = figure.replace(".", "").to_int() else panic("a shade is a figure")
+  (F64(color_at(tab, x, 100, canvas: "#table").r) - color_of_shade(tenths).red).abs() <= 6.0
+}
+
+// The figures read as "Shade 20.0, within 1.0 9.0 ✗", and end at the 1.0 if there's no bolt.
+fn matches_figures(tab: BrowserTab) -> Bool {
+  line = text_of(tab, "#terms li:first-child").replace(",", "")
+  figures = line.split(' ').list()
+  has_shade(tab, 90, figures[1]) and match figures.get(4) {
+    some(shade) => has_shade(tab, 499, shade)
+    none => [140, 499].all(x => color_at(tab, x, 100, canvas: "#table").b < 80)
+  }
+}
+
+test "whatever a player does, the table has the swatch and the bolt that its figures describe" {
+  set_time_limit(5m)
+  tab = ended_day(each(true, false))
+  var rng = random.new(1)
+  for _ in 0..30 {
+    match rng.below(8) {
+      0..=2 => tab.press_in(css("#work [aria-pressed=false]"), "enter")
+      3..=5 => {
+        tab.press_in("The order", "enter")
+        tab.type("Winding speed", "{10 + rng.below(30)}")
+        for button in ["Run the mill", "Skip to the bolt"] { tab.press_in(button, "enter") }
+      }
+      6 => for _ in 0..2 { tab.press("r") }
+      else => tab.reload()
+    }
+
+    // The next step may come before the bolt has unrolled, or even begun to.
+    pause = [0s, 200ms, 2s, 2s][rng.below(4)]
+    wait(pause)
+    if pause == 2s { expect matches_figures(tab) }
+  }
 }
