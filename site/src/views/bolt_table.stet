@@ -12,7 +12,7 @@ const patches_per_key = 20
 var is_stale = true
 
 task notice_changes {
-  restart on inspection.terms, inspection.unrolled, inspection.traced
+  restart on inspection.terms, inspection.bolt, inspection.unrolled, inspection.traced
 
   @is_stale = true
 }
