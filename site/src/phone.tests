@@ -167,3 +167,16 @@ test "on any screen, wherever the page rests, no message moves the feed buttons 
   tab.tap("Feed vat A")
   expect text_of(tab, "#notice") == "" and store_buttons(tab) == buttons
 }
+
+test "a day's page ends where its content does, however often it's scrolled there" {
+  set_time_limit(120s)
+  (width, height) = each((390, 844), (1280, 2000))
+  tab = on_touch_screen(milk_day(), width, height)
+  for _ in 0..4 {
+    tab.scroll_by(css("main"), 0.0, 9999.0)
+    wait(200ms)
+  }
+
+  page = tab.bounding_box(css("body"))
+  expect page.y + page.height > F64(height) - 1.0
+}

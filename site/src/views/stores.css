@@ -20,7 +20,7 @@ small { color: var(--muted-foreground) }
 
 #notice.fault { color: var(--fault) }
 
-.prop {
+#prop {
   position: absolute;
   top: 0;
   width: 1px;

@@ -52,16 +52,17 @@ view Prop() {
   task follow_screen {
     loop {
       await next_draw()
-      panel = document.element("#stores").get_bounding_client_rect()
+      top = document.element("#prop").get_bounding_client_rect().top
+      is_passed = document.element("#stores").get_bounding_client_rect().bottom <= 0.0
 
       // Some phones can be pulled past the page's end, which mustn't lengthen it.
       foot = min(window.inner_height, F64(document.element("html").scroll_height) - window.scroll_y)
-      @height = if panel.top < foot and panel.bottom > 0.0 { foot - panel.top } else { 0.0 }
+      @height = if is_passed or window.scroll_y <= 0.0 { 0.0 } else { max(foot - top, 0.0) }
       await Window.wait_for(["scroll", "resize"])
     }
   }
 
-  <div class="prop" style.height="{@height}px"></div>
+  <div id="prop" style.height="{@height}px"></div>
 }
 
 // After the last measure the button is disabled, so the focus moves on to what the page says.
