@@ -13,12 +13,6 @@ one has been tried only in Chromium.
     stet prove          # proves the claims
     stet release        # writes the site to site/dist
 
-## An open question
-
-Should a measure come back after a bolt has drawn dye from its vat? The ticket doesn't say. Here it
-can't, since putting the vat back to its earlier strength would undo what the bolt took, and the same
-woad could be used all day. A bolt that took nothing from that vat doesn't stand in the way.
-
 ## How to play
 
 1. **Thread.** Press on the wall to hang each roller, and on the rinse to tie on. Drag a roller to
@@ -47,8 +41,9 @@ Once a room's order has sold, even with no seals, you can switch between it and 
   vat between runs. A measure raises Milk blue's vat by one point, and a smaller vat by more. One that
   would take a vat past fresh is refused, and stays in the sack. Undo takes back no measure or bolt.
 - **"Take back a measure"** returns the latest one to the sack, free, and its vat to exactly the
-  strength that it had before. Press again for the one before. It stops at a measure whose vat a bolt
-  has since drawn on, and like feeding, it can't be used during a run or once the day is over.
+  strength that it had before. Press again for the one before. A measure doesn't come back once a bolt
+  has drawn on its vat, and it holds back those before it, in any vat. Like feeding, taking back can't
+  be done during a run or once the day is over.
 - **A test strip** is free whenever the mill could run. It shows the color and shade that the bolt's
   head would have, and goes once the threading, speed or vats change.
 - **A day scores** its customers served, and then its seals, and each room shows its best ended day.
@@ -80,11 +75,18 @@ color without any stains. *Loose* dye has soaked in, but hasn't yet turned blue.
 | A day's bolt is judged for one customer | Each customer wants their share of the order's shade, rounded down, on its other terms. A bolt is judged by its own customer's terms, and nobody buys twice. The day ends when all four are served or six bolts are dyed, and no sooner. | That the page dyes for the customer it shows. That every day can earn all twelve seals. |
 | The best day never gets worse | No move in a day lowers its room's best. The bolt that ends a day keeps the better of the old best and the day's score. Other bolts, feeding and restarting leave the best alone. A restart renews the vats, sack and bolts, and keeps the threading and speed. | Adding up the score. That a day leaves its order and the other rooms alone. That a restart asks first. |
 
+Three more rules must always hold, and are only tested:
+
+- **On a phone, held either way, every control can be scrolled to** without changing the threading. The
+  tests swipe on twelve sizes of screen, with touch emulated in Chromium.
+- **A run that's stopped, left or reloaded costs no dye and no cloth.** `test/leaving.py` leaves the built
+  page in five ways, since only a real browser keeps a page and wakes it on Back.
+- **The bolt on the table is the one that the figures beside it describe,** with or without reduced motion.
+
 These gaps are shared by several rules:
 
 - **Saving is only tested.** That includes finding a room's own day and daybook in the save, and making
-  each change to the newest one. If the saved orders or the saved days can't be read, they all start
-  afresh, and their seals and bests go with them.
+  each change to the newest one.
 - **Picking a customer, rethreading and changing speed** aren't proved to leave the rest of a day alone.
   That they don't renew its vats, cloth or sack, or raise its best, is only tested.
 - **The page is only tested:** gestures, snags, all that it draws and says, and that a run uses the
@@ -92,10 +94,20 @@ These gaps are shared by several rules:
 - **The proofs don't rule out a panic,** since they're about calls that return.
 
 The tests of stations, lengths, shades, drips and traces run on generated threadings in all seven
-rooms. `slow/plant_mistakes.py` checks the page tests, by planting 46 display mistakes in a copy of the
+rooms. `slow/plant_mistakes.py` checks the page tests, by planting 53 display mistakes in a copy of the
 project, one at a time. The tests catch them all, but were written to, so others may get through. They
 can't read words that are drawn on a canvas, so of a vat's caption they see only its height and that it
 changes, and of a roller's number only its height.
+
+## Known limits
+
+- One bad figure in a save, even a roller's place, can reset all the orders or all the days, and their
+  seals and bests with them.
+- Figures are rounded. A measure can be refused where they seem to fit, and "paler than the head" can
+  seem 0.1 out.
+- High-contrast themes hide earned seals and small swatches.
+- A pinch on the dye house doesn't zoom, and can hang a roller.
+- After a reload on a phone, the chosen room's tab may be out of sight.
 
 ## Where the brief was silent
 
@@ -142,9 +154,8 @@ changes, and of a roller's number only its height.
   No bolt in its list is marked "Best".
 - A reload or a switch clears the table, but an ended day's last bolt is put back. A bolt that wasn't
   counted isn't unrolled. Another tab's picking or rethreading doesn't spoil a run.
-- Measures come back strictly latest first, so a spent one holds back those before it, in any vat. Any
-  tab can take back a measure that another fed. After the last, the focus moves to the line that says
-  which vat it came from.
+- Any tab can take back a measure that another fed. After the last, the focus moves to the line that
+  says which vat it came from.
 - The feed buttons and "Take back a measure" stay still on the screen when any message comes or goes,
   even if that leaves a gap at the page's end. "Skip to the bolt" does scroll, to show how the run ended.
 - A strip shows the head's ground, without any stain, as a trace's shade does.
