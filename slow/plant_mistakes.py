@@ -3,6 +3,7 @@
 
 It takes about half an hour. Give it a word to try only the mistakes that have that in their names.
 """
+import functools
 import shutil
 import subprocess
 import sys
@@ -33,6 +34,20 @@ MISTAKES = {
          "if @bolt_customer is none or day_work.customer is not none { day_work.customer }"),
         ("a day's last bolt is traced through fresh vats", "rules/day.stet",
          ", vats: copy @found)", ")"),
+    ],
+    "phone.tests": [
+        ("a sideways phone has no margin to swipe from", "views/dye_house.css",
+         "100vw - 2 * 64px", "100vw"),
+        ("a sideways phone's picture is taller than its screen", "views/dye_house.css",
+         "var(--seen-whole), ", ""),
+        ("a message pushes the feed buttons up", "../style.css",
+         "#table { overflow-anchor: none }", ""),
+        ("the page's end pulls the feed buttons down", "views/stores.stet",
+         "max(foot - top, 0.0)", "min(foot - top, 0.0)"),
+        ("the focus scrolls the feed buttons away", "views/stores.stet",
+         "prevent_scroll: true", "prevent_scroll: false"),
+        ("a wrapped clock moves the feed buttons", "../style.css",
+         "#job, .readout, #stock", "#job, #stock"),
     ],
     "scene.tests": [
         ("every trace lights the first streak's drip", "paint/retraced.stet",
@@ -65,6 +80,8 @@ MISTAKES = {
          "smallest_reading = 11.0", "smallest_reading = 8.0"),
     ],
     "views/bolt_table.tests": [
+        ("the table keeps the last bolt that was painted", "views/bolt_table.stet",
+         "inspection.bolt, inspection.unrolled", "inspection.unrolled"),
         ("the glass is at the wrong end of the bolt", "paint/bolt.stet",
          "x_of(patch) - 9.0", "x_of(patch_count - patch) - 9.0"),
         ("a single streak has no tick", "paint/bolt.stet",
@@ -144,10 +161,14 @@ def run_tests(project, tests):
     return "failed"
 
 
-def is_caught(project, tests, file, right, wrong):
+@functools.cache
+def check_unplanted(project, tests):
     if run_tests(project, tests) == "failed":
         sys.exit(f"{tests} fails with no mistake planted.")
 
+
+def is_caught(project, tests, file, right, wrong):
+    check_unplanted(project, tests)
     path = project / "site/src" / file
     source = path.read_text()
     if source.count(right) != 1:
