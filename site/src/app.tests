@@ -1,11 +1,9 @@
 import json
 import test_tabs { css, open_tab, wait }
-import ./player {
-  chalk_marks, color_at, day_in, drag, dye_at, in_pixels, milk_day, open_mill, stores, text_of,
-}
+import ./player { color_at, day_in, drag, dye_at, in_pixels, milk_day, open_mill, stores, text_of }
 import ./rules/geometry { Point }
-import ./rules/ledger { Ledger, Plan }
-import ./rules/samples { solution }
+import ./rules/ledger { Ledger }
+import ./rules/samples { chalk_marks, solution }
 
 with test_tabs
 
@@ -26,8 +24,8 @@ test "each order has its own letter and its own room" {
 test "an order can be filled by finger on a phone, where nothing spills sideways" {
   tab = open_mill()
   tab.resize(390, 800)
-  for (x, y) in chalk_marks {
-    tab.finger_down(css("#mill"), in_pixels(tab, x), in_pixels(tab, y))
+  for mark in chalk_marks {
+    tab.finger_down(css("#mill"), in_pixels(tab, mark.x), in_pixels(tab, mark.y))
     tab.finger_up()
   }
 
@@ -40,14 +38,7 @@ test "an order can be filled by finger on a phone, where nothing spills sideways
 test "each order has its own swatch, and its bolt is judged by its own terms" {
   set_time_limit(5m)
   var ledger = Ledger {}
-  for order in Order.all {
-    (speed, places) = solution(order)
-    ledger.open(order).draft = Plan {
-      rollers: places.map(((x, y)) => Point(x, y)),
-      is_tied: true,
-      speed,
-    }
-  }
+  for order in Order.all { ledger.open(order).draft = solution(order) }
 
   tab = open_mill()
   tab.store(:local, "woad-mill", json.encode(ledger))
@@ -57,7 +48,7 @@ test "each order has its own swatch, and its bolt is judged by its own terms" {
     wait(200ms)
     tab.click(css("[role=tab]:nth-child({index + 1})"))
     swatch = color_at(tab, 90, 81, canvas: "#table")
-    dye_at(tab, solution(Order.all[index]).0)
+    dye_at(tab, solution(Order.all[index]).speed)
     expect (color_at(tab, 499, 81, canvas: "#table").g - swatch.g).abs() <= 5
     expect text_of(tab, "#terms li").starts_with("Shade {shade}.0, within 1.0")
     expect text_of(tab, "#report h2") == "Sold, and faultless"
@@ -69,7 +60,7 @@ test "each order has its own swatch, and its bolt is judged by its own terms" {
 
 test "Perse's day can be worked on a phone, where nothing spills sideways" {
   set_time_limit(5m)
-  tab = day_in(:perse, solution(:perse).1)
+  tab = day_in(:perse, solution(:perse).rollers)
   tab.resize(360, 800)
   dye_at(tab, 25)
   expect text_of(tab, "#stores b") == "24.5 | 27.4"
@@ -81,8 +72,8 @@ test "Perse's day can be worked on a phone, where nothing spills sideways" {
 
   // The last two moves are to the centimeter, which takes a larger picture.
   tab.resize(1280, 800)
-  drag(tab, (635, 430), (635, 335))
-  drag(tab, (795, 430), (794, 374))
+  drag(tab, Point(635, 430), Point(635, 335))
+  drag(tab, Point(795, 430), Point(794, 374))
   dye_at(tab, 24)
   expect text_of(tab, "#daybook tbody tr > :nth-child(4)") == "69.8 | 94.3 | 93.9"
   expect tab.count(css("#daybook .earned")) == 9

@@ -3,6 +3,7 @@ import ./player {
   color_at, drag, dye_at, has_roller_at, milk_day, open_mill, pick_customer, stores, text_of,
   threaded_mill,
 }
+import ./rules/geometry { Point }
 
 with test_tabs
 
@@ -49,14 +50,14 @@ test "a day has its own threading and speed, through a reload and a visit to ano
   set_time_limit(120s)
   tab = milk_day()
   ledger = tab.stored(:local, "woad-mill")
-  drag(tab, (450, 80), (500, 150))
+  drag(tab, Point(450, 80), Point(500, 150))
   tab.type("Winding speed", "41")
   tab.reload()
   expect text_of(tab, "#work [aria-pressed=true]") == "A day’s work"
   expect has_roller_at(tab, 500, 150) and tab.value("Winding speed") == "41"
 
   // Nor can Undo carry one's threading to the other.
-  drag(tab, (500, 150), (520, 100))
+  drag(tab, Point(500, 150), Point(520, 100))
   tab.click("The order")
   expect has_roller_at(tab, 450, 80) and tab.value("Winding speed") == "29"
   expect tab.is_disabled("Undo") and tab.stored(:local, "woad-mill") == ledger
@@ -200,7 +201,7 @@ test "a day that's part done asks before it starts again, and doesn't score" {
   tab.click("Go on with it")
   expect stores(tab) == "Cloth for 5 bolts · 2 measures of woad | 24.6"
 
-  drag(tab, (450, 80), (500, 150))
+  drag(tab, Point(450, 80), Point(500, 150))
   for button in ["Start the day again", "Start again"] { tab.press_in(button, "enter") }
   expect stores(tab) == "Cloth for 6 bolts · 2 measures of woad | 26.0"
   expect picked(tab) == "Goody Marsh" and text_of(tab, "#work p") == "Best day: none yet"

@@ -2,10 +2,10 @@
 import random
 import test_tabs { BoundingBox, BrowserTab, becomes_true, css, wait }
 import ./player {
-  chalk_marks, day_in, dye_at, has_legible_figure, has_roller_at, in_pixels, milk_day,
+  day_in, dye_at, has_legible_figure, has_roller_at, has_rollers_at, in_pixels, milk_day,
   on_touch_screen, scrolled, stores, text_of, threaded_mill,
 }
-import ./rules/samples { solution }
+import ./rules/samples { chalk_marks, solution }
 
 with test_tabs
 
@@ -37,7 +37,7 @@ test "held sideways, slow swipes go to Run the mill and back, and a finger can s
 
   expect scrolled(tab) == 0.0 and text_of(tab, "#spares") == "1 roller left"
   tab.resize(width, height, pixel_ratio: 3.0)
-  expect chalk_marks.all(((x, y)) => has_roller_at(tab, x, y))
+  expect has_rollers_at(tab, chalk_marks)
 
   tab.scroll_by(css("main"), 0.0, (tab.bounding_box(css("#mill")).y - 1.0).floor())
   expect is_in_sight(tab, css("#mill"), height)
@@ -90,7 +90,7 @@ test "on any phone, wherever the page rests, there's a place from which swipes o
 
 // Perse's day after one bolt, which leaves room for three measures in each vat.
 fn perse_day(width: Int, height: Int) -> BrowserTab {
-  tab = on_touch_screen(day_in(:perse, solution(:perse).1), width, height)
+  tab = on_touch_screen(day_in(:perse, solution(:perse).rollers), width, height)
   dye_at(tab, 25)
   tab
 }

@@ -4,8 +4,7 @@ import test_tabs { BrowserTab, TestColor, css, open_blank_tab, open_tab, wait }
 import ./rules/geometry { Point }
 import ./rules/ledger { Account, Ledger, Plan }
 import ./rules/orders { Order }
-
-pub const chalk_marks = [(200, 240), (300, 415), (450, 80)]
+import ./rules/samples { chalk_marks, leaning_back }
 
 pub fn open_mill() -> BrowserTab {
   tab = open_tab("/")
@@ -34,10 +33,10 @@ pub fn threaded_mill() -> BrowserTab {
   tab
 }
 
-// The cloth comes up from roller 3 and leans back, first of all over the span that went down to it.
+// The first order, threaded so that it streaks.
 pub fn dripping_mill() -> BrowserTab {
   tab = open_mill()
-  press_at(tab, [(150, 240), (310, 325), (410, 420), (200, 60)])
+  press_at(tab, leaning_back)
   tab.click("Tie on")
   tab
 }
@@ -50,18 +49,18 @@ pub fn point(tab: BrowserTab, x: Int, y: Int) {
   tab.point_at(css("#mill"), in_pixels(tab, x), in_pixels(tab, y))
 }
 
-pub fn press_at(tab: BrowserTab, places: [(Int, Int)]) {
-  for (x, y) in places {
-    point(tab, x, y)
+pub fn press_at(tab: BrowserTab, places: [Point]) {
+  for place in places {
+    point(tab, place.x, place.y)
     tab.pointer_down()
     tab.pointer_up()
   }
 }
 
-pub fn drag(tab: BrowserTab, from: (Int, Int), to: (Int, Int)) {
-  point(tab, from.0, from.1)
+pub fn drag(tab: BrowserTab, from: Point, to: Point) {
+  point(tab, from.x, from.y)
   tab.pointer_down()
-  point(tab, to.0, to.1)
+  point(tab, to.x, to.y)
   tab.pointer_up()
 }
 
@@ -73,6 +72,10 @@ pub fn color_at(tab: BrowserTab, x: Int, y: Int, canvas: Str = "#mill") -> TestC
 pub fn has_roller_at(tab: BrowserTab, x: Int, y: Int) -> Bool {
   brass = color_at(tab, x - 6, y)
   brass.a == 255 and brass.r > 180 and brass.b < 110
+}
+
+pub fn has_rollers_at(tab: BrowserTab, places: [Point]) -> Bool {
+  places.all(place => has_roller_at(tab, place.x, place.y))
 }
 
 // Whether a dark figure here is 6 pixels tall, as those of 9 pixel type are. It takes a screen
@@ -116,9 +119,9 @@ pub fn pick_customer(tab: BrowserTab, place: Int) {
 }
 
 // A room's day, opened from a save in which its order has sold and has this threading.
-pub fn day_in(order: Order, rollers: [(Int, Int)]) -> BrowserTab {
+pub fn day_in(order: Order, rollers: [Point]) -> BrowserTab {
   var ledger = Ledger {}
-  draft = Plan { rollers: rollers.map(((x, y)) => Point(x, y)), is_tied: true }
+  draft = Plan { rollers, is_tied: true }
   ledger.open(order) = Account { draft, best: 0 }
   tab = open_mill()
   tab.store(:local, "woad-mill", json.encode(ledger))

@@ -1,13 +1,13 @@
 // What the picture of the dye house shows, read back a pixel at a time.
 import test_tabs { BrowserTab, TestColor, css, wait }
 import ./player {
-  has_legible_figure, chalk_marks, color_at, drag, dripping_mill, dye_at, in_pixels, milk_day,
-  open_mill, point, press_at, threaded_mill,
+  has_legible_figure, color_at, drag, dripping_mill, dye_at, in_pixels, milk_day, open_mill, point,
+  press_at, threaded_mill,
 }
 import ./rules/geometry { Point }
 import ./rules/mill { Mill }
 import ./rules/orders { Order }
-import ./rules/samples { path_through }
+import ./rules/samples { chalk_marks, path_through }
 
 with test_tabs
 
@@ -28,13 +28,13 @@ fn is_red(color: TestColor) -> Bool { color.a > 200 and color.r > color.g + 100 
 
 test "both spans of a crossing are marked in red, and the new one even before it's pressed" {
   tab = open_mill()
-  press_at(tab, [(400, 250), (400, 100)])
+  press_at(tab, [Point(400, 250), Point(400, 100)])
   point(tab, 300, 200)
   expect not colors_along(tab, (370, 130), (350, 150)).any(is_red)
   point(tab, 200, 300)
   expect colors_along(tab, (370, 130), (350, 150)).any(is_red)
   expect not colors_along(tab, (120, 250), (140, 250)).any(is_red)
-  press_at(tab, [(200, 300)])
+  press_at(tab, [Point(200, 300)])
 
   // The pointer moves off, since its preview would mark the new span too.
   point(tab, 600, 100)
@@ -44,7 +44,7 @@ test "both spans of a crossing are marked in red, and the new one even before it
 
 test "only the span that's snagged is marked in red" {
   tab = threaded_mill()
-  drag(tab, (450, 80), (600, 400))
+  drag(tab, Point(450, 80), Point(600, 400))
   expect colors_along(tab, (520, 405), (520, 425)).any(is_red)
   expect not colors_along(tab, (140, 225), (140, 245)).any(is_red)
 }
@@ -82,8 +82,9 @@ test "the tail's trace shows a weaker vat and paler cloth than the head's" {
 test "every drip that stains a bolt was ringed in red before the run" {
   set_time_limit(120s)
   rollers = [
-    (275, 320), (300, 360), (480, 400), (320, 85), (535, 425), (475, 115), (580, 60), (625, 430),
-    (625, 85), (820, 430), (750, 125), (585, 30), (325, 45), (155, 180),
+    Point(275, 320), Point(300, 360), Point(480, 400), Point(320, 85), Point(535, 425),
+    Point(475, 115), Point(580, 60), Point(625, 430), Point(625, 85), Point(820, 430),
+    Point(750, 125), Point(585, 30), Point(325, 45), Point(155, 180),
   ]
   tab = open_mill()
   tab.click("Perse")
@@ -93,7 +94,7 @@ test "every drip that stains a bolt was ringed in red before the run" {
   house = Order.perse.house()
   for speed in [26, 60] {
     tab.type("Winding speed", "{speed}")
-    var mill = Mill(house, path_through(house, rollers.map(((x, y)) => Point(x, y))), speed)
+    var mill = Mill(house, path_through(house, rollers), speed)
     mill.run_to_end()
     culprits = Set.of(mill.patches.flat_map(patch => patch.stains.map(stain => stain.drip)))
     expect culprits.size >= 4
@@ -168,7 +169,7 @@ fn on_a_phone() -> BrowserTab {
 test "on a phone, the chalk marks' numbers can be read" {
   tab = on_a_phone()
   wait(200ms)
-  for (x, y) in chalk_marks { expect has_legible_figure(tab, x, y) }
+  for mark in chalk_marks { expect has_legible_figure(tab, mark.x, mark.y) }
 }
 
 test "on a phone, the rollers' numbers can be read before, during and after a run" {
@@ -182,7 +183,7 @@ test "on a phone, the rollers' numbers can be read before, during and after a ru
   for target in ["Tie on", "Run the mill", "Skip to the bolt", "Place on the bolt"] {
     tab.click(target)
     wait(600ms)
-    for (x, y) in chalk_marks { expect has_legible_figure(tab, x, y) }
+    for mark in chalk_marks { expect has_legible_figure(tab, mark.x, mark.y) }
   }
 }
 

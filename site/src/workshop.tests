@@ -4,6 +4,7 @@ import test_tabs { BrowserTab }
 import ./player { drag, dye_at, milk_day, open_mill, point, text_of, threaded_mill }
 import ./rules/day { Days }
 import ./rules/geometry { Point }
+import ./rules/samples { chalk_marks, tied_plan }
 
 with test_tabs
 
@@ -20,7 +21,7 @@ test "pressing Escape in a tab that was left open doesn't erase another tab's th
 fn gesture(tab: BrowserTab, edit model: Editor, kind: Int, from: Point, to: Point) {
   match kind {
     0 | 1 => {
-      drag(tab, (from.x, from.y), (to.x, to.y))
+      drag(tab, from, to)
       model.press(from, 20.0)
       model.drag_to(to)
       model.release()
@@ -117,10 +118,10 @@ test "the threading and the speed that are saved are the last that any tab asked
   is_day = each(false, true)
   tab = milk_day()
   if is_day { dye_at(tab, 29) } else { tab.click("The order") }
-  drag(tab, (450, 80), (500, 150))
+  drag(tab, Point(450, 80), Point(500, 150))
   dye_at(tab, 41)
   bolts = [(29, Point(450, 80)), (41, Point(500, 150))].map(((speed, last)) => {
-    Plan { rollers: [Point(200, 240), Point(300, 415), last], is_tied: true, speed }
+    tied_plan(chalk_marks[..2] + [last], speed)
   })
 
   // Either part of what's asked for may be what this tab shows already, or what's saved already.

@@ -1,16 +1,11 @@
 import json
 import ./cloth { Speed }
 import ./geometry { Point }
-import ./samples { solution }
+import ./samples { chalk_marks, leaning_back, solution, through_little_vat, tied_plan }
 import ./snags { find_snags }
 import ./verdict { Tenths, to_tenths }
 
-fn plan_of(rollers: [(Int, Int)], speed: Speed) -> Plan {
-  Plan { rollers: rollers.map(((x, y)) => Point(x, y)), is_tied: true, speed }
-}
-
-// Milk blue's chalk marks, which the ticket calls M.
-fn milk_at(speed: Speed) -> Plan { plan_of(solution(:milk).1, speed) }
+fn milk_at(speed: Speed) -> Plan { tied_plan(chalk_marks, speed) }
 
 fn run(day: Day, plan: Plan) -> Mill {
   (house, threading) = (day.order.house(), plan.threading(day.order))
@@ -84,7 +79,7 @@ test "a measure is one point in Milk blue's vat, and is refused if that's past f
 
 test "a smaller vat gains more from a measure" {
   var day = Day(:azure, Plan {})
-  plan = plan_of([(115, 220), (175, 420), (215, 200), (500, 200)], 40)
+  plan = tied_plan(through_little_vat, 40)
   expect dye_for(edit day, :third, plan) == (315, none) and strengths(day) == [516, 220]
   expect day.feed(1) == :past_fresh
   expect day.feed(0) is none and strengths(day) == [550, 220]
@@ -93,15 +88,15 @@ test "a smaller vat gains more from a measure" {
 }
 
 test "Perse's sack is enough for a second bolt of the deepest blue" {
-  var day = Day(:perse, Plan {}), rollers = solution(:perse).1
-  expect dye_for(edit day, :first, plan_of(rollers, 25)) == (939, some(3))
+  var day = Day(:perse, Plan {}), rollers = solution(:perse).rollers
+  expect dye_for(edit day, :first, tied_plan(rollers, 25)) == (939, some(3))
   expect strengths(day) == [245, 274]
   for vat in [0, 0, 0, 1, 1] { expect day.feed(vat) is none }
   expect strengths(day) == [269, 290]
-  expect dye_for(edit day, :second, plan_of(rollers, 23)) == (943, some(3))
-  rollers[7] = (635, 335)
-  rollers[9] = (794, 374)
-  expect dye_for(edit day, :third, plan_of(rollers, 24)) == (698, some(3))
+  expect dye_for(edit day, :second, tied_plan(rollers, 23)) == (943, some(3))
+  rollers[7] = Point(635, 335)
+  rollers[9] = Point(794, 374)
+  expect dye_for(edit day, :third, tied_plan(rollers, 24)) == (698, some(3))
 }
 
 test "a measure that's taken straight back leaves the next bolt as it would have been" {
@@ -119,7 +114,7 @@ test "a measure that's taken straight back leaves the next bolt as it would have
 
 test "a measure is spent once a bolt draws on its vat, and holds back those before it" {
   var day = Day(:perse, Plan {})
-  dye_for(edit day, :first, plan_of(solution(:perse).1, 25))
+  dye_for(edit day, :first, solution(:perse))
   for vat in [1, 0, 1] { expect day.feed(vat) is none }
   dye_for(edit day, :second, through(:a))
   expect day.feed(0) is none and day.take_back() == 0
@@ -136,7 +131,7 @@ test "no measure comes back once the day is over, even one that no bolt drew on"
   expect day.feed(0) is none
   for _ in 0..5 {
     expect day.vat_to_take_back_from() == 0
-    dye_for(edit day, :second, plan_of([], 60))
+    dye_for(edit day, :second, tied_plan([], 60))
   }
 
   expect day.take_back() is none and strengths(day) == [256]
@@ -147,12 +142,15 @@ type Step = feed_a | feed_b | take_back | dye(Route)
 
 // A way through those of Perse's vats.
 fn through(route: Route) -> Plan {
-  plan_of(
+  tied_plan(
     match route {
-      :a => [(320, 300), (400, 400), (430, 85), (151, 28)]
-      :b => [(400, 250), (450, 100), (640, 100), (660, 400), (800, 400), (825, 30), (151, 28)]
-      :both => solution(:perse).1
-      :neither => [(125, 240)]
+      :a => [Point(320, 300), Point(400, 400), Point(430, 85), Point(151, 28)]
+      :b => [
+        Point(400, 250), Point(450, 100), Point(640, 100), Point(660, 400), Point(800, 400),
+        Point(825, 30), Point(151, 28),
+      ]
+      :both => solution(:perse).rollers
+      :neither => [Point(125, 240)]
     },
     60,
   )
@@ -162,7 +160,7 @@ fn through(route: Route) -> Plan {
 test "taking back agrees with a plain stack of measures" (steps: List<Step>) {
   set_time_limit(120s)
   var day = Day(:perse, Plan {}), stack = List<(Size, Liquor?)>()
-  dye_for(edit day, :first, plan_of(solution(:perse).1, 25))
+  dye_for(edit day, :first, solution(:perse))
   for step in steps {
     var vats = copy day.vats
     match step {
@@ -220,7 +218,7 @@ test "a run isn't counted once the day has been dyed, fed or restarted, whatever
   (job, mill) = (Job { customer: :first, turn: day.turn }, run(day, milk_at(29)))
   match event {
     // This one misses the vat.
-    :dyed => dye_for(edit day, :third, plan_of([], 60))
+    :dyed => dye_for(edit day, :third, tied_plan([], 60))
     :fed => expect day.feed(0) is none
     :restarted => day.restart()
   }
@@ -251,13 +249,13 @@ test "a restart keeps the threading and the best, and a day that's part done doe
 fn best_after(edit day: Day, sales: [(Customer, Plan)]) -> Score? {
   day.restart()
   for (customer, plan) in sales { dye_for(edit day, customer, plan) }
-  while not day.is_over() { dye_for(edit day, :fourth, plan_of([], 60)) }
+  while not day.is_over() { dye_for(edit day, :fourth, tied_plan([], 60)) }
   day.best
 }
 
 test "the best day has the most customers served, and then the most seals" {
   var day = Day(:milk, Plan {})
-  streaky = (Customer.first, plan_of([(150, 240), (310, 325), (410, 420), (200, 60)], 35))
+  streaky = (Customer.first, tied_plan(leaning_back, 35))
   clean = (Customer.first, milk_at(29))
   expect best_after(edit day, []) == Score { served: 0, seals: 0 }
   expect best_after(edit day, [streaky]) == Score { served: 1, seals: 2 }
@@ -282,21 +280,33 @@ test "each room's day is saved by itself, and one that has been tampered with is
 }
 
 // For each customer in turn: the vats to feed first, the speed and the rollers.
-fn faultless_day(order: Order) -> List<(List<Size>, Speed, List<(Int, Int)>)> {
-  usual = solution(order).1
+fn faultless_day(order: Order) -> List<(List<Size>, Speed, List<Point>)> {
+  usual = solution(order).rollers
   match order {
     :milk => [([], 29, usual), ([0], 29, usual), ([], 41, usual), ([], 60, usual)]
-    :watchet => [
-      ([], 29, usual),
-      ([0, 0], 29, [(215, 215), (260, 415), (355, 45), (425, 420), (545, 50), (635, 275)]),
-      ([], 39, [(215, 215), (260, 415), (355, 45), (425, 420), (545, 50), (635, 275)]),
-      ([], 57, [(215, 215), (260, 415), (355, 45), (425, 420), (545, 50), (635, 275)]),
-    ]
+    :watchet => {
+      later = [
+        Point(215, 215), Point(260, 415), Point(355, 45), Point(425, 420), Point(545, 50),
+        Point(635, 275),
+      ]
+      [([], 29, usual), ([0, 0], 29, later), ([], 39, later), ([], 57, later)]
+    }
     :plunket => [
       ([], 37, usual),
       ([0, 1], 35, usual),
-      ([], 37, [(370, 350), (495, 385), (530, 190), (700, 430), (689, 43), (156, 160)]),
-      ([], 43, [(495, 345), (525, 225), (750, 405), (764, 28), (141, 170)]),
+      (
+        [],
+        37,
+        [
+          Point(370, 350), Point(495, 385), Point(530, 190), Point(700, 430), Point(689, 43),
+          Point(156, 160),
+        ],
+      ),
+      (
+        [],
+        43,
+        [Point(495, 345), Point(525, 225), Point(750, 405), Point(764, 28), Point(141, 170)],
+      ),
     ]
     :azure => [
       ([], 29, usual),
@@ -305,11 +315,18 @@ fn faultless_day(order: Order) -> List<(List<Size>, Speed, List<(Int, Int)>)> {
         [],
         43,
         [
-          (115, 220), (520, 420), (545, 50), (560, 430), (605, 30), (600, 430), (680, 60),
-          (725, 410),
+          Point(115, 220), Point(520, 420), Point(545, 50), Point(560, 430), Point(605, 30),
+          Point(600, 430), Point(680, 60), Point(725, 410),
         ],
       ),
-      ([], 60, [(165, 240), (520, 420), (545, 50), (560, 430), (605, 30), (600, 430), (690, 70)]),
+      (
+        [],
+        60,
+        [
+          Point(165, 240), Point(520, 420), Point(545, 50), Point(560, 430), Point(605, 30),
+          Point(600, 430), Point(690, 70),
+        ],
+      ),
     ]
     :coventry => [
       ([], 34, usual),
@@ -319,8 +336,8 @@ fn faultless_day(order: Order) -> List<(List<Size>, Speed, List<(Int, Int)>)> {
         [],
         60,
         [
-          (100, 315), (200, 430), (250, 195), (310, 420), (335, 28), (600, 210), (470, 420),
-          (640, 225),
+          Point(100, 315), Point(200, 430), Point(250, 195), Point(310, 420), Point(335, 28),
+          Point(600, 210), Point(470, 420), Point(640, 225),
         ],
       ),
     ]
@@ -331,11 +348,19 @@ fn faultless_day(order: Order) -> List<(List<Size>, Speed, List<(Int, Int)>)> {
         [],
         45,
         [
-          (145, 330), (350, 405), (420, 38), (455, 430), (455, 28), (874, 28), (795, 155),
-          (685, 195), (775, 130), (585, 125), (570, 428),
+          Point(145, 330), Point(350, 405), Point(420, 38), Point(455, 430), Point(455, 28),
+          Point(874, 28), Point(795, 155), Point(685, 195), Point(775, 130), Point(585, 125),
+          Point(570, 428),
         ],
       ),
-      ([], 44, [(300, 395), (335, 28), (445, 365), (455, 28), (750, 150), (575, 120), (575, 393)]),
+      (
+        [],
+        44,
+        [
+          Point(300, 395), Point(335, 28), Point(445, 365), Point(455, 28), Point(750, 150),
+          Point(575, 120), Point(575, 393),
+        ],
+      ),
     ]
     :perse => [
       ([], 25, usual),
@@ -344,16 +369,17 @@ fn faultless_day(order: Order) -> List<(List<Size>, Speed, List<(Int, Int)>)> {
         [],
         34,
         [
-          (340, 240), (340, 390), (435, 415), (430, 85), (540, 430), (565, 90), (635, 420),
-          (650, 95), (815, 405), (825, 30), (151, 28),
+          Point(340, 240), Point(340, 390), Point(435, 415), Point(430, 85), Point(540, 430),
+          Point(565, 90), Point(635, 420), Point(650, 95), Point(815, 405), Point(825, 30),
+          Point(151, 28),
         ],
       ),
       (
         [],
         43,
         [
-          (480, 430), (490, 195), (535, 430), (575, 85), (640, 425), (660, 325), (855, 365),
-          (849, 28), (31, 58),
+          Point(480, 430), Point(490, 195), Point(535, 430), Point(575, 85), Point(640, 425),
+          Point(660, 325), Point(855, 365), Point(849, 28), Point(31, 58),
         ],
       ),
     ]
@@ -366,7 +392,7 @@ test "every day can earn all twelve seals" {
   var day = Day(order, Plan {})
   for index, (feeds, speed, rollers) in faultless_day(order) {
     for vat in feeds { expect day.feed(vat) is none }
-    dye_for(edit day, Customer.all[index], plan_of(rollers, speed))
+    dye_for(edit day, Customer.all[index], tied_plan(rollers, speed))
   }
 
   expect day.best == Score { served: 4, seals: 12 }

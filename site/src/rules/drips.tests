@@ -1,7 +1,7 @@
 import ./geometry { Point, Rect }
 import ./mill { Mill }
 import ./orders { Order }
-import ./samples { one_dip, overhang, path_through, random_path, sample_house }
+import ./samples { one_dip, over_the_rinse, overhang, path_through, random_path, sample_house }
 import ./wrap { Bend, wrap }
 
 // The span that each drip falls from, and the one that it falls on.
@@ -46,12 +46,12 @@ test "a span that's nearly upright doesn't stain itself at its own roller" {
 
 test "cloth that has had its final rinse stops a drop, but isn't stained by it" {
   house = Order.azure.house()
-  rollers = [Point(400, 260), Point(650, 410), Point(700, 220), Point(840, 200)]
-  drip = find_drips(house, Course(house, path_through(house, rollers)), 50)[5]
+  path = path_through(house, over_the_rinse)
+  drip = find_drips(house, Course(house, path), 50)[5]
 
   // That's on the span that rises to the bolt, above the water at 392.
   expect drip.lands_at.rounded() == Point(829, 369) and drip.onto is none
-  check_falls(house, path_through(house, rollers), 50)
+  check_falls(house, path, 50)
 }
 
 test "an early dip in the trough doesn't shelter the cloth from later drops" {

@@ -1,7 +1,7 @@
 import ./dye { in_points }
 import ./geometry { Rect }
 import ./orders { Order }
-import ./samples { one_dip, overhang, path_through, random_path, sample_house }
+import ./samples { one_dip, over_the_rinse, overhang, path_through, random_path, sample_house }
 
 fn finished(house: House, rollers: [Point], speed: Speed) -> Mill {
   var mill = Mill(house, path_through(house, rollers), speed)
@@ -83,8 +83,7 @@ test "every patch leaves with just the blue that it had before the rinse" {
 }
 
 test "a drop that lands after the rinse leaves nothing on the bolt" {
-  rollers = [Point(400, 260), Point(650, 410), Point(700, 220), Point(840, 200)]
-  mill = finished(Order.azure.house(), rollers, 50)
+  mill = finished(Order.azure.house(), over_the_rinse, 50)
   expect mill.patches.count(patch => patch.all_dye().loose > 0) == 0
   for index, patch in mill.patches { expect patch.shade() == mill.diaries[index][2].dye.blue }
 
@@ -139,9 +138,10 @@ test "a drop stains the patch that's under it as it falls" {
 // In Perse's room, 27 cm of wet cloth hangs over a span that's 39 m further back.
 fn long_way_round() -> List<Point> {
   [
-    (480, 215), (580, 165), (705, 400), (840, 410), (840, 28), (805, 365), (800, 28), (35, 30),
-    (765, 55), (775, 305), (640, 110), (745, 355), (590, 80), (45, 165),
-  ].map(((x, y)) => Point(x, y))
+    Point(480, 215), Point(580, 165), Point(705, 400), Point(840, 410), Point(840, 28),
+    Point(805, 365), Point(800, 28), Point(35, 30), Point(765, 55), Point(775, 305),
+    Point(640, 110), Point(745, 355), Point(590, 80), Point(45, 165),
+  ]
 }
 
 test "the head stains the tail, even if it hangs over that for less than a meter" {

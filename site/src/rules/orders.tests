@@ -1,3 +1,4 @@
+import ./ledger { Plan }
 import ./mill { Mill }
 import ./samples { path_through, solution }
 import ./snags { find_snags }
@@ -5,9 +6,9 @@ import ./verdict { Findings, inspect }
 
 test "every order can earn all three seals, and comes off the mill rinsed" {
   order = Order.all[each(0..Order.all.size)]
-  (speed, rollers) = solution(order)
+  Plan { rollers, speed, .. } = solution(order)
   var threading = order.house().unthreaded()
-  threading.rethread(rollers.map(((x, y)) => Point(x, y)), true)
+  threading.rethread(rollers, true)
   expect rollers.size <= order.rollers
   expect find_snags(order.house(), threading.path()).is_empty()
 
@@ -20,8 +21,8 @@ test "every order can earn all three seals, and comes off the mill rinsed" {
 test "a threading with no overhang loses no more dye than its regular drips take" {
   (order, shade, fade, seconds) =
     each((Order.plunket, 440, 26, 183), (Order.mazarine, 757, 56, 222), (Order.perse, 939, 78, 328))
-  (speed, rollers) = solution(order)
-  path = path_through(order.house(), rollers.map(((x, y)) => Point(x, y)))
+  Plan { rollers, speed, .. } = solution(order)
+  path = path_through(order.house(), rollers)
   var mill = Mill(order.house(), path, speed)
   mill.run_to_end()
   expect inspect(mill) == Findings { shade, fade, streaks: 0, seconds }

@@ -1,4 +1,4 @@
-// Houses and paths for other tests.
+// Houses and threadings for other tests. A threading is a list of its rollers' Points.
 import random
 import ./cloth { Speed }
 import ./course { Course }
@@ -6,6 +6,7 @@ import ./drips { find_drips }
 import ./editor { hanging_place }
 import ./geometry { Point, Rect }
 import ./house { House, Vat }
+import ./ledger { Plan }
 import ./orders { Order }
 import ./snags { find_snags }
 import ./threading { Change }
@@ -38,45 +39,75 @@ pub fn overhang() -> List<Point> {
   ]
 }
 
-// A speed and a threading that earn all three seals.
-pub fn solution(order: Order) -> (Speed, List<(Int, Int)>) {
+// Milk blue's room: along the marks on its wall.
+pub const chalk_marks: List<Point> = [Point(200, 240), Point(300, 415), Point(450, 80)]
+
+// Milk blue's room: the cloth comes up from roller 3 and leans back, so it drips first of all on
+// the span that went down to it.
+pub const leaning_back: List<Point> = [
+  Point(150, 240), Point(310, 325), Point(410, 420), Point(200, 60),
+]
+
+// Azure's room: through vat B, and out over the rinse. At 50 cm/s, three drips land just before
+// the rinse, of which one leaves only faint stains, and others land after it.
+pub const over_the_rinse: List<Point> = [
+  Point(400, 260), Point(650, 410), Point(700, 220), Point(840, 200),
+]
+
+// Azure's room: through the little vat A alone.
+pub const through_little_vat: List<Point> = [
+  Point(115, 220), Point(175, 420), Point(215, 200), Point(500, 200),
+]
+
+pub fn tied_plan(rollers: [Point], speed: Speed) -> Plan { Plan { rollers, is_tied: true, speed } }
+
+// A plan that earns all three seals.
+pub fn solution(order: Order) -> Plan {
   match order {
-    :milk => (29, [(200, 240), (300, 415), (450, 80)])
-    :watchet => (29, [(200, 220), (260, 415), (350, 50), (440, 415), (540, 50), (610, 250)])
-    :plunket => (
+    :milk => tied_plan(chalk_marks, 29)
+    :watchet => tied_plan(
+      [
+        Point(200, 220), Point(260, 415), Point(350, 50), Point(440, 415), Point(540, 50),
+        Point(610, 250),
+      ],
+      29,
+    )
+    :plunket => tied_plan(
+      [
+        Point(405, 405), Point(510, 430), Point(505, 150), Point(585, 340), Point(560, 205),
+        Point(840, 430), Point(790, 30), Point(215, 155),
+      ],
       38,
-      [
-        (405, 405), (510, 430), (505, 150), (585, 340), (560, 205), (840, 430), (790, 30),
-        (215, 155),
-      ],
     )
-    :azure => (
+    :azure => tied_plan(
+      [
+        Point(115, 220), Point(520, 420), Point(365, 35), Point(545, 65), Point(560, 430),
+        Point(595, 30), Point(600, 430), Point(680, 60), Point(725, 410),
+      ],
       31,
-      [
-        (115, 220), (520, 420), (365, 35), (545, 65), (560, 430), (595, 30), (600, 430), (680, 60),
-        (725, 410),
-      ],
     )
-    :coventry => (
+    :coventry => tied_plan(
+      [
+        Point(100, 315), Point(200, 430), Point(245, 205), Point(310, 420), Point(305, 105),
+        Point(570, 210), Point(470, 420), Point(640, 395), Point(640, 225), Point(690, 325),
+      ],
       35,
-      [
-        (100, 315), (200, 430), (245, 205), (310, 420), (305, 105), (570, 210), (470, 420),
-        (640, 395), (640, 225), (690, 325),
-      ],
     )
-    :mazarine => (
+    :mazarine => tied_plan(
+      [
+        Point(140, 290), Point(155, 410), Point(350, 360), Point(280, 45), Point(455, 430),
+        Point(495, 65), Point(850, 30), Point(835, 195), Point(650, 200), Point(740, 135),
+        Point(590, 120), Point(580, 430),
+      ],
       34,
-      [
-        (140, 290), (155, 410), (350, 360), (280, 45), (455, 430), (495, 65), (850, 30), (835, 195),
-        (650, 200), (740, 135), (590, 120), (580, 430),
-      ],
     )
-    :perse => (
-      25,
+    :perse => tied_plan(
       [
-        (270, 320), (290, 350), (470, 410), (320, 85), (525, 430), (475, 105), (595, 85),
-        (635, 430), (635, 110), (795, 430), (755, 115), (595, 50), (320, 30), (155, 170),
+        Point(270, 320), Point(290, 350), Point(470, 410), Point(320, 85), Point(525, 430),
+        Point(475, 105), Point(595, 85), Point(635, 430), Point(635, 110), Point(795, 430),
+        Point(755, 115), Point(595, 50), Point(320, 30), Point(155, 170),
       ],
+      25,
     )
   }
 }
@@ -86,7 +117,7 @@ pub fn solution(order: Order) -> (Speed, List<(Int, Int)>) {
 pub fn random_path(order: Order, seed: u32) -> List<Point> {
   house = order.house()
   var rng = random.new(seed), threading = house.unthreaded()
-  threading.rethread(solution(order).1.map(((x, y)) => Point(x, y)), true)
+  threading.rethread(solution(order).rollers, true)
   for _ in 0..rng.below(300) {
     count = threading.rollers.size
     at = hanging_place(rng.below(900), rng.below(480))

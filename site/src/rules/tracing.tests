@@ -19,10 +19,11 @@ test "every stain is traced to a span that hangs over the one that it fell on" {
 test "40 cm of wet cloth over the next span streaks it, though that's less than the drips' spacing" {
   house = Order.mazarine.house()
   rollers = [
-    (125, 330), (170, 430), (335, 410), (355, 30), (425, 430), (460, 40), (845, 30), (835, 200),
-    (640, 190), (705, 100), (540, 120), (605, 435),
+    Point(125, 330), Point(170, 430), Point(335, 410), Point(355, 30), Point(425, 430),
+    Point(460, 40), Point(845, 30), Point(835, 200), Point(640, 190), Point(705, 100),
+    Point(540, 120), Point(605, 435),
   ]
-  var mill = Mill(house, path_through(house, rollers.map(((x, y)) => Point(x, y))), 35)
+  var mill = Mill(house, path_through(house, rollers), 35)
   mill.run_to_end()
   streaks = mill.patches.flat_map(patch => patch.stains.filter(is_streak))
   expect streaks.any(stain => source_of(mill, stain.drip) == Source { from: 10, onto: 11 })
@@ -92,8 +93,7 @@ test "the tail finds the vat at its weakest" {
 
 test "a trace shows each of two vats as its patch found that one" {
   house = Order.coventry.house()
-  var mill =
-    Mill(house, path_through(house, solution(:coventry).1.map(((x, y)) => Point(x, y))), 35)
+  var mill = Mill(house, path_through(house, solution(:coventry).rollers), 35)
   mill.run_to_end()
   expect liquors_met(mill, 799).map(it => it.strength()) == mill.liquors.map(it => it.strength())
 

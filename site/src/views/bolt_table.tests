@@ -4,10 +4,9 @@ import ../player {
   color_at, dripping_mill, dye_at, in_pixels, milk_day, open_mill, press_at, text_of,
 }
 import ../paint/color { color_of_shade }
-import ../rules/geometry { Point }
 import ../rules/mill { Mill }
 import ../rules/orders { Order }
-import ../rules/samples { path_through }
+import ../rules/samples { over_the_rinse, path_through }
 
 with test_tabs
 
@@ -25,9 +24,6 @@ test "a streak has a chalk tick above it, and the glass round it once it's trace
   tab.click("Next streak")
   expect is_marked(tab, 232, 125)
 }
-
-// Three drips land just before the rinse, and one of them leaves only faint stains.
-const over_the_rinse = [(400, 260), (650, 410), (700, 220), (840, 200)]
 
 fn faintly_stained_bolt() -> BrowserTab {
   tab = open_mill()
@@ -69,7 +65,7 @@ test "a faint stain beside a streak can be traced" {
 test "every stain on a bolt can be traced, both by pointing and by keys alone" {
   set_time_limit(5m)
   house = Order.azure.house()
-  var mill = Mill(house, path_through(house, over_the_rinse.map(((x, y)) => Point(x, y))), 50)
+  var mill = Mill(house, path_through(house, over_the_rinse), 50)
   mill.run_to_end()
 
   tab = faintly_stained_bolt()

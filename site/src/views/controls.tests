@@ -1,7 +1,7 @@
 import test_tabs { BrowserTab, wait }
-import ../player {
-  chalk_marks, color_at, drag, has_roller_at, open_mill, press_at, text_of, threaded_mill,
-}
+import ../player { color_at, drag, has_roller_at, open_mill, press_at, text_of, threaded_mill }
+import ../rules/geometry { Point }
+import ../rules/samples { chalk_marks }
 
 with test_tabs
 
@@ -11,7 +11,7 @@ test "the mill runs only cloth that's tied on and free of snags" {
   expect tab.is_disabled("Run the mill")
   tab.click("Tie on")
   expect tab.is_enabled("Run the mill")
-  drag(tab, (450, 80), (600, 400))
+  drag(tab, Point(450, 80), Point(600, 400))
   expect tab.is_disabled("Run the mill")
 }
 
@@ -27,7 +27,7 @@ test "running cloth goes in plain, comes out green and turns blue in the air" {
 test "nothing can be rethreaded until the mill is stopped" {
   tab = threaded_mill()
   tab.click("Run the mill")
-  drag(tab, (450, 80), (500, 120))
+  drag(tab, Point(450, 80), Point(500, 120))
   expect tab.is_disabled("Winding speed") and tab.is_disabled("Undo")
   tab.click("Stop")
   expect has_roller_at(tab, 450, 80) and tab.is_enabled("Undo")

@@ -1,8 +1,10 @@
 import test_tabs { BrowserTab, css }
 import ../player {
-  chalk_marks, drag, dye_at, has_roller_at, milk_day, open_mill, pick_customer, press_at, stores,
+  drag, dye_at, has_roller_at, has_rollers_at, milk_day, open_mill, pick_customer, press_at, stores,
   text_of, threaded_mill,
 }
+import ../rules/geometry { Point }
+import ../rules/samples { chalk_marks, leaning_back }
 
 with test_tabs
 
@@ -20,7 +22,7 @@ test "the daybook lists each finished bolt, and can thread one again" {
   ]
   expect tab.count(css("[role=tab] .earned")) == 3
 
-  drag(tab, (450, 80), (500, 150))
+  drag(tab, Point(450, 80), Point(500, 150))
   tab.click("Thread again as for bolt 1")
   expect has_roller_at(tab, 450, 80) and tab.value("Winding speed") == "29"
   tab.click("Undo")
@@ -36,14 +38,13 @@ test "a faultless bolt can be threaded again after thirteen that were sent back"
     for button in ["Run the mill", "Skip to the bolt"] { tab.press_in(button, "enter") }
   }
 
-  drag(tab, (450, 80), (500, 150))
+  drag(tab, Point(450, 80), Point(500, 150))
   listed = "14 | 13 | 12 | 11 | 10 | 9 | 8 | 7 | 6 | 5 | 4 | 3 | 1 Best"
   expect bolts_listed(tab) == listed
   tab.reload()
   expect bolts_listed(tab) == listed
   tab.click("Thread again as for bolt 1")
-  expect chalk_marks.all(((x, y)) => has_roller_at(tab, x, y))
-    and tab.value("Winding speed") == "29"
+  expect has_rollers_at(tab, chalk_marks) and tab.value("Winding speed") == "29"
 
   // It leaves once another is as good.
   dye_at(tab, 28)
@@ -83,7 +84,7 @@ test "each order keeps its own threading and speed, through a reload" {
   tab = threaded_mill()
   tab.type("Winding speed", "33")
   tab.click("Azure")
-  press_at(tab, [(200, 250)])
+  press_at(tab, [Point(200, 250)])
   tab.reload()
   expect text_of(tab, "#spares") == "8 rollers left" and tab.value("Winding speed") == "20"
   tab.click("Milk blue")
@@ -118,17 +119,15 @@ test "a day lists its own bolts with their customers, and threads one again for 
   ]
   expect tab.count(css("#daybook .earned")) == 3
 
-  drag(tab, (450, 80), (500, 150))
+  drag(tab, Point(450, 80), Point(500, 150))
   tab.click("Thread again as for bolt 1")
   expect has_roller_at(tab, 450, 80) and tab.value("Winding speed") == "60"
   tab.click("The order")
   expect bolts_listed(tab) == "1 Best" and tab.value("Winding speed") == "29"
 }
 
-const other_rollers = [(150, 240), (310, 325), (410, 420), (200, 60)]
-
-fn has_rollers(tab: BrowserTab, places: [(Int, Int)]) -> Bool {
-  places.all(((x, y)) => has_roller_at(tab, x, y))
+fn is_tied_on_round(tab: BrowserTab, places: [Point]) -> Bool {
+  has_rollers_at(tab, places)
     and text_of(tab, "#spares").starts_with("{4 - places.size} roller")
     and tab.is_visible("Untie")
 }
@@ -139,17 +138,17 @@ test "Thread again is saved after another tab has rethreaded, and a change of sp
   dye_at(first, 29)
   second = open_mill()
   second.click("Unthread all")
-  press_at(second, other_rollers)
+  press_at(second, leaning_back)
   second.click("Tie on")
   second.type("Winding speed", "40")
   if each(true, false) {
     first.click("Thread again as for bolt 1")
     first.reload()
-    expect has_rollers(first, chalk_marks) and first.value("Winding speed") == "29"
+    expect is_tied_on_round(first, chalk_marks) and first.value("Winding speed") == "29"
   } else {
     first.type("Winding speed", "35")
     first.reload()
-    expect has_rollers(first, other_rollers) and first.value("Winding speed") == "35"
+    expect is_tied_on_round(first, leaning_back) and first.value("Winding speed") == "35"
   }
 }
 
@@ -160,6 +159,6 @@ test "Thread again is saved in a day that another tab has unthreaded, and costs 
   open_mill().click("Unthread all")
   first.click("Thread again as for bolt 1")
   first.reload()
-  expect has_rollers(first, chalk_marks) and first.value("Winding speed") == "29"
+  expect is_tied_on_round(first, chalk_marks) and first.value("Winding speed") == "29"
   expect stores(first) == "Cloth for 5 bolts · 2 measures of woad | 24.6"
 }

@@ -1,7 +1,7 @@
 import test_tabs { css }
-import ../player {
-  chalk_marks, color_at, drag, has_roller_at, in_pixels, open_mill, press_at, text_of,
-}
+import ../player { color_at, drag, has_roller_at, in_pixels, open_mill, press_at, text_of }
+import ../rules/geometry { Point }
+import ../rules/samples { chalk_marks }
 
 with test_tabs
 
@@ -10,13 +10,13 @@ test "pressing hangs rollers, the cloth follows them, and the rinse ties it on" 
   press_at(tab, chalk_marks)
   expect text_of(tab, "#spares") == "1 roller left" and has_roller_at(tab, 450, 80)
   expect color_at(tab, 375, 247).b > 200 and color_at(tab, 615, 199).a < 255
-  press_at(tab, [(758, 334)])
+  press_at(tab, [Point(758, 334)])
   expect tab.is_visible("Untie") and color_at(tab, 615, 199).a == 255
 }
 
 test "a crossing is refused, in so many words" {
   tab = open_mill()
-  press_at(tab, [(400, 250), (400, 100), (200, 300)])
+  press_at(tab, [Point(400, 250), Point(400, 100), Point(200, 300)])
   expect text_of(tab, "#hint") == "Refused: the cloth would cross itself."
   expect text_of(tab, "#spares") == "2 rollers left" and not has_roller_at(tab, 200, 300)
 }
@@ -24,7 +24,7 @@ test "a crossing is refused, in so many words" {
 test "a roller can be moved and taken down, and each can be undone" {
   tab = open_mill()
   press_at(tab, chalk_marks)
-  drag(tab, (450, 80), (600, 400))
+  drag(tab, Point(450, 80), Point(600, 400))
   expect text_of(tab, "#hint") == "The cloth scrapes on the woodwork between rollers 2 and 3."
   tab.click("Take down roller")
   expect not has_roller_at(tab, 600, 400) and tab.is_disabled("Take down roller")
@@ -40,7 +40,7 @@ test "a roller can be moved and taken down, and each can be undone" {
 
 test "a second finger is ignored, and an interrupted drag puts the roller back" {
   tab = open_mill()
-  press_at(tab, [(200, 100)])
+  press_at(tab, [Point(200, 100)])
   tab.finger_down(css("#mill"), in_pixels(tab, 200), in_pixels(tab, 100))
   tab.finger_down(css("#mill"), in_pixels(tab, 600), in_pixels(tab, 100), finger: 2)
   tab.finger_up(finger: 2)

@@ -1,5 +1,7 @@
 import test_tabs
 import ../player { dye_at, open_mill, press_at, text_of }
+import ../rules/geometry { Point }
+import ../rules/samples { over_the_rinse }
 
 with test_tabs
 
@@ -9,7 +11,7 @@ test "the strip's times are its lengths over the speed" {
 
   // The dip is 68 down from the surface, 120 along, 68 up, and two quarter turns of 15.7.
   // The airing is 242 up, 21 round, 451 across, 8 round and 61 down to the water.
-  press_at(tab, [(252, 250), (252, 410), (372, 410), (372, 100)])
+  press_at(tab, [Point(252, 250), Point(252, 410), Point(372, 410), Point(372, 100)])
   tab.click("Tie on")
   expect text_of(tab, "#journey li").starts_with("Vat A 14.3 s 2.85 m | Air 39.3 s 7.85 m | Rinse")
   tab.type("Winding speed", "50")
@@ -22,7 +24,7 @@ test "the strip's times are its lengths over the speed" {
 test "the strip names the vat that the cloth goes into, and gives that vat's strength" {
   tab = open_mill()
   tab.click("Azure")
-  press_at(tab, [(400, 260), (650, 410), (700, 220), (840, 200)])
+  press_at(tab, over_the_rinse)
   tab.click("Tie on")
   dye_at(tab, 50)
   tab.press("left")

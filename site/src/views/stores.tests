@@ -2,7 +2,8 @@ import test_tabs { BrowserTab, css, wait }
 import ../player {
   color_at, day_in, drag, dye_at, has_roller_at, milk_day, pick_customer, stores, text_of,
 }
-import ../rules/samples { solution }
+import ../rules/geometry { Point }
+import ../rules/samples { solution, through_little_vat }
 
 with test_tabs
 
@@ -14,8 +15,8 @@ test "a measure that would pass fresh stays in the sack, and no Undo, Stop or re
   tab.click("Feed vat A")
   expect text_of(tab, "#notice") == too_strong
   expect stores(tab) == "Cloth for 6 bolts · 2 measures of woad | 26.0"
-  drag(tab, (450, 80), (500, 150))
-  drag(tab, (500, 150), (450, 80))
+  drag(tab, Point(450, 80), Point(500, 150))
+  drag(tab, Point(500, 150), Point(450, 80))
   dye_at(tab, 29)
   expect text_of(tab, "#notice") == ""
 
@@ -36,7 +37,7 @@ test "a measure that would pass fresh stays in the sack, and no Undo, Stop or re
 
 test "each vat is fed by itself, and a trace finds it as it was for that bolt" {
   set_time_limit(120s)
-  tab = day_in(:azure, [(115, 220), (175, 420), (215, 200), (500, 200)])
+  tab = day_in(:azure, through_little_vat)
   pick_customer(tab, 3)
   dye_at(tab, 40)
   expect text_of(tab, "#report h2") == "Sent back: 7.5 too pale"
@@ -102,7 +103,7 @@ test "taking back a measure throws the strip away" {
 
 test "measures come back latest first, and can be fed to any vat, by finger on a phone" {
   set_time_limit(5m)
-  tab = day_in(:perse, solution(:perse).1)
+  tab = day_in(:perse, solution(:perse).rollers)
   tab.resize(360, 800)
   dye_at(tab, 25)
   for vat in ["A", "B", "A"] { tab.tap("Feed vat {vat}") }
@@ -128,7 +129,7 @@ test "measures come back latest first, and can be fed to any vat, by finger on a
 
 test "a measure that was refused isn't the one that's taken back" {
   set_time_limit(120s)
-  tab = day_in(:azure, [(115, 220), (175, 420), (215, 200), (500, 200)])
+  tab = day_in(:azure, through_little_vat)
   dye_at(tab, 40)
   for button in ["Feed vat A", "Feed vat B"] { tab.click(button) }
   expect text_of(tab, "#stores b") == "55.0 | 22.0"
@@ -173,7 +174,7 @@ test "a measure can be taken back in a day that an older page saved" {
 test "taking back a measure leaves the threading, and Undo and Redo leave the measure" {
   set_time_limit(120s)
   tab = after_one_bolt()
-  drag(tab, (450, 80), (500, 150))
+  drag(tab, Point(450, 80), Point(500, 150))
   for button in ["Feed vat A", take_one_back] { tab.click(button) }
   expect has_roller_at(tab, 500, 150)
   tab.click("Undo")

@@ -1,5 +1,6 @@
 import test_tabs { BrowserTab, css }
 import ../player { drag, dye_at, milk_day, pick_customer, text_of, threaded_mill }
+import ../rules/geometry { Point }
 
 with test_tabs
 
@@ -33,7 +34,7 @@ test "a strip goes when the threading, the speed or the vats change, and doesn't
     expect reading(tab) != ""
     match change {
       0 => {
-        drag(tab, (450, 80), (500, 150))
+        drag(tab, Point(450, 80), Point(500, 150))
         tab.click("Undo")
       }
       1 => for speed in ["30", "29"] { tab.type("Winding speed", speed) }

@@ -3,6 +3,7 @@ import ../player {
   color_at, drag, dripping_mill, dye_at, has_roller_at, in_pixels, open_mill, point, press_at,
   text_of, threaded_mill,
 }
+import ../rules/geometry { Point }
 
 with test_tabs
 
@@ -32,7 +33,7 @@ test "a streak is traced to its drip, even after the rollers have been moved" {
     "A drop fell from between rollers 3 and 4, landed between rollers 2 and 3, and added"
   )
   first = text_of(tab, "#trace")
-  drag(tab, (200, 60), (300, 60))
+  drag(tab, Point(200, 60), Point(300, 60))
   expect tab.count(css("#trace .stain")) == 0 and has_roller_at(tab, 300, 60)
   tab.click("Next streak")
   expect text_of(tab, "#trace") == first and has_roller_at(tab, 200, 60)
@@ -70,7 +71,7 @@ test "a drip that will land on cloth is marked in red beforehand" {
   expect has_red_in_row(tab, 306)
 
   // Now the cloth leans forward instead, and drips into the vat.
-  drag(tab, (200, 60), (430, 60))
+  drag(tab, Point(200, 60), Point(430, 60))
   expect text_of(tab, "#hint").starts_with("Drag a roller") and not has_red_in_row(tab, 306)
 }
 
@@ -113,7 +114,7 @@ test "a trace is timed at its bolt's speed, even after the speed has been change
 
 test "33 cm of wet cloth over a span has a red plumb line, and streaks that trace back to it" {
   tab = open_mill()
-  press_at(tab, [(250, 300), (390, 380), (350, 190)])
+  press_at(tab, [Point(250, 300), Point(390, 380), Point(350, 190)])
   tab.click("Tie on")
   tab.type("Winding speed", "25")
   expect has_red_in_row(tab, 299)
