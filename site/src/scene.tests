@@ -5,9 +5,8 @@ import ./player {
   press_at, threaded_mill,
 }
 import ./rules/geometry { Point }
-import ./rules/mill { Mill }
 import ./rules/orders { Order }
-import ./rules/samples { chalk_marks, path_through }
+import ./rules/samples { chalk_marks, finished }
 
 with test_tabs
 
@@ -91,11 +90,9 @@ test "every drip that stains a bolt was ringed in red before the run" {
   press_at(tab, rollers)
   tab.click("Tie on")
 
-  house = Order.perse.house()
   for speed in [26, 60] {
     tab.type("Winding speed", "{speed}")
-    var mill = Mill(house, path_through(house, rollers), speed)
-    mill.run_to_end()
+    mill = finished(Order.perse.house(), rollers, speed)
     culprits = Set.of(mill.patches.flat_map(patch => patch.stains.map(stain => stain.drip)))
     expect culprits.size >= 4
     for drip in culprits {

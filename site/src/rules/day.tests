@@ -1,23 +1,25 @@
 import json
 import ./cloth { Speed }
 import ./geometry { Point }
-import ./samples { chalk_marks, leaning_back, solution, through_little_vat, tied_plan }
+import ./samples {
+  chalk_marks, finished_along, leaning_back, solution, through_little_vat, tied_plan,
+}
 import ./snags { find_snags }
 import ./verdict { Tenths, to_tenths }
 
 fn milk_at(speed: Speed) -> Plan { tied_plan(chalk_marks, speed) }
 
-fn run(day: Day, plan: Plan) -> Mill {
+// A run from the day's vats, which hasn't been counted. The plan has to be one that the page would
+// run.
+fn next_bolt(day: Day, plan: Plan) -> Mill {
   (house, threading) = (day.order.house(), plan.threading(day.order))
   expect threading.is_tied and find_snags(house, threading.path()).is_empty()
-  var mill = Mill(house, threading.path(), plan.speed, vats: day.vats)
-  mill.run_to_end()
-  mill
+  finished_along(house, threading.path(), plan.speed, vats: day.vats)
 }
 
 // Returns the bolt's shade and its seals.
 fn dye_for(edit day: Day, customer: Customer, plan: Plan) -> ignorable (Tenths, Int?) {
-  mill = run(day, plan)
+  mill = next_bolt(day, plan)
   expect day.count(Job { customer, turn: day.turn }, plan, mill)
   (day.bolts[0].attempt.findings.shade, day.bolts[0].seals)
 }
@@ -64,7 +66,7 @@ test "a bolt is judged for its own customer alone, and the day ends with the clo
 
   expect day.is_over() and day.is_waiting(:fourth) and strengths(day) == [199]
   expect day.feed(0) == :day_is_over and day.woad_left() == 2
-  mill = run(day, milk_at(60))
+  mill = next_bolt(day, milk_at(60))
   expect not day.count(Job { customer: :fourth, turn: day.turn }, milk_at(60), mill)
 }
 
@@ -195,7 +197,7 @@ test "taking back agrees with a plain stack of measures" (steps: List<Step>) {
 test "a run isn't counted if a measure was fed and taken back meanwhile" {
   var day = Day(:milk, Plan {})
   dye_for(edit day, :first, milk_at(29))
-  (job, mill) = (Job { customer: :second, turn: day.turn }, run(day, milk_at(29)))
+  (job, mill) = (Job { customer: :second, turn: day.turn }, next_bolt(day, milk_at(29)))
   expect day.feed(0) is none and day.take_back() == 0 and day.has_just_taken_back()
   expect not day.count(job, milk_at(29), mill)
   expect day.feed(0) is none and not day.has_just_taken_back()
@@ -203,10 +205,10 @@ test "a run isn't counted if a measure was fed and taken back meanwhile" {
 
 test "a run isn't counted twice, or for a customer who's been served" {
   var day = Day(:milk, Plan {})
-  first = run(day, milk_at(29))
+  first = next_bolt(day, milk_at(29))
   expect day.count(Job { customer: :first, turn: day.turn }, milk_at(29), first)
   expect not day.count(Job { customer: :second, turn: day.turn }, milk_at(29), first)
-  second = run(day, milk_at(27))
+  second = next_bolt(day, milk_at(27))
   expect not day.count(Job { customer: :first, turn: day.turn }, milk_at(27), second)
     and day.cloth_left() == 5
 }
@@ -215,7 +217,7 @@ test "a run isn't counted once the day has been dyed, fed or restarted, whatever
   var day = Day(:milk, Plan {})
   event = each(Event.dyed, Event.fed, Event.restarted)
   if event == :fed { dye_for(edit day, :second, milk_at(29)) }
-  (job, mill) = (Job { customer: :first, turn: day.turn }, run(day, milk_at(29)))
+  (job, mill) = (Job { customer: :first, turn: day.turn }, next_bolt(day, milk_at(29)))
   match event {
     // This one misses the vat.
     :dyed => dye_for(edit day, :third, tied_plan([], 60))

@@ -1,7 +1,8 @@
 import ./geometry { Point, Rect }
-import ./mill { Mill }
 import ./orders { Order }
-import ./samples { one_dip, over_the_rinse, overhang, path_through, random_path, sample_house }
+import ./samples {
+  finished_along, one_dip, over_the_rinse, overhang, path_through, random_path, sample_house,
+}
 import ./wrap { Bend, wrap }
 
 // The span that each drip falls from, and the one that it falls on.
@@ -250,8 +251,7 @@ fn has_20_cm(run: [Hanging], counts: fn(Hanging) -> Bool) -> Bool {
 
 // Each unbroken 20 cm that would stain the bolt has done so, whether it's over one span or several.
 fn check_overhangs(house: House, path: [Point], speed: Speed) {
-  var mill = Mill(house, path, speed)
-  mill.run_to_end()
+  mill = finished_along(house, path, speed)
   stains = mill.patches.flat_map(patch => patch.stains.filter(stain => stain.dye.blue > 0))
   sources = stains.map(stain => mill.course.stations[mill.drips[stain.drip].from])
 

@@ -1,12 +1,9 @@
 import ./dye { in_points }
 import ./geometry { Rect }
 import ./orders { Order }
-import ./samples { one_dip, over_the_rinse, overhang, path_through, random_path, sample_house }
-
-fn finished(house: House, rollers: [Point], speed: Speed) -> Mill {
-  var mill = Mill(house, path_through(house, rollers), speed)
-  mill.run_to_end()
-  mill
+import ./samples {
+  finished, finished_along, one_dip, over_the_rinse, overhang, path_through, random_path,
+  sample_house,
 }
 
 fn seconds_in(mill: Mill, stretch: Int) -> F64 {
@@ -115,8 +112,7 @@ test "the vat loses what the cloth takes, so the tail is paler than the head" {
 
 test "a run that's given tired vats goes on from them, and dyes paler" {
   first = finished(sample_house(), one_dip(), 20)
-  var second = Mill(sample_house(), first.course.path, 20, vats: first.liquors)
-  second.run_to_end()
+  second = finished_along(sample_house(), first.course.path, 20, vats: first.liquors)
   expect first.found == sample_house().fresh_liquors() and second.found == first.liquors
   taken = second.diaries.sum(diary => diary[1].dye.loose)
   expect second.liquors[0].dye == first.liquors[0].dye - taken

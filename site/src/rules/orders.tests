@@ -1,19 +1,15 @@
 import ./ledger { Plan }
-import ./mill { Mill }
-import ./samples { path_through, solution }
+import ./samples { finished, path_through, solution }
 import ./snags { find_snags }
 import ./verdict { Findings, inspect }
 
 test "every order can earn all three seals, and comes off the mill rinsed" {
   order = Order.all[each(0..Order.all.size)]
   Plan { rollers, speed, .. } = solution(order)
-  var threading = order.house().unthreaded()
-  threading.rethread(rollers, true)
   expect rollers.size <= order.rollers
-  expect find_snags(order.house(), threading.path()).is_empty()
+  expect find_snags(order.house(), path_through(order.house(), rollers)).is_empty()
 
-  var mill = Mill(order.house(), threading.path(), speed)
-  mill.run_to_end()
+  mill = finished(order.house(), rollers, speed)
   expect order.terms().award(inspect(mill)) == 3
   expect mill.patches.all(patch => patch.all_dye().loose == 0)
 }
@@ -22,8 +18,6 @@ test "a threading with no overhang loses no more dye than its regular drips take
   (order, shade, fade, seconds) =
     each((Order.plunket, 440, 26, 183), (Order.mazarine, 757, 56, 222), (Order.perse, 939, 78, 328))
   Plan { rollers, speed, .. } = solution(order)
-  path = path_through(order.house(), rollers)
-  var mill = Mill(order.house(), path, speed)
-  mill.run_to_end()
+  mill = finished(order.house(), rollers, speed)
   expect inspect(mill) == Findings { shade, fade, streaks: 0, seconds }
 }

@@ -1,12 +1,14 @@
-// Houses and threadings for other tests. A threading is a list of its rollers' Points.
+// Houses, threadings and finished runs for other tests. A threading is its rollers' Points.
 import random
 import ./cloth { Speed }
 import ./course { Course }
 import ./drips { find_drips }
+import ./dye { Liquor }
 import ./editor { hanging_place }
 import ./geometry { Point, Rect }
 import ./house { House, Vat }
 import ./ledger { Plan }
+import ./mill { Mill }
 import ./orders { Order }
 import ./snags { find_snags }
 import ./threading { Change }
@@ -144,4 +146,21 @@ pub fn streaky_path(order: Order, seed: u32, speed: Speed) -> List<Point> {
     course = Course(house, path)
     find_drips(house, course, speed).sum(drip => 100 * (drip.onto else 0) / course.stations.size)
   }) else panic("there are thirty paths")
+}
+
+// A whole run along a path, such as `random_path` gives. The vats are fresh unless they're given.
+pub fn finished_along(
+  house: House,
+  path: [Point],
+  speed: Speed,
+  vats: List<Liquor>? = none,
+) -> Mill {
+  var mill = Mill(house, path, speed, vats: vats)
+  mill.run_to_end()
+  mill
+}
+
+// A whole run from fresh vats, with the cloth threaded round these rollers and tied on.
+pub fn finished(house: House, rollers: [Point], speed: Speed) -> Mill {
+  finished_along(house, path_through(house, rollers), speed)
 }

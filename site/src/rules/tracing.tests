@@ -2,13 +2,11 @@ import ./cloth { Speed }
 import ./course { Stretch }
 import ./geometry { Point }
 import ./orders { Order }
-import ./samples { overhang, path_through, random_path, sample_house, solution, streaky_path }
-
-fn streaky_bolt() -> Mill {
-  var mill = Mill(sample_house(), path_through(sample_house(), overhang()), 35)
-  mill.run_to_end()
-  mill
+import ./samples {
+  finished, finished_along, overhang, random_path, sample_house, solution, streaky_path,
 }
+
+fn streaky_bolt() -> Mill { finished(sample_house(), overhang(), 35) }
 
 test "every stain is traced to a span that hangs over the one that it fell on" {
   mill = streaky_bolt()
@@ -17,14 +15,12 @@ test "every stain is traced to a span that hangs over the one that it fell on" {
 }
 
 test "40 cm of wet cloth over the next span streaks it, though that's less than the drips' spacing" {
-  house = Order.mazarine.house()
   rollers = [
     Point(125, 330), Point(170, 430), Point(335, 410), Point(355, 30), Point(425, 430),
     Point(460, 40), Point(845, 30), Point(835, 200), Point(640, 190), Point(705, 100),
     Point(540, 120), Point(605, 435),
   ]
-  var mill = Mill(house, path_through(house, rollers), 35)
-  mill.run_to_end()
+  mill = finished(Order.mazarine.house(), rollers, 35)
   streaks = mill.patches.flat_map(patch => patch.stains.filter(is_streak))
   expect streaks.any(stain => source_of(mill, stain.drip) == Source { from: 10, onto: 11 })
 }
@@ -68,9 +64,8 @@ test "in any room, a trace has the colors that its patch had at every station" (
   speed: Speed,
 ) {
   set_time_limit(120s)
-  fresh = Mill(order.house(), streaky_path(order, seed, speed), speed)
-  var mill = copy fresh
-  mill.run_to_end()
+  path = streaky_path(order, seed, speed)
+  (fresh, mill) = (Mill(order.house(), path, speed), finished_along(order.house(), path, speed))
   patches = streaked_patches(mill) + [0, Int(seed) % 800, 799]
   for index, seen in watch(fresh, patches) {
     looks = looks_along_course(mill, patches[index])
@@ -92,9 +87,7 @@ test "the tail finds the vat at its weakest" {
 }
 
 test "a trace shows each of two vats as its patch found that one" {
-  house = Order.coventry.house()
-  var mill = Mill(house, path_through(house, solution(:coventry).rollers), 35)
-  mill.run_to_end()
+  mill = finished(Order.coventry.house(), solution(:coventry).rollers, 35)
   expect liquors_met(mill, 799).map(it => it.strength()) == mill.liquors.map(it => it.strength())
 
   // Both start at 34.
@@ -109,8 +102,7 @@ test "in any room, a patch's diary accounts for all of its blue" (
 ) {
   set_time_limit(120s)
   house = order.house()
-  var mill = Mill(house, random_path(order, seed), speed)
-  mill.run_to_end()
+  mill = finished_along(house, random_path(order, seed), speed)
   stretches = mill.course.stretches
   deepest =
     stretches.sum(it => if it.medium is :vat(vat) { house.vats[vat].strength * 10_000 } else { 0 })
@@ -139,8 +131,7 @@ test "in any room, however tired its vats, a strip is just what the bolt's head 
 ) {
   set_time_limit(120s)
   vats = order.house().fresh_liquors().map(fresh => Liquor { ..fresh, dye: fresh.dye * left / 100 })
-  var mill = Mill(order.house(), random_path(order, seed), speed, vats: vats)
-  strip = head_of(mill)
-  mill.run_to_end()
-  expect strip == mill.patches[0].ground
+  path = random_path(order, seed)
+  strip = head_of(Mill(order.house(), path, speed, vats: vats))
+  expect strip == finished_along(order.house(), path, speed, vats: vats).patches[0].ground
 }

@@ -2,7 +2,7 @@ import ./cloth { Speed }
 import ./dye { Dye }
 import ./geometry { Point }
 import ./orders { Order }
-import ./samples { path_through, streaky_path }
+import ./samples { finished, streaky_path }
 
 const terms = Terms { shade: 300, fade: 20, seconds: 100 }
 const perfect = Findings { shade: 300, fade: 20, streaks: 0, seconds: 100 }
@@ -39,12 +39,11 @@ fn stained_in_the_middle() -> Mill {
     Point(299, 275), Point(530, 344), Point(329, 205), Point(355, 30), Point(845, 30),
     Point(835, 200), Point(709, 134), Point(540, 120), Point(583, 413),
   ]
-  Mill(Order.mazarine.house(), path_through(Order.mazarine.house(), rollers), 51)
+  finished(Order.mazarine.house(), rollers, 51)
 }
 
 test "one drop doesn't change what the rinse is said to have taken from the bolt" {
-  var mill = stained_in_the_middle()
-  mill.run_to_end()
+  mill = stained_in_the_middle()
   expect not mill.patches[400].stains.is_empty() and mill.patches[401].stains.is_empty()
   expect rinsed_out(mill) == to_tenths(mill.diaries[401][2].dye.loose)
 }

@@ -4,9 +4,8 @@ import ../player {
   color_at, dripping_mill, dye_at, in_pixels, milk_day, open_mill, press_at, text_of,
 }
 import ../paint/color { color_of_shade }
-import ../rules/mill { Mill }
 import ../rules/orders { Order }
-import ../rules/samples { over_the_rinse, path_through }
+import ../rules/samples { finished, over_the_rinse }
 
 with test_tabs
 
@@ -64,9 +63,7 @@ test "a faint stain beside a streak can be traced" {
 
 test "every stain on a bolt can be traced, both by pointing and by keys alone" {
   set_time_limit(5m)
-  house = Order.azure.house()
-  var mill = Mill(house, path_through(house, over_the_rinse), 50)
-  mill.run_to_end()
+  mill = finished(Order.azure.house(), over_the_rinse, 50)
 
   tab = faintly_stained_bolt()
   uses_keys = each(false, true)
