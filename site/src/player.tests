@@ -110,6 +110,14 @@ pub fn milk_day() -> BrowserTab {
   tab
 }
 
+// That day once Goody Marsh has bought its first bolt, which leaves five bolts, two measures and
+// vat A at 24.6.
+pub fn after_one_bolt() -> BrowserTab {
+  tab = milk_day()
+  dye_at(tab, 29)
+  tab
+}
+
 // The cloth and woad that are left, and then each vat's strength.
 pub fn stores(tab: BrowserTab) -> Text { text_of(tab, "#stock, #stores b") }
 

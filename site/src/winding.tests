@@ -1,6 +1,6 @@
 // Two tabs that work at the same day.
 import test_tabs { BrowserTab, css, wait }
-import ./player { dye_at, milk_day, open_mill, pick_customer, stores, text_of }
+import ./player { after_one_bolt, dye_at, milk_day, open_mill, pick_customer, stores, text_of }
 
 with test_tabs
 
@@ -13,8 +13,7 @@ fn is_uncounted(tab: BrowserTab, deed: Str) -> Bool {
 
 test "a bolt isn't counted if another tab feeds a vat during its run" {
   set_time_limit(120s)
-  first = milk_day()
-  dye_at(first, 29)
+  first = after_one_bolt()
   second = open_mill()
   first.click("Run the mill")
   second.click("Feed vat A")
@@ -77,8 +76,7 @@ test "a run can still be stopped after another tab has ended the day" {
 
 test "a tab that hasn't yet heard of another's work can't spend its measure again, or undo it" {
   set_time_limit(120s)
-  tab = milk_day()
-  dye_at(tab, 29)
+  tab = after_one_bolt()
   unfed = tab.stored(:local, "woad-mill-days")
   tab.click("Feed vat A")
   fed = tab.stored(:local, "woad-mill-days")
@@ -92,8 +90,7 @@ test "a tab that hasn't yet heard of another's work can't spend its measure agai
 
 test "a bolt isn't counted if another tab takes back a measure during its run" {
   set_time_limit(120s)
-  first = milk_day()
-  dye_at(first, 29)
+  first = after_one_bolt()
   second = open_mill()
   for button in ["Feed vat A", "Run the mill"] { first.click(button) }
   second.click("Take back a measure")
@@ -106,8 +103,7 @@ test "a bolt isn't counted if another tab takes back a measure during its run" {
 
 test "a tab that hasn't yet heard can't take back a measure that another has returned or used" {
   set_time_limit(120s)
-  tab = milk_day()
-  dye_at(tab, 29)
+  tab = after_one_bolt()
   tab.click("Feed vat A")
   fed = tab.stored(:local, "woad-mill-days")
   if each(true, false) { tab.click("Take back a measure") } else { dye_at(tab, 29) }

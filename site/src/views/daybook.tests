@@ -1,7 +1,7 @@
 import test_tabs { BrowserTab, css }
 import ../player {
-  drag, dye_at, has_roller_at, has_rollers_at, milk_day, open_mill, pick_customer, press_at, stores,
-  text_of, threaded_mill,
+  after_one_bolt, drag, dye_at, has_roller_at, has_rollers_at, milk_day, open_mill, pick_customer,
+  press_at, stores, text_of, threaded_mill,
 }
 import ../rules/geometry { Point }
 import ../rules/samples { chalk_marks, leaning_back }
@@ -154,8 +154,7 @@ test "Thread again is saved after another tab has rethreaded, and a change of sp
 
 test "Thread again is saved in a day that another tab has unthreaded, and costs nothing" {
   set_time_limit(5m)
-  first = milk_day()
-  dye_at(first, 29)
+  first = after_one_bolt()
   open_mill().click("Unthread all")
   first.click("Thread again as for bolt 1")
   first.reload()

@@ -1,6 +1,7 @@
-import test_tabs { BrowserTab, css, wait }
+import test_tabs { css, wait }
 import ../player {
-  color_at, day_in, drag, dye_at, has_roller_at, milk_day, pick_customer, stores, text_of,
+  after_one_bolt, color_at, day_in, drag, dye_at, has_roller_at, milk_day, pick_customer, stores,
+  text_of,
 }
 import ../rules/geometry { Point }
 import ../rules/samples { solution, through_little_vat }
@@ -63,12 +64,6 @@ test "each vat is fed by itself, and a trace finds it as it was for that bolt" {
 
 const take_one_back = "Take back a measure"
 const unfed = "Cloth for 5 bolts · 2 measures of woad | 24.6"
-
-fn after_one_bolt() -> BrowserTab {
-  tab = milk_day()
-  dye_at(tab, 29)
-  tab
-}
 
 test "a measure that's taken back is in the sack, and the next bolt is as it would have been" {
   set_time_limit(120s)

@@ -1,5 +1,5 @@
 import test_tabs { BrowserTab, css }
-import ../player { drag, dye_at, milk_day, pick_customer, text_of, threaded_mill }
+import ../player { after_one_bolt, drag, dye_at, milk_day, pick_customer, text_of, threaded_mill }
 import ../rules/geometry { Point }
 
 with test_tabs
@@ -27,8 +27,7 @@ test "a strip is free, and reads what the next bolt's head will, beside the pick
 
 test "a strip goes when the threading, the speed or the vats change, and doesn't come back" {
   set_time_limit(120s)
-  tab = milk_day()
-  dye_at(tab, 29)
+  tab = after_one_bolt()
   for change in 0..5 {
     tab.press("s")
     expect reading(tab) != ""
