@@ -1,10 +1,10 @@
 import test_tabs { BrowserTab, css }
 import ../player {
-  after_one_bolt, drag, dye_at, has_roller_at, has_rollers_at, milk_day, open_mill, pick_customer,
-  press_at, stores, text_of, threaded_mill,
+  drag, dye_at, has_roller_at, has_rollers_at, milk_day, open_mill, pick_customer, text_of,
+  threaded_mill,
 }
 import ../rules/geometry { Point }
-import ../rules/samples { chalk_marks, leaning_back }
+import ../rules/samples { chalk_marks }
 
 with test_tabs
 
@@ -80,32 +80,6 @@ test "an older save keeps its three seals, and its best bolt is the best that it
   expect tab.count(css("[role=tab] .earned")) == 3
 }
 
-test "each order keeps its own threading and speed, through a reload" {
-  tab = threaded_mill()
-  tab.type("Winding speed", "33")
-  tab.click("Azure")
-  press_at(tab, [Point(200, 250)])
-  tab.reload()
-  expect text_of(tab, "#spares") == "8 rollers left" and tab.value("Winding speed") == "20"
-  tab.click("Milk blue")
-  expect tab.value("Winding speed") == "33" and tab.is_enabled("Run the mill")
-}
-
-test "two tabs that run at once both get into the daybook" {
-  first = threaded_mill()
-  second = open_mill()
-  for tab in [first, second] { tab.click("Run the mill") }
-  for tab in [first, second] { tab.click("Skip to the bolt") }
-  expect first.count(css("#daybook tbody tr")) == 2
-}
-
-test "a damaged save doesn't stop the game" {
-  tab = open_mill()
-  tab.store(:local, "woad-mill", `{"accounts":{"milk":{"draft":{"speed":0}}}}`)
-  tab.reload()
-  expect tab.value("Winding speed") == "20"
-}
-
 test "a day lists its own bolts with their customers, and threads one again for itself alone" {
   set_time_limit(120s)
   tab = milk_day()
@@ -124,40 +98,4 @@ test "a day lists its own bolts with their customers, and threads one again for 
   expect has_roller_at(tab, 450, 80) and tab.value("Winding speed") == "60"
   tab.click("The order")
   expect bolts_listed(tab) == "1 Best" and tab.value("Winding speed") == "29"
-}
-
-fn is_tied_on_round(tab: BrowserTab, places: [Point]) -> Bool {
-  has_rollers_at(tab, places)
-    and text_of(tab, "#spares").starts_with("{4 - places.size} roller")
-    and tab.is_visible("Untie")
-}
-
-test "Thread again is saved after another tab has rethreaded, and a change of speed keeps theirs" {
-  set_time_limit(5m)
-  first = threaded_mill()
-  dye_at(first, 29)
-  second = open_mill()
-  second.click("Unthread all")
-  press_at(second, leaning_back)
-  second.click("Tie on")
-  second.type("Winding speed", "40")
-  if each(true, false) {
-    first.click("Thread again as for bolt 1")
-    first.reload()
-    expect is_tied_on_round(first, chalk_marks) and first.value("Winding speed") == "29"
-  } else {
-    first.type("Winding speed", "35")
-    first.reload()
-    expect is_tied_on_round(first, leaning_back) and first.value("Winding speed") == "35"
-  }
-}
-
-test "Thread again is saved in a day that another tab has unthreaded, and costs nothing" {
-  set_time_limit(5m)
-  first = after_one_bolt()
-  open_mill().click("Unthread all")
-  first.click("Thread again as for bolt 1")
-  first.reload()
-  expect is_tied_on_round(first, chalk_marks) and first.value("Winding speed") == "29"
-  expect stores(first) == "Cloth for 5 bolts · 2 measures of woad | 24.6"
 }

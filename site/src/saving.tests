@@ -1,12 +1,37 @@
+// What's saved of a threading and a speed, through a reload and beside another tab's saves.
 import json
 import random
 import test_tabs { BrowserTab }
-import ./player { drag, dye_at, milk_day, open_mill, point, text_of, threaded_mill }
+import ./player {
+  after_one_bolt, drag, dye_at, has_rollers_at, milk_day, open_mill, point, press_at, stores,
+  text_of, threaded_mill,
+}
 import ./rules/day { Days }
+import ./rules/editor { Editor }
 import ./rules/geometry { Point }
-import ./rules/samples { chalk_marks, tied_plan }
+import ./rules/ledger { Ledger, Plan }
+import ./rules/orders { Order }
+import ./rules/samples { chalk_marks, leaning_back, tied_plan }
 
 with test_tabs
+
+test "each order keeps its own threading and speed, through a reload" {
+  tab = threaded_mill()
+  tab.type("Winding speed", "33")
+  tab.click("Azure")
+  press_at(tab, [Point(200, 250)])
+  tab.reload()
+  expect text_of(tab, "#spares") == "8 rollers left" and tab.value("Winding speed") == "20"
+  tab.click("Milk blue")
+  expect tab.value("Winding speed") == "33" and tab.is_enabled("Run the mill")
+}
+
+test "a damaged save doesn't stop the game" {
+  tab = open_mill()
+  tab.store(:local, "woad-mill", `{"accounts":{"milk":{"draft":{"speed":0}}}}`)
+  tab.reload()
+  expect tab.value("Winding speed") == "20"
+}
 
 test "pressing Escape in a tab that was left open doesn't erase another tab's threading" {
   set_time_limit(120s)
@@ -153,4 +178,40 @@ test "the threading and the speed that are saved are the last that any tab asked
 
     expect saved_plan(tab, is_day) == asked
   }
+}
+
+fn is_tied_on_round(tab: BrowserTab, places: [Point]) -> Bool {
+  has_rollers_at(tab, places)
+    and text_of(tab, "#spares").starts_with("{4 - places.size} roller")
+    and tab.is_visible("Untie")
+}
+
+test "Thread again is saved after another tab has rethreaded, and a change of speed keeps theirs" {
+  set_time_limit(5m)
+  first = threaded_mill()
+  dye_at(first, 29)
+  second = open_mill()
+  second.click("Unthread all")
+  press_at(second, leaning_back)
+  second.click("Tie on")
+  second.type("Winding speed", "40")
+  if each(true, false) {
+    first.click("Thread again as for bolt 1")
+    first.reload()
+    expect is_tied_on_round(first, chalk_marks) and first.value("Winding speed") == "29"
+  } else {
+    first.type("Winding speed", "35")
+    first.reload()
+    expect is_tied_on_round(first, leaning_back) and first.value("Winding speed") == "35"
+  }
+}
+
+test "Thread again is saved in a day that another tab has unthreaded, and costs nothing" {
+  set_time_limit(5m)
+  first = after_one_bolt()
+  open_mill().click("Unthread all")
+  first.click("Thread again as for bolt 1")
+  first.reload()
+  expect is_tied_on_round(first, chalk_marks) and first.value("Winding speed") == "29"
+  expect stores(first) == "Cloth for 5 bolts · 2 measures of woad | 24.6"
 }

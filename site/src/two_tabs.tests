@@ -1,6 +1,8 @@
-// Two tabs that work at the same day.
+// Two tabs that dye, feed or restart at once. Two that rethread are in saving.tests.
 import test_tabs { BrowserTab, css, wait }
-import ./player { after_one_bolt, dye_at, milk_day, open_mill, pick_customer, stores, text_of }
+import ./player {
+  after_one_bolt, dye_at, milk_day, open_mill, pick_customer, stores, text_of, threaded_mill,
+}
 
 with test_tabs
 
@@ -9,6 +11,14 @@ fn skip(tab: BrowserTab) { tab.press_in("Skip to the bolt", "enter") }
 fn is_uncounted(tab: BrowserTab, deed: Str) -> Bool {
   text_of(tab, "#notice")
     == "That bolt wasn’t counted, because another tab {deed} during the run. It cost no dye and no cloth."
+}
+
+test "two tabs that run at once both get into the daybook" {
+  first = threaded_mill()
+  second = open_mill()
+  for tab in [first, second] { tab.click("Run the mill") }
+  for tab in [first, second] { tab.click("Skip to the bolt") }
+  expect first.count(css("#daybook tbody tr")) == 2
 }
 
 test "a bolt isn't counted if another tab feeds a vat during its run" {
