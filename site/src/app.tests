@@ -1,9 +1,8 @@
 import json
 import test_tabs { css, open_tab, wait }
-import ./player { color_at, day_in, drag, dye_at, in_pixels, milk_day, open_mill, stores, text_of }
-import ./rules/geometry { Point }
+import ./player { color_at, dye_at, milk_day, open_mill, text_of }
 import ./rules/ledger { Ledger }
-import ./rules/samples { chalk_marks, solution }
+import ./rules/samples { solution }
 
 with test_tabs
 
@@ -19,20 +18,6 @@ test "each order has its own letter and its own room" {
   wait(50ms)
   expect tab.texts(css("cite")) == ["Tom Reed, the ferryman"]
   expect tab.color_at(css("#backdrop"), 640.0 * scale, 150.0 * scale).r < 100
-}
-
-test "an order can be filled by finger on a phone, where nothing spills sideways" {
-  tab = open_mill()
-  tab.resize(390, 800)
-  for mark in chalk_marks {
-    tab.finger_down(css("#mill"), in_pixels(tab, mark.x), in_pixels(tab, mark.y))
-    tab.finger_up()
-  }
-
-  tab.tap("Tie on")
-  dye_at(tab, 29)
-  expect text_of(tab, "#report h2") == "Sold, and faultless"
-  expect not tab.overflows_horizontally(css("html"))
 }
 
 test "each order has its own swatch, and its bolt is judged by its own terms" {
@@ -56,27 +41,6 @@ test "each order has its own swatch, and its bolt is judged by its own terms" {
     expect tab.count(css("#daybook .earned")) == 3 and text_of(tab, "#daybook .badge") == "Best"
     expect tab.count(css("[role=tab] .earned")) == 3 * (index + 1)
   }
-}
-
-test "Perse's day can be worked on a phone, where nothing spills sideways" {
-  set_time_limit(5m)
-  tab = day_in(:perse, solution(:perse).rollers)
-  tab.resize(360, 800)
-  dye_at(tab, 25)
-  expect text_of(tab, "#stores b") == "24.5 | 27.4"
-  for vat in ["A", "A", "A", "B", "B"] { tab.tap("Feed vat {vat}") }
-  expect stores(tab) == "Cloth for 5 bolts · 0 measures of woad | 26.9 | 29.0"
-  dye_at(tab, 23)
-  tab.tap("Dip a strip")
-  expect not tab.overflows_horizontally(css("html"))
-
-  // The last two moves are to the centimeter, which takes a larger picture.
-  tab.resize(1280, 800)
-  drag(tab, Point(635, 430), Point(635, 335))
-  drag(tab, Point(795, 430), Point(794, 374))
-  dye_at(tab, 24)
-  expect text_of(tab, "#daybook tbody tr > :nth-child(4)") == "69.8 | 94.3 | 93.9"
-  expect tab.count(css("#daybook .earned")) == 9
 }
 
 test "a day survives random use" {

@@ -1,13 +1,68 @@
-// Getting round the page by finger, on a phone that's held either way.
+// Playing by finger and reading the picture, on a phone that's held either way.
 import random
 import test_tabs { BoundingBox, BrowserTab, becomes_true, css, wait }
 import ./player {
-  day_in, dye_at, has_legible_figure, has_roller_at, has_rollers_at, in_pixels, milk_day,
-  on_touch_screen, scrolled, stores, text_of, threaded_mill,
+  day_in, drag, dye_at, has_legible_figure, has_roller_at, has_rollers_at, in_pixels, milk_day,
+  on_a_phone, open_mill, point, press_at, scrolled, stores, text_of, threaded_mill,
 }
+import ./rules/geometry { Point }
 import ./rules/samples { chalk_marks, solution }
 
 with test_tabs
+
+test "an order can be filled by finger on a phone, where nothing spills sideways" {
+  set_time_limit(120s)
+  tab = on_a_phone(open_mill(), 390, 800)
+  for mark in chalk_marks {
+    tab.finger_down(css("#mill"), in_pixels(tab, mark.x), in_pixels(tab, mark.y))
+    tab.finger_up()
+  }
+
+  tab.tap("Tie on")
+  dye_at(tab, 29)
+  expect text_of(tab, "#report h2") == "Sold, and faultless"
+  expect not tab.overflows_horizontally(css("html"))
+}
+
+test "Perse's day can be worked on a phone, where nothing spills sideways" {
+  set_time_limit(5m)
+  tab = on_a_phone(day_in(:perse, solution(:perse).rollers), 360, 800)
+  dye_at(tab, 25)
+  expect text_of(tab, "#stores b") == "24.5 | 27.4"
+  for vat in ["A", "A", "A", "B", "B"] { tab.tap("Feed vat {vat}") }
+  expect stores(tab) == "Cloth for 5 bolts · 0 measures of woad | 26.9 | 29.0"
+  dye_at(tab, 23)
+  tab.tap("Dip a strip")
+  expect not tab.overflows_horizontally(css("html"))
+
+  // The last two moves are to the centimeter, which takes a larger picture.
+  tab.resize(1280, 800)
+  drag(tab, Point(635, 430), Point(635, 335))
+  drag(tab, Point(795, 430), Point(794, 374))
+  dye_at(tab, 24)
+  expect text_of(tab, "#daybook tbody tr > :nth-child(4)") == "69.8 | 94.3 | 93.9"
+  expect tab.count(css("#daybook .earned")) == 9
+}
+
+test "nor does anything spill sideways from a narrow window that has no touch screen" {
+  set_time_limit(5m)
+  tab = threaded_mill()
+  tab.resize(390, 800)
+  dye_at(tab, 29)
+  expect not tab.overflows_horizontally(css("html"))
+  tab.close()
+
+  day = day_in(:perse, solution(:perse).rollers)
+  day.resize(360, 800)
+  dye_at(day, 25)
+  for vat in ["A", "A", "A", "B", "B"] { day.click("Feed vat {vat}") }
+  day.click("Take back a measure")
+  expect not day.overflows_horizontally(css("html"))
+  day.click("Feed vat B")
+  dye_at(day, 23)
+  day.click("Dip a strip")
+  expect not day.overflows_horizontally(css("html"))
+}
 
 // A slow swipe from this place on the screen, by so many pixels `down` the page.
 fn swipe(tab: BrowserTab, x: F64, y: F64, down: F64) {
@@ -25,7 +80,7 @@ fn is_in_sight(tab: BrowserTab, target: Str, height: Int) -> Bool {
 test "held sideways, slow swipes go to Run the mill and back, and a finger can still thread" {
   set_time_limit(5m)
   (width, height) = each((844, 390), (844, 340), (932, 430), (667, 375))
-  tab = on_touch_screen(if each(false, true) { milk_day() } else { threaded_mill() }, width, height)
+  tab = on_a_phone(if each(false, true) { milk_day() } else { threaded_mill() }, width, height)
   for _ in 0..10 {
     if not is_in_sight(tab, "Run the mill", height) { swipe(tab, 22.0, 250.0, 150.0) }
   }
@@ -67,7 +122,7 @@ test "on any phone, wherever the page rests, there's a place from which swipes o
   short = 280 + rng.below(201)
   long = short * (130 + 16 * draw + rng.below(19)) / 100
   (width, height) = if draw % 4 == 0 { (short, long) } else { (long, short) }
-  tab = on_touch_screen(if rng.below(2) == 0 { milk_day() } else { threaded_mill() }, width, height)
+  tab = on_a_phone(if rng.below(2) == 0 { milk_day() } else { threaded_mill() }, width, height)
   dye_at(tab, 29)
   saves = ["woad-mill", "woad-mill-days"].map(key => tab.stored(:local, key))
   expect tab.bounding_box(css("#mill")).height <= F64(height)
@@ -88,9 +143,49 @@ test "on any phone, wherever the page rests, there's a place from which swipes o
   expect ["woad-mill", "woad-mill-days"].map(key => tab.stored(:local, key)) == saves
 }
 
+test "on a phone, the chalk marks' numbers can be read" {
+  tab = on_a_phone(open_mill(), 390, 800, pixel_ratio: 3.0)
+  wait(200ms)
+  for mark in chalk_marks { expect has_legible_figure(tab, mark.x, mark.y) }
+}
+
+test "on a phone, the rollers' numbers can be read before, during and after a run" {
+  set_time_limit(120s)
+  tab = on_a_phone(open_mill(), 390, 800, pixel_ratio: 3.0)
+  point(tab, 600, 100)
+  wait(200ms)
+  expect has_legible_figure(tab, 600, 100)
+
+  press_at(tab, chalk_marks)
+  for target in ["Tie on", "Run the mill", "Skip to the bolt", "Place on the bolt"] {
+    tab.click(target)
+    wait(600ms)
+    for mark in chalk_marks { expect has_legible_figure(tab, mark.x, mark.y) }
+  }
+}
+
+// How many of the screen's pixels tall the pale lettering is, between these places on the floor.
+fn lettering_height(tab: BrowserTab, left: Int, right: Int) -> Int {
+  scale = in_pixels(tab, 1)
+  rows = List.filled_by(48, row => 478.0 * scale - F64(row) / 3.0)
+  columns = List.filled_by(right - left, column => F64(left + column) * scale)
+  rows.count(y => columns.any(x => tab.color_at(css("#mill"), x, y).b > 150)) / 3
+}
+
+test "on a phone, a vat's strength is in 11 pixel type, at rest and in a trace" {
+  set_time_limit(120s)
+  tab = on_a_phone(milk_day(), 390, 800, pixel_ratio: 3.0)
+  dye_at(tab, 29)
+  for key in ["escape", "left"] {
+    tab.press(key)
+    wait(200ms)
+    expect lettering_height(tab, 335, 350) >= 8
+  }
+}
+
 // Perse's day after one bolt, which leaves room for three measures in each vat.
 fn perse_day(width: Int, height: Int) -> BrowserTab {
-  tab = on_touch_screen(day_in(:perse, solution(:perse).rollers), width, height)
+  tab = on_a_phone(day_in(:perse, solution(:perse).rollers), width, height)
   dye_at(tab, 25)
   tab
 }
@@ -171,7 +266,7 @@ test "on any screen, wherever the page rests, no message moves the feed buttons 
 test "a day's page ends where its content does, however often it's scrolled there" {
   set_time_limit(120s)
   (width, height) = each((390, 844), (1280, 2000))
-  tab = on_touch_screen(milk_day(), width, height)
+  tab = on_a_phone(milk_day(), width, height)
   for _ in 0..4 {
     tab.scroll_by(css("main"), 0.0, 9999.0)
     wait(200ms)

@@ -12,12 +12,18 @@ pub fn open_mill() -> BrowserTab {
   tab
 }
 
-// Opens a tab's saved game on a touch screen instead, where the type and the buttons are larger.
-pub fn on_touch_screen(earlier: BrowserTab, width: Int, height: Int) -> BrowserTab {
+// Closes a tab, and opens its saved game on a phone. Use this for every test of a phone: `resize`
+// alone only makes a small window, without a touch screen's larger type and buttons.
+pub fn on_a_phone(
+  earlier: BrowserTab,
+  width: Int,
+  height: Int,
+  pixel_ratio: F64 = 1.0,
+) -> BrowserTab {
   earlier.close()
   tab = open_blank_tab()
   tab.add_touch_screen()
-  tab.resize(width, height)
+  tab.resize(width, height, pixel_ratio: pixel_ratio)
   tab.set_frame_rate(5)
   tab.visit("/")
   tab

@@ -1,12 +1,11 @@
 // What the picture of the dye house shows, read back a pixel at a time.
 import test_tabs { BrowserTab, TestColor, css, wait }
 import ./player {
-  has_legible_figure, color_at, drag, dripping_mill, dye_at, in_pixels, milk_day, open_mill, point,
-  press_at, threaded_mill,
+  color_at, drag, dripping_mill, dye_at, in_pixels, open_mill, point, press_at, threaded_mill,
 }
 import ./rules/geometry { Point }
 import ./rules/orders { Order }
-import ./rules/samples { chalk_marks, finished }
+import ./rules/samples { finished }
 
 with test_tabs
 
@@ -155,51 +154,4 @@ test "the cloth leaves the feed reel, and builds up on the bolt" {
   wait(15s)
   expect reels.map(((from, to)) => colors_along(tab, from, to).all(it => it.a == 255))
     == [false, true]
-}
-
-fn on_a_phone() -> BrowserTab {
-  tab = open_mill()
-  tab.resize(390, 800, pixel_ratio: 3.0)
-  tab
-}
-
-test "on a phone, the chalk marks' numbers can be read" {
-  tab = on_a_phone()
-  wait(200ms)
-  for mark in chalk_marks { expect has_legible_figure(tab, mark.x, mark.y) }
-}
-
-test "on a phone, the rollers' numbers can be read before, during and after a run" {
-  set_time_limit(120s)
-  tab = on_a_phone()
-  point(tab, 600, 100)
-  wait(200ms)
-  expect has_legible_figure(tab, 600, 100)
-
-  press_at(tab, chalk_marks)
-  for target in ["Tie on", "Run the mill", "Skip to the bolt", "Place on the bolt"] {
-    tab.click(target)
-    wait(600ms)
-    for mark in chalk_marks { expect has_legible_figure(tab, mark.x, mark.y) }
-  }
-}
-
-// How many of the screen's pixels tall the pale lettering is, between these places on the floor.
-fn lettering_height(tab: BrowserTab, left: Int, right: Int) -> Int {
-  scale = in_pixels(tab, 1)
-  rows = List.filled_by(48, row => 478.0 * scale - F64(row) / 3.0)
-  columns = List.filled_by(right - left, column => F64(left + column) * scale)
-  rows.count(y => columns.any(x => tab.color_at(css("#mill"), x, y).b > 150)) / 3
-}
-
-test "on a phone, a vat's strength is in 11 pixel type, at rest and in a trace" {
-  set_time_limit(120s)
-  tab = milk_day()
-  tab.resize(390, 800, pixel_ratio: 3.0)
-  dye_at(tab, 29)
-  for key in ["escape", "left"] {
-    tab.press(key)
-    wait(200ms)
-    expect lettering_height(tab, 335, 350) >= 8
-  }
 }

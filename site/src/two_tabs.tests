@@ -14,6 +14,7 @@ fn is_uncounted(tab: BrowserTab, deed: Str) -> Bool {
 }
 
 test "two tabs that run at once both get into the daybook" {
+  set_time_limit(120s)
   first = threaded_mill()
   second = open_mill()
   for tab in [first, second] { tab.click("Run the mill") }

@@ -1,7 +1,7 @@
 import test_tabs { css, wait }
 import ../player {
-  after_one_bolt, color_at, day_in, drag, dye_at, has_roller_at, milk_day, pick_customer, stores,
-  text_of,
+  after_one_bolt, color_at, day_in, drag, dye_at, has_roller_at, milk_day, on_a_phone,
+  pick_customer, stores, text_of,
 }
 import ../rules/geometry { Point }
 import ../rules/samples { solution, through_little_vat }
@@ -98,8 +98,7 @@ test "taking back a measure throws the strip away" {
 
 test "measures come back latest first, and can be fed to any vat, by finger on a phone" {
   set_time_limit(5m)
-  tab = day_in(:perse, solution(:perse).rollers)
-  tab.resize(360, 800)
+  tab = on_a_phone(day_in(:perse, solution(:perse).rollers), 360, 800)
   dye_at(tab, 25)
   for vat in ["A", "B", "A"] { tab.tap("Feed vat {vat}") }
   expect stores(tab) == "Cloth for 5 bolts · 2 measures of woad | 26.1 | 28.2"
