@@ -1,10 +1,23 @@
 import json
 import test_tabs { css, open_tab, wait }
-import ./player { color_at, dye_at, milk_day, open_mill, text_of }
+import ./player { color_at, dye_at, milk_day, open_mill, press_at, text_of }
 import ./rules/ledger { Ledger }
-import ./rules/samples { solution }
+import ./rules/samples { chalk_marks, solution }
 
 with test_tabs
+
+// README.md gives a newcomer these steps and figures.
+test "a new player's first bolt, along the chalk marks, is sold and faultless" {
+  set_time_limit(120s)
+  tab = open_mill()
+  press_at(tab, chalk_marks)
+  tab.click("Tie on")
+  tab.type("Winding speed", "29")
+  tab.click("Run the mill")
+  wait(16s)
+  expect text_of(tab, "#terms b") == "19.9 ✓ | 1.1 ✓ | 0 ✓ | 3:07 ✓"
+  expect text_of(tab, "#report h2") == "Sold, and faultless"
+}
 
 test "each order has its own letter and its own room" {
   tab = open_tab("/")

@@ -1,7 +1,7 @@
 import test_tabs { BrowserTab, css, wait }
 import ./player {
-  color_at, drag, dye_at, has_roller_at, milk_day, open_mill, pick_customer, stores, text_of,
-  threaded_mill,
+  after_one_bolt, color_at, drag, dye_at, has_roller_at, milk_day, open_mill, pick_customer, stores,
+  text_of, threaded_mill,
 }
 import ./rules/geometry { Point }
 
@@ -119,6 +119,22 @@ test "a run that's stopped, left or reloaded costs nothing, and watching is the 
   expect tab.stored(:local, "woad-mill-days") == watched
 }
 
+test "a day's run that was stopped doesn't claim the order's next bolt" {
+  set_time_limit(120s)
+  tab = milk_day()
+  pick_customer(tab, 3)
+  for button in ["Run the mill", "Stop", "The order"] { tab.press_in(button, "enter") }
+  dye_at(tab, 29)
+  expect text_of(tab, "#report h2") == "Sold, and faultless"
+  expect text_of(tab, "#daybook tbody tr:first-child")
+    == "2 Best 29 cm/s 19.9 1.1 0 3:07 Sold Thread again"
+
+  tab.click("A day’s work")
+  expect stores(tab) == "Cloth for 6 bolts · 2 measures of woad | 26.0"
+  expect tab.count(css("#daybook, #report")) == 0 and tab.is_disabled("Place on the bolt")
+  expect text_of(tab, "#job") == "Dyeing for Nan Tucker, 15.0"
+}
+
 test "the picture shows the day's vats as they were left, and the order's as fresh" {
   set_time_limit(120s)
   tab = milk_day()
@@ -188,6 +204,26 @@ test "a whole day sets the room's best, which a worse day and the order both lea
   expect text_of(tab, "#work p") == "Best day: 4 served, 12 seals"
   tab.click("Watchet")
   expect text_of(tab, "#work p") == "Sell this order to open a day’s work here."
+}
+
+test "after a reload, an ended day's last bolt is still its own customer's, whoever was picked" {
+  set_time_limit(120s)
+  tab = after_one_bolt()
+  tab.click("Feed vat A")
+  dye_at(tab, 29)
+  expect figures(tab).starts_with("19.6 ✓")
+  pick_customer(tab, 4)
+  for (speed, shade) in [(60, "10.3"), (41, "14.1")] {
+    dye_at(tab, speed)
+    expect figures(tab).starts_with("{shade} ✓")
+  }
+
+  expect text_of(tab, "#job") == "The day is over: 4 served, 12 seals"
+  expect stores(tab) == "Cloth for 2 bolts · 1 measure of woad | 22.0"
+  tab.reload()
+  expect text_of(tab, "#order h3") == "The bolt for Nan Tucker"
+  tab.press_in("Place on the bolt", "right")
+  expect text_of(tab, "#trace b") == "At 1.00 m, the shade is 14.5."
 }
 
 test "a day that's part done asks before it starts again, and doesn't score" {

@@ -112,6 +112,24 @@ test "a bolt isn't counted if another tab takes back a measure during its run" {
   }
 }
 
+// An older page has to be able to read the save, so it has no word for taking back.
+test "the reason that a bolt isn't counted is the other tab's last deed, even after it reloads" {
+  set_time_limit(120s)
+  (feeds_again, deed, strength, saved) = each(
+    (false, "took back a measure", "24.6", `"fed":[],"turn":3,"latest":"fed","taken_back_on":3`),
+    (true, "fed a vat", "25.6", `"fed":[0],"turn":4,"latest":"fed","taken_back_on":3`),
+  )
+  first = after_one_bolt()
+  second = open_mill()
+  first.click("Run the mill")
+  for button in ["Feed vat A", "Take back a measure"] { second.click(button) }
+  if feeds_again { second.click("Feed vat A") }
+  second.reload()
+  skip(first)
+  expect is_uncounted(first, deed) and text_of(first, "#stores b") == strength
+  expect (first.stored(:local, "woad-mill-days") else "").contains(saved)
+}
+
 test "a tab that hasn't yet heard can't take back a measure that another has returned or used" {
   set_time_limit(120s)
   tab = after_one_bolt()
