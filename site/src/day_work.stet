@@ -62,12 +62,8 @@ pub fn pick(chosen: Customer) { change(it => it.pick(chosen)) }
 // Returns false if the bolt wasn't counted.
 pub fn count(job: Job, finished: Mill) -> Bool {
   plan = workshop.plan
-  (is_counted, latest, took_back) =
-    change(it => (it.count(job, plan, finished), it.latest, it.has_just_taken_back()))
-  if not is_counted {
-    @notice = Notice { text: words.bolt_not_counted(latest, took_back) }
-  }
-
+  (is_counted, last) = change(it => (it.count(job, plan, finished), it.last_deed()))
+  if not is_counted { @notice = Notice { text: words.bolt_not_counted(last) } }
   is_counted
 }
 

@@ -1,6 +1,6 @@
 // How the page puts things into words.
 import ./rules/cloth { Medium }
-import ./rules/day { Customer, Event, Refusal, Score }
+import ./rules/day { Customer, Deed, Refusal, Score }
 import ./rules/dye { Liquor }
 import ./rules/editor { Editor }
 import ./rules/house { vat_letter }
@@ -47,14 +47,15 @@ pub fn measure_taken_back(from: Size?) -> Text {
   "Took back a measure from vat {vat_letter(vat)}."
 }
 
-pub fn bolt_not_counted(latest: Event, took_back: Bool) -> Text {
-  deed = match latest {
+pub fn bolt_not_counted(last: Deed) -> Text {
+  did = match last {
     :dyed => "dyed a bolt"
-    :fed => if took_back { "took back a measure" } else { "fed a vat" }
+    :fed => "fed a vat"
+    :took_back => "took back a measure"
     :restarted => "started this day again"
   }
 
-  "That bolt wasn’t counted, because another tab {deed} during the run. It cost no dye and no cloth."
+  "That bolt wasn’t counted, because another tab {did} during the run. It cost no dye and no cloth."
 }
 
 pub fn medium_name(medium: Medium) -> Text {

@@ -70,9 +70,12 @@ pub type Refusal = day_is_over | sack_is_empty | past_fresh
 pub data Score is Json { served: Int, seals: Int }
 pub Score is Ordered
 
-// Taking back a measure is saved as `fed`. A tab that still has an older page couldn't read a new
-// case, and would save fresh days over these.
-pub type Event is Json = dyed | fed | restarted
+// What takes a turn in a day.
+pub type Deed = dyed | fed | took_back | restarted
+
+// A Deed as it's saved. A tab that still has an older page couldn't read a new case, and would
+// save fresh days over these. So taking back is saved as `fed`, with its turn in `taken_back_on`.
+type Event is Json = dyed | fed | restarted
 
 // What a run is for, and the day's turn when it began.
 pub data Job { customer: Customer, turn: Int }
@@ -87,11 +90,11 @@ pub type Day {
   pub readonly bolts: List<Bolt> = [],
   // The vat that each measure went into, unless it was taken back.
   fed: List<Size> = [],
-  // Each event takes a turn, and a restart doesn't set the count back. So a run can tell if it has
+  // Each deed takes a turn, and a restart doesn't set the count back. So a run can tell if it has
   // been overtaken, even when the vats have come back to what they were.
   pub readonly turn: Int = 0,
-  pub readonly latest: Event = :restarted,
-  // The latest turn that took back a measure.
+  // Only `take_turn` and `last_deed` use these two.
+  latest: Event = :restarted,
   taken_back_on: Int? = none,
   // This is among all the room's ended days.
   pub readonly best: Score? = none,
@@ -149,6 +152,25 @@ pub fn Day.new(order: Order, take draft: Plan) -> Day {
   claim result.vats == fresh_vats(order) and result.bolts.is_empty() and result.fed.is_empty()
 
   Day { order, draft, vats: fresh_vats(order) }
+}
+
+fn Day.take_turn(edit self, deed: Deed) {
+  @turn += 1
+  @latest = match deed {
+    :dyed => :dyed
+    :fed | :took_back => :fed
+    :restarted => :restarted
+  }
+
+  if deed == :took_back { @taken_back_on = @turn }
+}
+
+pub fn Day.last_deed(self) -> Deed {
+  match @latest {
+    :dyed => :dyed
+    :fed => if @taken_back_on == @turn { :took_back } else { :fed }
+    :restarted => :restarted
+  }
 }
 
 pub fn Day.pick(edit self, customer: Customer) { @picked = customer }
@@ -247,7 +269,7 @@ pub fn Day.count(edit self, job: Job, plan: Plan, mill: Mill) -> Bool {
   })
 
   @vats = mill.liquors
-  (@turn, @latest) = (@turn + 1, :dyed)
+  @take_turn(:dyed)
   if @is_over() { @best = max(@score(), @best else @score()) }
   true
 }
@@ -268,7 +290,7 @@ pub fn Day.feed(edit self, vat: Size) -> Refusal? {
   if @vats[vat].dye + measure > fresh_vats(@order)[vat].dye { return :past_fresh }
   @vats[vat].dye += measure
   @fed.push(vat)
-  (@turn, @latest) = (@turn + 1, :fed)
+  @take_turn(:fed)
   none
 }
 
@@ -295,8 +317,7 @@ pub fn Day.take_back(edit self) -> Size? {
   vat = try @vat_to_take_back_from()
   @vats[vat].dye -= measure
   @fed.truncate(@fed.size - 1)
-  (@turn, @latest) = (@turn + 1, :fed)
-  @taken_back_on = @turn
+  @take_turn(:took_back)
   vat
 }
 
@@ -320,13 +341,12 @@ spec fn is_undone(before: Day, vat: Size) -> Bool {
     and day.best == before.best
 }
 
-pub fn Day.has_just_taken_back(self) -> Bool { @taken_back_on == @turn }
-
 pub fn Day.restart(edit self) {
   claim @vats == fresh_vats(@order) and @bolts.is_empty() and @fed.is_empty()
   claim @draft == old @draft and @best == old @best and @turn > old @turn
 
-  self = Day { ..Day(@order, @draft), turn: @turn + 1, best: @best }
+  self = Day { ..Day(@order, @draft), turn: @turn, best: @best }
+  @take_turn(:restarted)
 }
 
 // A room has a day here from when the player first turns to it.

@@ -198,9 +198,9 @@ test "a run isn't counted if a measure was fed and taken back meanwhile" {
   var day = Day(:milk, Plan {})
   dye_for(edit day, :first, milk_at(29))
   (job, mill) = (Job { customer: :second, turn: day.turn }, next_bolt(day, milk_at(29)))
-  expect day.feed(0) is none and day.take_back() == 0 and day.has_just_taken_back()
+  expect day.feed(0) is none and day.take_back() == 0 and day.last_deed() == :took_back
   expect not day.count(job, milk_at(29), mill)
-  expect day.feed(0) is none and not day.has_just_taken_back()
+  expect day.feed(0) is none and day.last_deed() == :fed
 }
 
 test "a run isn't counted twice, or for a customer who's been served" {
@@ -213,20 +213,23 @@ test "a run isn't counted twice, or for a customer who's been served" {
     and day.cloth_left() == 5
 }
 
-test "a run isn't counted once the day has been dyed, fed or restarted, whatever its vats are" {
+test "a run isn't counted after any deed, whatever its vats are" {
   var day = Day(:milk, Plan {})
-  event = each(Event.dyed, Event.fed, Event.restarted)
-  if event == :fed { dye_for(edit day, :second, milk_at(29)) }
+  deed = Deed.all[each(0..Deed.all.size)]
+  if deed is :fed | :took_back { dye_for(edit day, :second, milk_at(29)) }
+  if deed == :took_back { expect day.feed(0) is none }
   (job, mill) = (Job { customer: :first, turn: day.turn }, next_bolt(day, milk_at(29)))
-  match event {
+  match deed {
     // This one misses the vat.
     :dyed => dye_for(edit day, :third, tied_plan([], 60))
     :fed => expect day.feed(0) is none
+    :took_back => expect day.take_back() == 0
     :restarted => day.restart()
   }
 
   before = copy day
-  expect not day.count(job, milk_at(29), mill) and day == before and day.latest == event
+  expect not day.count(job, milk_at(29), mill) and day == before and day.last_deed() == deed
+  expect json.decode<Day>(json.encode(day)).last_deed() == deed
 }
 
 test "the next bolt is for the picked customer while they wait, and then for the first who does" {
