@@ -122,7 +122,8 @@ MISTAKES = {
         ("a measure seems able to come back during a run", "day_work.stet",
          "can_take_back = not winding.is_running and ", "can_take_back = "),
         ("a trace hides that a measure has come back", "day_work.stet",
-         "  inspection.stop_tracing()\n  vat = ", "  vat = "),
+         "pub fn take_back() {\n  workshop.between_runs(",
+         "fn at_once(work: fn()) { work() }\n\npub fn take_back() {\n  at_once("),
     ],
     "views/test_strip.tests": [
         ("a day's strip is dipped in fresh vats", "strip.stet",

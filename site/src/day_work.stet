@@ -68,24 +68,23 @@ pub fn count(job: Job, finished: Mill) -> Bool {
 }
 
 pub fn feed(vat: Size) {
-  if winding.is_running { return }
-
-  // A trace shows the vats as they once were, which would hide the change.
-  inspection.stop_tracing()
-  refusal = change(it => it.feed(vat))
-  @notice = refusal.map(why => Notice { text: words.measure_refused(why, vat) })
+  workshop.between_runs(() => {
+    refusal = change(it => it.feed(vat))
+    @notice = refusal.map(why => Notice { text: words.measure_refused(why, vat) })
+  })
 }
 
 pub fn take_back() {
-  if winding.is_running { return }
-  inspection.stop_tracing()
-  vat = change(it => it.take_back())
-  @notice = Notice { text: words.measure_taken_back(vat), is_fault: vat is none }
+  workshop.between_runs(() => {
+    vat = change(it => it.take_back())
+    @notice = Notice { text: words.measure_taken_back(vat), is_fault: vat is none }
+  })
 }
 
 pub action start_again() {
   skip if running
 
+  // This isn't `between_runs`, since a player who decides to go on with the day keeps their trace.
   if winding.is_running { return }
   @saved.read_again()
   if (@day?.is_part_done() else false) and not await confirm_restart() { return }

@@ -9,6 +9,7 @@ import ./rules/editor { Editor }
 import ./rules/ledger { Ledger, Plan, find_best }
 import ./rules/orders { Order }
 import ./rules/snags { find_snags }
+import ./rules/threading { Threading }
 import ./rules/verdict { Findings }
 import ./winding
 
@@ -66,45 +67,49 @@ fn load(chosen: Order, is_day: Bool) {
   @speed = draft.speed
 }
 
-// Every change to the threading comes through here. Another tab may have saved since this one
-// loaded, so only what has changed is saved.
-pub fn thread(change: fn(edit Editor)) {
+// The plan and the vats are changed through here. A run needs them as they were when it began, so
+// nothing is done during one. A trace shows them as they once were, which would hide the change.
+pub fn between_runs(work: fn()) {
   if winding.is_running { return }
   inspection.stop_tracing()
-  before = @editor.settled_threading()
-  change(edit @editor)
-  after = @editor.settled_threading()
-  if after == before { return }
-  save_draft(draft => {
-    draft.rollers = after.rollers
-    draft.is_tied = after.is_tied
+  work()
+}
+
+// Most gestures leave the threading as it was, and those save nothing.
+pub fn thread(change: fn(edit Editor)) {
+  between_runs(() => {
+    before = @editor.settled_threading()
+    change(edit @editor)
+    after = @editor.settled_threading()
+    if after != before { save(threading: after) }
   })
 }
 
 pub fn set_speed(chosen: Speed) {
-  if winding.is_running { return }
-  inspection.stop_tracing()
-  @speed = chosen
-  save_draft(draft => draft.speed = chosen)
-}
-
-fn save_draft(change: pure fn(edit Plan)) {
-  current = @order
-  if @is_at_day {
-    day_work.change(it => it.change_draft(change))
-  } else {
-    @saved.change(it => change(edit it.open(current).draft))
-  }
+  between_runs(() => {
+    @speed = chosen
+    save(speed: chosen)
+  })
 }
 
 // The player has asked for the whole plan, so it's all saved, even if this tab shows it already.
 pub fn restore(earlier: Plan) {
-  if winding.is_running { return }
-  threading = earlier.threading(@order)
-  thread(it => it.replace_threading(threading))
-  @speed = earlier.speed
-  restored = @plan
-  save_draft(draft => draft = restored)
+  between_runs(() => {
+    threading = earlier.threading(@order)
+    @editor.replace_threading(threading)
+    @speed = earlier.speed
+    save(threading: threading, speed: earlier.speed)
+  })
+}
+
+// Another tab may have saved since this one loaded, so this saves only the parts that it's given.
+fn save(threading: Threading? = none, speed: Speed? = none) {
+  current = @order
+  if @is_at_day {
+    day_work.change(it => it.change_draft(draft => draft.amend(threading, speed)))
+  } else {
+    @saved.change(it => it.open(current).draft.amend(threading, speed))
+  }
 }
 
 pub fn record(findings: Findings) {

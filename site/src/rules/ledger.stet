@@ -81,6 +81,16 @@ pub fn Account.record(edit self, plan: Plan, findings: Findings, terms: Terms) {
   if (seals else -1) > (@best else -1) { @best = seals }
 }
 
+// Replaces whichever parts are given, and keeps the rest.
+pub fn Plan.amend(edit self, threading: Threading?, speed: Speed?) {
+  if threading is some(chosen) {
+    @rollers = chosen.rollers
+    @is_tied = chosen.is_tied
+  }
+
+  if speed is some(chosen) { @speed = chosen }
+}
+
 // A saved plan could have been written by hand. One that breaks the rules is left unthreaded.
 pub fn Plan.threading(self, order: Order) -> Threading {
   // A plan is threaded just when a player could have threaded it.
