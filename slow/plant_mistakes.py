@@ -10,7 +10,8 @@ import sys
 import tempfile
 from pathlib import Path
 
-# Under each file of tests are the mistakes that it must catch: a name, a file, right and wrong.
+# Under each file of tests are the mistakes that it must catch: a name, a file, and then right
+# and wrong text for each place that it changes.
 MISTAKES = {
     "app.tests": [
         ("the swatch stays as the last order's", "views/bolt_table.stet",
@@ -30,8 +31,8 @@ MISTAKES = {
         ("a day's picture has fresh vats", "scene.stet",
          "house, workshop.liquors,", "house, house.fresh_liquors(),"),
         ("a day's bolt is judged again for whoever is picked", "inspection.stet",
-         "if @bolt is none { day_work.customer }",
-         "if @bolt_customer is none or day_work.customer is not none { day_work.customer }"),
+         "is some(dyed) { dyed.customer }",
+         "is some(dyed) and day_work.customer is none { dyed.customer }"),
         ("a day's last bolt is traced through fresh vats", "rules/day.stet",
          ", vats: copy @found)", ")"),
     ],
@@ -57,7 +58,7 @@ MISTAKES = {
         ("a vat's caption never changes", "paint/tubs.stet",
          "words.strength(liquors[index])", "words.strength(vat.fresh_liquor())"),
         ("every trace shows the head's vats", "scene.stet",
-         "liquors_met(bolt, patch)", "liquors_met(bolt, 0)"),
+         "liquors_met(bolt.mill, patch)", "liquors_met(bolt.mill, 0)"),
         ("every trace shows the head's colors", "paint/retraced.stet",
          "looks_along_course(bolt, patch)", "looks_along_course(bolt, 0)"),
         ("running cloth shows no stains", "paint/running.stet",
@@ -93,7 +94,7 @@ MISTAKES = {
         ("the clock runs 2% slow", "views/controls.stet",
          "mill.elapsed() / 1000", "mill.elapsed() / 1024"),
         ("a running mill's vats stay fresh", "scene.stet",
-         "workshop.house, mill.liquors,",
+         "workshop.house, run.mill.liquors,",
          "workshop.house, workshop.house.vats.map(vat => vat.fresh_liquor()),"),
         ("a vat turns from dun to green", "paint/tubs.stet",
          "spent_liquor.mix(strong_liquor,", "strong_liquor.mix(spent_liquor,"),
@@ -127,7 +128,8 @@ MISTAKES = {
     ],
     "views/test_strip.tests": [
         ("a day's strip is dipped in fresh vats", "strip.stet",
-         ", vats: workshop.liquors)", ")"),
+         "workshop.next_mill()", "Mill(workshop.house, workshop.path, workshop.speed)",
+         "import ./rules/tracing", "import ./rules/mill { Mill }\nimport ./rules/tracing"),
         ("a day's strip outlasts a feed", "strip.stet",
          "workshop.speed, workshop.liquors, ", "workshop.speed, "),
     ],
@@ -144,7 +146,7 @@ MISTAKES = {
         ("a traced shade includes its stains", "views/trace_notes.stet",
          "to_tenths(bolt.patches[index].ground.blue)", "to_tenths(bolt.patches[index].shade())"),
         ("a trace is timed at the slider's speed", "views/journey.stet",
-         "speed={bolt.speed}", "speed={workshop.speed}"),
+         "speed={bolt.mill.speed}", "speed={workshop.speed}"),
     ],
 }
 
@@ -168,14 +170,16 @@ def check_unplanted(project, tests):
         sys.exit(f"{tests} fails with no mistake planted.")
 
 
-def is_caught(project, tests, file, right, wrong):
+def is_caught(project, tests, file, *edits):
     check_unplanted(project, tests)
     path = project / "site/src" / file
-    source = path.read_text()
-    if source.count(right) != 1:
-        sys.exit(f"{file} no longer has just one `{right}`.")
+    source = planted = path.read_text()
+    for right, wrong in zip(edits[::2], edits[1::2]):
+        if source.count(right) != 1:
+            sys.exit(f"{file} no longer has just one `{right}`.")
+        planted = planted.replace(right, wrong)
 
-    path.write_text(source.replace(right, wrong))
+    path.write_text(planted)
     outcome = run_tests(project, tests)
     path.write_text(source)
     return outcome == "failed"

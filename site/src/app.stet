@@ -46,8 +46,8 @@ view Page() {
         <Controls/>
         if day_work.day is some(day) { <Stores day={day}/> }
         if inspection.bolt is some(bolt) and inspection.findings is some(findings) {
-          <Report terms={inspection.terms} bolt={bolt} findings={findings}/>
-          <TraceNotes bolt={bolt}/>
+          <Report terms={inspection.terms} bolt={bolt.mill} findings={findings}/>
+          <TraceNotes bolt={bolt.mill}/>
         }
       </div>
       <Daybook/>

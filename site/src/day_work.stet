@@ -23,7 +23,7 @@ pub live best = @saved.value.find(workshop.order)?.best
 
 // Who the bolt that's being dyed is for, or else the next one.
 pub live customer = if winding.is_running {
-  winding.job?.customer
+  winding.current?.job?.customer
 } else {
   @day?.next_job()?.customer
 }

@@ -9,11 +9,11 @@ import ./workshop
 
 const unrolling_milliseconds = 1500.0
 
-// The finished run, which has the cloth and all that happened to it.
-pub var bolt: Mill? = none
+// A finished run, which has the cloth and all that happened to it, and in a day's work, who it was
+// dyed for.
+pub data Dyed { mill: Mill, customer: Customer? }
 
-// Who it was dyed for, in a day's work.
-var bolt_customer: Customer? = none
+pub var bolt: Dyed? = none
 
 // How much of it has been unrolled, from 0 to 1.
 pub var unrolled = 0.0
@@ -23,16 +23,15 @@ var hovered: Int? = none
 var pinned: Int? = none
 
 pub live traced = if @hovered is none { @pinned } else { @hovered }
-pub live findings = @bolt.map(inspect)
-pub live streaks = @bolt.map(streaked_patches) else []
+pub live findings = @bolt.map(dyed => inspect(dyed.mill))
+pub live streaks = @bolt.map(dyed => streaked_patches(dyed.mill)) else []
 
 // A bolt keeps its own customer's swatch and terms, whoever has been picked since.
-pub live customer = if @bolt is none { day_work.customer } else { @bolt_customer }
+pub live customer = if @bolt is some(dyed) { dyed.customer } else { day_work.customer }
 pub live terms = @customer?.terms(workshop.order) else workshop.order.terms()
 
 pub fn lay_out(take finished: Mill, dyed_for: Customer? = none) {
-  @bolt = finished
-  @bolt_customer = dyed_for
+  @bolt = Dyed { mill: finished, customer: dyed_for }
   unroll()
 }
 
@@ -71,7 +70,8 @@ pub fn stop_tracing() {
 }
 
 pub fn patch_meant(pointed: Int) -> Int {
-  nearby_stain(@bolt else return pointed, pointed) else pointed
+  dyed = @bolt else return pointed
+  nearby_stain(dyed.mill, pointed) else pointed
 }
 
 pub fn trace_next_streak() {

@@ -15,12 +15,12 @@ import ./workshop
 pub fn paint_scene(pen: Pen, seconds: F64) {
   begin_picture(pen, house_width)
   paint_tub_backs(pen, workshop.house)
-  if winding.mill is some(mill) {
-    paint_liquids(pen, workshop.house, mill.liquors, seconds)
-    paint_run(pen, mill, winding.creep)
+  if winding.current is some(run) {
+    paint_liquids(pen, workshop.house, run.mill.liquors, seconds)
+    paint_run(pen, run.mill, run.creep)
   } else if inspection.bolt is some(bolt) and inspection.traced is some(patch) {
-    paint_liquids(pen, workshop.house, liquors_met(bolt, patch), seconds)
-    paint_retraced(pen, bolt, patch)
+    paint_liquids(pen, workshop.house, liquors_met(bolt.mill, patch), seconds)
+    paint_retraced(pen, bolt.mill, patch)
   } else {
     paint_at_rest(pen, seconds)
   }

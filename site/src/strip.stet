@@ -1,6 +1,5 @@
 // The test strip, which shows how the head of the day's next bolt would come out.
 import ./rules/dye { Dye }
-import ./rules/mill { Mill }
 import ./rules/tracing { head_of }
 import ./winding
 import ./workshop
@@ -11,7 +10,7 @@ pub live can_dip = workshop.is_at_day and winding.can_start and not winding.is_r
 
 pub fn dip() {
   if not @can_dip or workshop.editor.is_dragging() { return }
-  @dipped = head_of(Mill(workshop.house, workshop.path, workshop.speed, vats: workshop.liquors))
+  @dipped = head_of(workshop.next_mill())
 }
 
 task throw_away {

@@ -7,26 +7,28 @@ import ./rules/mill { Mill }
 import ./rules/verdict { inspect }
 import ./workshop
 
-pub var mill: Mill? = none
+pub data Run {
+  mill: Mill,
+  // What the run is for, if it's part of a day's work.
+  job: Job?,
+  // How far the cloth has gone toward its next step, from 0 to 1, which lets it be drawn smoothly.
+  creep: F64 = 0.0,
+}
 
-// What the run is for, if it's part of a day's work.
-pub var job: Job? = none
+pub var current: Run? = none
 
-// How far the cloth has gone toward its next step, from 0 to 1, which lets it be drawn smoothly.
-pub var creep = 0.0
-
-pub live is_running = @mill is not none
+pub live is_running = @current is not none
 live is_threaded = workshop.editor.threading.is_tied and workshop.snags.is_empty()
 pub live can_start = @is_threaded and not day_work.is_over
 
 // A run is recorded under the threading and the speed that the page has, so it has to be using
 // them.
-tested claim if @mill is some(running) {
-  running.course.path == workshop.path and running.speed == workshop.speed and @is_threaded
+tested claim if @current is some(run) {
+  run.mill.course.path == workshop.path and run.mill.speed == workshop.speed and @is_threaded
 }
 
 // A day's bolt never goes into an order's daybook, nor an order's into a day.
-tested claim if @is_running { (@job is not none) == workshop.is_at_day }
+tested claim if @current is some(run) { (run.job is not none) == workshop.is_at_day }
 
 pub fn start_or_stop() {
   if @is_running { stop() } else { start() }
@@ -35,23 +37,21 @@ pub fn start_or_stop() {
 fn start() {
   if not @can_start or workshop.editor.is_dragging() { return }
   workshop.thread(it => it.cancel())
-  @mill = Mill(workshop.house, workshop.path, workshop.speed, vats: workshop.liquors)
-  @job = day_work.day?.next_job()
-  @creep = 0.0
+  @current = Run { mill: workshop.next_mill(), job: day_work.day?.next_job() }
   inspection.clear()
   day_work.forget_notice()
 }
 
-pub fn stop() { @mill = none }
+pub fn stop() { @current = none }
 
 pub fn finish() {
-  var finished = @mill.take() else return
-  finished.run_to_end()
-  if @job is some(job) {
-    if day_work.count(job, finished) { inspection.lay_out(finished, dyed_for: job.customer) }
+  var run = @current.take() else return
+  run.mill.run_to_end()
+  if run.job is some(job) {
+    if day_work.count(job, run.mill) { inspection.lay_out(take run.mill, dyed_for: job.customer) }
   } else {
-    workshop.record(inspect(finished))
-    inspection.lay_out(finished)
+    workshop.record(inspect(run.mill))
+    inspection.lay_out(take run.mill)
   }
 }
 
@@ -78,15 +78,15 @@ task wind {
 }
 
 fn wind_for(seconds: F64) {
-  edit running = @mill else return
+  edit run = @current else return
 
   // A real run takes minutes, so it's shown sped up, and the more so the slower it is.
-  shown_speed = 180.0 + 7.0 * F64(running.speed)
-  @creep += seconds * shown_speed / F64(patch_length)
-  while @creep >= 1.0 {
-    running.advance()
-    @creep -= 1.0
+  shown_speed = 180.0 + 7.0 * F64(run.mill.speed)
+  run.creep += seconds * shown_speed / F64(patch_length)
+  while run.creep >= 1.0 {
+    run.mill.advance()
+    run.creep -= 1.0
   }
 
-  if running.is_finished() { finish() }
+  if run.mill.is_finished() { finish() }
 }

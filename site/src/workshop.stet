@@ -7,6 +7,7 @@ import ./rules/course { Course }
 import ./rules/drips { find_drips }
 import ./rules/editor { Editor }
 import ./rules/ledger { Ledger, Plan, find_best }
+import ./rules/mill { Mill }
 import ./rules/orders { Order }
 import ./rules/snags { find_snags }
 import ./rules/threading { Threading }
@@ -40,6 +41,9 @@ pub live plan = Plan {
 task resume {
   load(Order.from_name(@last_order.value) else :milk, @was_at_day.value)
 }
+
+// A run and a test strip both start from this, so that the strip shows what the run would do.
+pub fn next_mill() -> Mill { Mill(@house, @path, @speed, vats: @liquors) }
 
 pub fn best_sale(chosen: Order) -> Int? { @saved.value.account(chosen).best }
 

@@ -57,7 +57,7 @@ fn keep_painted(canvas: HTMLCanvasElement) {
 fn paint(pen: Pen) {
   paint_table(pen, inspection.terms.shade)
   if inspection.bolt is some(bolt) {
-    paint_bolt(pen, bolt.patches, inspection.unrolled)
+    paint_bolt(pen, bolt.mill.patches, inspection.unrolled)
     if inspection.traced is some(patch) { paint_glass(pen, patch) }
   } else {
     paint_bare_table(pen)

@@ -63,8 +63,10 @@ view SpeedSlider() {
   <div class="readout">
     <label for="speed">"Winding speed"</label>
     <b id="pace">"{workshop.speed} cm/s"</b>
-    if winding.mill is some(mill) {
-      <span id="estimate">"{words.clock(mill.elapsed() / 1000)} of {words.clock(seconds)}"</span>
+    if winding.current is some(run) {
+      <span id="estimate">
+        "{words.clock(run.mill.elapsed() / 1000)} of {words.clock(seconds)}"
+      </span>
     } else if workshop.editor.threading.is_tied {
       <span id="estimate" class.late={seconds > workshop.order.seconds}>
         "takes {words.clock(seconds)}"

@@ -21,7 +21,7 @@ var pointer_id = 0
 
 // A trace shows the threading that its bolt was dyed with, which may have been changed since.
 live shows_old_threading =
-  inspection.traced is not none and inspection.bolt?.course.path != workshop.path
+  inspection.traced is not none and inspection.bolt?.mill.course.path != workshop.path
 
 live is_idle =
   not winding.is_running and inspection.traced is none and not workshop.editor.is_dragging()

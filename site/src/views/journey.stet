@@ -9,7 +9,7 @@ import ../workshop
 
 pub view Journey() {
   if inspection.bolt is some(bolt) and inspection.traced is some(patch) {
-    <Strip course={bolt.course} speed={bolt.speed} diary={bolt.diaries[patch]}/>
+    <Strip course={bolt.mill.course} speed={bolt.mill.speed} diary={bolt.mill.diaries[patch]}/>
   } else {
     <Strip course={workshop.course} speed={workshop.speed} diary={[]}/>
   }
