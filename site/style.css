@@ -70,12 +70,6 @@ h1, h2, h3, p { margin-block: 0 }
 :where(.panel) button { background: #2b3b66 }
 :where(.panel) button:where(:hover) { background: #374b80 }
 
-/* These change above a day's feed buttons, and a second line would move those. */
-#job, .readout, #stock {
-  font-size: min(1em, 4.5vw);
-  white-space: nowrap;
-}
-
 .order-name {
   display: grid;
   line-height: 1.25;
@@ -91,7 +85,8 @@ h1, h2, h3, p { margin-block: 0 }
 
 #daybook :is(th, td, tr) { background: var(--panel) }
 
-/* In one column, the controls go between the dye house and the bolt. */
+/* In one column, the controls go between the dye house and the bolt. views/keep_still.css has a
+   rule for this layout too. */
 @media (width < 960px) {
   main { padding-inline: 8px }
   h1 { font-size: 1.2rem }
@@ -100,8 +95,4 @@ h1, h2, h3, p { margin-block: 0 }
   .floor, .desk { display: contents }
   #work, #order { order: -1 }
   #table, #report, #tracing, #daybook { order: 1 }
-
-  /* As the page changes, the browser holds still the first thing in sight, by the markup's order.
-     That mustn't be the table, or a message would push up the controls that are shown above it. */
-  #table { overflow-anchor: none }
 }

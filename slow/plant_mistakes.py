@@ -41,14 +41,6 @@ MISTAKES = {
          "100vw - 2 * 64px", "100vw"),
         ("a sideways phone's picture is taller than its screen", "views/dye_house.css",
          "var(--seen-whole), ", ""),
-        ("a message pushes the feed buttons up", "../style.css",
-         "#table { overflow-anchor: none }", ""),
-        ("the page's end pulls the feed buttons down", "views/stores.stet",
-         "max(foot - top, 0.0)", "min(foot - top, 0.0)"),
-        ("the focus scrolls the feed buttons away", "views/stores.stet",
-         "prevent_scroll: true", "prevent_scroll: false"),
-        ("a wrapped clock moves the feed buttons", "../style.css",
-         "#job, .readout, #stock", "#job, #stock"),
     ],
     "scene.tests": [
         ("every trace lights the first streak's drip", "paint/retraced.stet",
@@ -108,6 +100,16 @@ MISTAKES = {
     "views/journey.tests": [
         ("every vat is called A", "words.stet",
          "vat_letter(index)", "vat_letter(min(index, 0))"),
+    ],
+    "views/keep_still.tests": [
+        ("a message pushes the feed buttons up", "views/keep_still.css",
+         ":global(.keep-still-no-anchor) { overflow-anchor: none }", ""),
+        ("the page's end pulls the feed buttons down", "views/keep_still.stet",
+         "max(foot - top, 0.0)", "min(foot - top, 0.0)"),
+        ("the focus scrolls the feed buttons away", "views/keep_still.stet",
+         "prevent_scroll: true", "prevent_scroll: false"),
+        ("a wrapped clock moves the feed buttons", "views/controls.stet",
+         '"readout keep-still-line"', '"readout"'),
     ],
     "views/report.tests": [
         ("the daybook shows no streaks", "views/daybook.stet",

@@ -22,6 +22,7 @@ pub view BoltTable() {
 
   <canvas
     id="table"
+    class="keep-still-no-anchor"
     role="slider"
     tabindex="0"
     aria-label="Place on the bolt"

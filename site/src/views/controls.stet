@@ -36,7 +36,7 @@ pub view Controls() {
 }
 
 view NextJob(day: Day) {
-  <p id="job" role="status">
+  <p id="job" class="keep-still-line" role="status">
     if day_work.customer is some(customer) {
       "Dyeing for "
       <b>"{words.customer_name(customer)}, {show(customer.terms(day.order).shade)}"</b>
@@ -60,7 +60,7 @@ fn skip() {
 view SpeedSlider() {
   seconds = run_time(workshop.course, workshop.speed).ceil_div(1000)
 
-  <div class="readout">
+  <div class="readout keep-still-line">
     <label for="speed">"Winding speed"</label>
     <b id="pace">"{workshop.speed} cm/s"</b>
     if winding.current is some(run) {

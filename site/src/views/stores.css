@@ -1,5 +1,4 @@
 #stores {
-  position: relative;
   gap: 4px;
   padding-block: 10px 6px;
 }
@@ -19,11 +18,3 @@ small { color: var(--muted-foreground) }
 #take-back { justify-self: start }
 
 #notice.fault { color: var(--fault) }
-
-#prop {
-  position: absolute;
-  top: 0;
-  width: 1px;
-  visibility: hidden;
-  overflow-anchor: none;
-}
