@@ -8,6 +8,10 @@
   --panel: #1a2440;
   --gold: #ecc673;
   --fault: #ffa594;
+
+  /* This is house_width over house_height, from rules/geometry.stet. */
+  --dye-house-shape: 900 / 480;
+
   background: #10172b;
 }
 
@@ -16,14 +20,22 @@ body {
   background: radial-gradient(120% 700px at 50% 0, #1c2a52, #10172b) no-repeat;
 }
 
-/* The page is only as wide as lets the mill and the bolt be seen together. */
+/* The page is only as wide as lets the mill and the bolt be seen together. The header, the
+   toolbar, the timings and the table take about 325 pixels of the screen's height, and the dye
+   house has the rest. Beside it are the desk and three gutters, at the sides and in between. */
 main {
+  --desk-width: 316px;
+  --gutter: 16px;
+  --above-and-below: 325px;
+  --beside: calc(var(--desk-width) + 3 * var(--gutter));
+  --fitting-width: calc((100dvh - var(--above-and-below)) * var(--dye-house-shape) + var(--beside));
+
   display: grid;
   grid-template-columns: minmax(0, 1fr);
   gap: 10px;
-  max-width: clamp(1100px, (100dvh - 325px) * 1.875 + 364px, 1700px);
+  max-width: clamp(1100px, var(--fitting-width), 1700px);
   margin: 0 auto;
-  padding: 10px 16px 32px;
+  padding: 10px var(--gutter) 32px;
   background: none;
 }
 
@@ -45,9 +57,9 @@ h1, h2, h3, p { margin-block: 0 }
 
 .workshop {
   display: grid;
-  grid-template-columns: minmax(0, 1fr) 316px;
+  grid-template-columns: minmax(0, 1fr) var(--desk-width);
   align-items: start;
-  gap: 16px;
+  gap: var(--gutter);
   margin: 0;
   padding: 0;
 }

@@ -4,13 +4,13 @@
    Unlike dvh, svh doesn't change as a phone's address bar slides away. */
 .dye-house {
   --free-at-sides: calc(100vw - 2 * 64px);
-  --free-above-and-below: calc((100svh - 2 * 64px) * 900 / 480);
-  --seen-whole: calc((100svh - 56px) * 900 / 480);
+  --free-above-and-below: calc((100svh - 2 * 64px) * var(--dye-house-shape));
+  --seen-whole: calc((100svh - 56px) * var(--dye-house-shape));
 
   position: relative;
   justify-self: center;
   width: min(100%, var(--seen-whole), max(var(--free-at-sides), var(--free-above-and-below)));
-  aspect-ratio: 900 / 480;
+  aspect-ratio: var(--dye-house-shape);
   overflow: hidden;
   border-radius: 8px;
   box-shadow: 0 8px 30px #0007;
