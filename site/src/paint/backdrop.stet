@@ -4,8 +4,8 @@ import browser
 import ../rules/geometry { Rect, house_height, house_width }
 import ../rules/house { House, floor_level, room }
 import ../rules/wrap { Spot }
+import ./alcove { paint_alcove }
 import ./pen { Pen, begin_picture, block, line, oval, polygon, scatter }
-import ./store { paint_store }
 
 const thickest_beam = 60
 
@@ -25,7 +25,7 @@ pub fn paint_backdrop(pen: Pen, house: House) {
   for timber in house.timbers {
     if timber.width() > timber.height() { paint_brackets(pen, timber) }
     paint_timber(pen, timber)
-    if min(timber.width(), timber.height()) > thickest_beam { paint_store(pen, timber) }
+    if min(timber.width(), timber.height()) > thickest_beam { paint_alcove(pen, timber) }
   }
 
   paint_timber(pen, Rect(0, 0, room.left, floor_level))

@@ -9,7 +9,7 @@ import ./wrap { Spot, roller_radius }
 pub const wet_seconds = 10
 
 const stations_between_drips = 9
-const strip_width = 10
+const lane_width = 10
 
 // `from` and `onto` are stations, and `onto` is none if the drops stain no cloth.
 pub data Drip { from: Size, onto: Size?, lands_at: Spot }
@@ -93,21 +93,21 @@ fn is_trickle(course: Course, drip: Drip) -> Bool {
 }
 
 // What a drop can land on. Drips are found again at every move of a drag, so the room is cut into
-// upright strips, each with the stations that the cloth passes through it to reach.
-data Obstacles { surfaces: List<Rect>, strips: List<List<Size>> }
+// upright lanes, each with the stations that the cloth passes through it to reach.
+data Obstacles { surfaces: List<Rect>, lanes: List<List<Size>> }
 
 fn Obstacles.new(house: House, course: Course) -> Obstacles {
   liquids = house.vats.map(vat => liquid_in(vat.tub)) + [liquid_in(house.trough)]
-  var strips = List.filled(house_width / strip_width + 1, List<Size>())
+  var lanes = List.filled(house_width / lane_width + 1, List<Size>())
   for index in 1..course.stations.size {
-    (before, here) = (strip_of(course.stations[index - 1].at), strip_of(course.stations[index].at))
-    for strip in min(before, here)..=max(before, here) { strips[strip].push(index) }
+    (before, here) = (lane_of(course.stations[index - 1].at), lane_of(course.stations[index].at))
+    for lane in min(before, here)..=max(before, here) { lanes[lane].push(index) }
   }
 
-  Obstacles { surfaces: house.solids() + liquids, strips }
+  Obstacles { surfaces: house.solids() + liquids, lanes }
 }
 
-fn strip_of(spot: Spot) -> Size { spot.rounded().x / strip_width }
+fn lane_of(spot: Spot) -> Size { spot.rounded().x / lane_width }
 
 // A drop falls straight down, and stops at the first thing that it meets.
 fn let_fall(obstacles: Obstacles, course: Course, from: Size) -> Drip {
@@ -117,7 +117,7 @@ fn let_fall(obstacles: Obstacles, course: Course, from: Size) -> Drip {
   x = source.at.x
   y = surface_below(obstacles.surfaces, source.at)
   var drip = Drip { from, onto: none, lands_at: Spot { x, y } }
-  for index in obstacles.strips[strip_of(source.at)] {
+  for index in obstacles.lanes[lane_of(source.at)] {
     (before, here) = (course.stations[index - 1], course.stations[index])
     if from <= index <= from + 1 or (before.at.x < x) == (here.at.x < x) { continue }
     under = before.at.toward(here.at, (x - before.at.x) / (here.at.x - before.at.x))

@@ -49,10 +49,10 @@ pub fn inspect(mill: Mill) -> Findings {
 
   claim (result.seconds - 1) * 1000 < mill.elapsed() <= result.seconds * 1000
 
-  measure(mill.patches, mill.elapsed().ceil_div(1000))
+  findings_of(mill.patches, mill.elapsed().ceil_div(1000))
 }
 
-fn measure(patches: [Patch], seconds: Int) -> Findings {
+fn findings_of(patches: [Patch], seconds: Int) -> Findings {
   grounds = patches.map(patch => Int(patch.ground.blue))
   Findings {
     shade: to_tenths(grounds.sum() / grounds.size),

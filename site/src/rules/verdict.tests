@@ -17,7 +17,7 @@ test "a bolt is measured by its ground color, and its visible stains are counted
     Patch { ground: Dye { blue: 280_000 }, stains },
     Patch { ground: Dye { blue: 290_000 } },
   ]
-  expect measure(patches, 7) == Findings { shade: 297, fade: 40, streaks: 1, seconds: 7 }
+  expect findings_of(patches, 7) == Findings { shade: 297, fade: 40, streaks: 1, seconds: 7 }
 }
 
 test "a shade matches within one point" {

@@ -1,4 +1,4 @@
-// The strip under the dye house, which times each dip and airing.
+// The timings under the dye house, of each dip and airing.
 import ../inspection
 import ../rules/cloth { Speed, travel_time }
 import ../rules/course { Course, Stretch }
@@ -9,9 +9,9 @@ import ../workshop
 
 pub view Journey() {
   if inspection.bolt is some(bolt) and inspection.traced is some(patch) {
-    <Strip course={bolt.mill.course} speed={bolt.mill.speed} diary={bolt.mill.diaries[patch]}/>
+    <Timings course={bolt.mill.course} speed={bolt.mill.speed} diary={bolt.mill.diaries[patch]}/>
   } else {
-    <Strip course={workshop.course} speed={workshop.speed} diary={[]}/>
+    <Timings course={workshop.course} speed={workshop.speed} diary={[]}/>
   }
 }
 
@@ -22,7 +22,7 @@ fn detail(stretch: Stretch, written: Entry?) -> Text {
   "blue {show(to_tenths(entry.dye.blue))}"
 }
 
-view Strip(course: Course, speed: Speed, diary: [Entry]) {
+view Timings(course: Course, speed: Speed, diary: [Entry]) {
   <ol id="journey" aria-label="Dips and airings">
     if course.dip_count() == 0 {
       <li class="nothing">"The cloth doesn’t go into a vat yet."</li>

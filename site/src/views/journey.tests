@@ -5,7 +5,7 @@ import ../rules/samples { over_the_rinse }
 
 with test_tabs
 
-test "the strip's times are its lengths over the speed" {
+test "the timings are their lengths over the speed" {
   tab = open_mill()
   expect text_of(tab, "#journey li") == "The cloth doesn’t go into a vat yet."
 
@@ -21,7 +21,7 @@ test "the strip's times are its lengths over the speed" {
   expect text_of(tab, "#pace") == "50 cm/s" and text_of(tab, "#estimate") == "takes 1:52"
 }
 
-test "the strip names the vat that the cloth goes into, and gives that vat's strength" {
+test "the timings name the vat that the cloth goes into, and give that vat's strength" {
   tab = open_mill()
   tab.click("Azure")
   press_at(tab, over_the_rinse)

@@ -134,7 +134,7 @@ fn figures_after(phrase: Str, text: Str) -> List<Int> {
   })
 }
 
-test "every streak's shade and what its drops added sum to the strip's last blue" {
+test "every streak's shade and what its drops added sum to the timings' last blue" {
   set_time_limit(120s)
   tab = streaky_bolt()
   for _ in 0..41 {

@@ -1,4 +1,4 @@
-// A store room that juts into the dye house, with its sacks of woad and the mill's cat.
+// An alcove in the thickest timbers, with sacks of woad and the mill's cat. It's only scenery.
 import browser
 import ../rules/geometry { Rect }
 import ../rules/wrap { Spot }
@@ -6,7 +6,7 @@ import ./pen { Pen, block, disc, line, oval, polygon, ring, scatter }
 
 const ginger = "#cf8a45"
 
-pub fn paint_store(pen: Pen, walls: Rect) {
+pub fn paint_alcove(pen: Pen, walls: Rect) {
   inside = Rect(walls.left, walls.top, walls.right - 14, walls.bottom - 14)
   block(pen, inside, "#2a1b11")
   for left in inside.left..inside.right - 10 by 22 {
