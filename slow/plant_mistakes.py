@@ -139,7 +139,7 @@ MISTAKES = {
         ("two streaks on one patch count as one", "rules/verdict.stet",
          "patches.sum(patch => patch.stains.count(is_streak))",
          "patches.count(patch => patch.stains.any(is_streak))"),
-        ("the order's streak count stops at 1", "views/order_card.stet",
+        ("the order's streak count stops at 1", "views/term_list.stet",
          '"{findings.streaks}"', '"{min(findings.streaks, 1)}"'),
         ("a trace lights a drip that hit nothing", "paint/retraced.stet",
          "bolt.drips[stain.drip]", "bolt.drips[min(stain.drip, 0)]"),

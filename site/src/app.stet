@@ -8,11 +8,12 @@ import ./paint/color { color_of_shade }
 import ./rules/orders { Order }
 import ./views/bolt_table { BoltTable }
 import ./views/controls { Controls }
+import ./views/day_card { DayCard }
 import ./views/daybook { Daybook }
 import ./views/dye_house { DyeHouse }
 import ./views/help { Help }
 import ./views/journey { Journey }
-import ./views/order_card { DayCard, OrderCard }
+import ./views/order_card { OrderCard }
 import ./views/report { Report }
 import ./views/seals { Seals }
 import ./views/stores { Stores }

@@ -1,14 +1,12 @@
-// The customer's letter, or in a day's work, the customers who have come.
-import ../inspection
+// The letter that an order came in, and its terms.
 import ../paint/color { color_of_shade }
-import ../rules/day { Day }
 import ../rules/orders { Order }
-import ../rules/verdict { Findings, Seal, Terms, shade_tolerance, show }
-import ../words
-import ./customers { Customers }
+import ../rules/verdict { Findings }
+import ./paper { Paper }
 import ./swatch { Swatch }
+import ./term_list { TermList }
 
-table customer(order: Order) -> Str {
+table sender(order: Order) -> Str {
   :milk     => "Widow Alys, the midwife"
   :watchet  => "Tom Reed, the ferryman"
   :plunket  => "The bluecoat school"
@@ -39,64 +37,10 @@ table advice(order: Order) -> Str {
 }
 
 pub view OrderCard(order: Order, findings: Findings?) {
-  <section id="order" class="paper light" aria-label="The order">
+  <Paper aria-label="The order">
     <h2><Swatch color={color_of_shade(order.shade)}/>{order.title}</h2>
-    <blockquote>"“{letter(order)}”" <cite>{customer(order)}</cite></blockquote>
+    <blockquote>"“{letter(order)}”" <cite>{sender(order)}</cite></blockquote>
     <TermList terms={order.terms()} findings={findings}/>
     <p class="advice">{advice(order)}</p>
-  </section>
-}
-
-pub view DayCard(day: Day) {
-  <section id="order" class="paper light day" aria-label="The day’s customers">
-    <Customers day={day}/>
-    if inspection.customer.map(words.customer_name) is some(name) {
-      <h3>
-        if inspection.bolt is none { "{name} asks for" } else { "The bolt for {name}" }
-      </h3>
-      <TermList terms={inspection.terms} findings={inspection.findings}/>
-    }
-  </section>
-}
-
-// What's asked for, each beside what the bolt on the table measured.
-view TermList(terms: Terms, findings: Findings?) {
-  <ul id="terms">
-    <li>
-      "Shade {show(terms.shade)}, within {show(shade_tolerance)} "
-      if findings is some(found) {
-        <Mark figure={show(found.shade)} is_met={terms.compare(found) == :exact}/>
-      }
-    </li>
-    for seal in Seal.all {
-      <li class="for-seal">
-        "{demand(terms, seal)} "
-        if findings is some(found) {
-          <Mark figure={measurement(found, seal)} is_met={terms.is_met(seal, found)}/>
-        }
-      </li>
-    }
-  </ul>
-}
-
-fn demand(terms: Terms, seal: Seal) -> Text {
-  match seal {
-    :level => "Fades by {show(terms.fade)} at most"
-    :clean => "No streaks"
-    :prompt => "Wound within {words.clock(terms.seconds)}"
-  }
-}
-
-fn measurement(findings: Findings, seal: Seal) -> Text {
-  match seal {
-    :level => show(findings.fade)
-    :clean => "{findings.streaks}"
-    :prompt => words.clock(findings.seconds)
-  }
-}
-
-view Mark(figure: Str, is_met: Bool) {
-  <b class.met={is_met}>
-    "{figure} " if is_met { "✓" } else { "✗" }
-  </b>
+  </Paper>
 }
