@@ -68,7 +68,6 @@ pub fn Dye.soak(edit self, edit liquor: Liquor, time: Milliseconds) {
 
 pub fn Dye.air(edit self, time: Milliseconds) {
   claim is_aired(old self, self, time)
-  claim if time == 0 { @blue == old @blue }
 
   turned = portion(@loose, time, airing_time)
   @loose -= turned

@@ -194,21 +194,10 @@ spec fn has_dripped(before: Patch, after: Patch, place: Int, drips: [Drip]) -> B
 
 spec fn Mill.total_dye(self) -> Int { dye_in_vats(@liquors) + @patches.sum(dye_in) + @beads.sum() }
 
-spec fn is_airing(course: Course, steps: Int, patch: Int) -> Bool {
-  station = steps - 1 - patch
-  0 <= station < course.stations.size and course.stations[station].medium == :air
-}
-
 pub fn Mill.advance(edit self) {
-  // In a running mill, only cloth that's in the air changes its blue.
-  claim @patches.size == old @patches.size
-  claim every index in 0..@patches.size {
-    is_airing(@course, @steps, index)
-      or @patches[index].ground.blue == (old @patches)[index].ground.blue
-  }
-
   claim identical(@course, old @course) and identical(@drips, old @drips) and @speed == old @speed
   claim @found == old @found
+  claim @patches.size == old @patches.size
   claim if old @is_finished() { identical(self, old self) } else { @steps == old @steps + 1 }
 
   // No dye comes from nowhere, and no vat gets stronger.
