@@ -41,6 +41,10 @@ MISTAKES = {
          "100vw - 2 * 64px", "100vw"),
         ("a sideways phone's picture is taller than its screen", "views/dye_house.css",
          "var(--seen-whole), ", ""),
+        ("rollers' numbers are 7 pixels on a phone", "paint/pen.stet",
+         "numeral_pixels = 9.1", "numeral_pixels = 7.0"),
+        ("a vat's strength is 8 pixels on a phone", "paint/pen.stet",
+         "reading_pixels = 11.0", "reading_pixels = 8.0"),
     ],
     "scene.tests": [
         ("every trace lights the first streak's drip", "paint/retraced.stet",
@@ -67,10 +71,6 @@ MISTAKES = {
          "color = warning", "color = ink"),
         ("plumb lines ignore the speed", "workshop.stet",
          "@course, @speed)", "@course, 26)"),
-        ("rollers' numbers are 7 pixels on a phone", "paint/pen.stet",
-         "smallest_numeral = 9.1", "smallest_numeral = 7.0"),
-        ("a vat's strength is 8 pixels on a phone", "paint/pen.stet",
-         "smallest_reading = 11.0", "smallest_reading = 8.0"),
     ],
     "views/bolt_table.tests": [
         ("the table keeps the last bolt that was painted", "views/bolt_table.stet",

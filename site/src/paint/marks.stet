@@ -11,6 +11,7 @@ import ./ribbon { cloth_width, line_of, paint_plain_cloth }
 
 pub const warning = "#d2321e"
 pub const ink = "#1c2f66"
+pub const ivory = "#fffaf0"
 
 pub fn paint_snags(pen: Pen, path: [Point], snags: [Snag]) {
   bends = wrap(path)
@@ -32,7 +33,7 @@ pub fn paint_crossing(pen: Pen, crossing: Crossing) {
 }
 
 pub fn paint_selection(pen: Pen, roller: Point) {
-  ring(pen, Spot.of(roller), 18.0, 4.0, "#fffaf0")
+  ring(pen, Spot.of(roller), 18.0, 4.0, ivory)
   ring(pen, Spot.of(roller), 18.0, 2.0, ink)
 }
 
@@ -49,7 +50,7 @@ pub fn paint_loose_end(pen: Pen, threading: Threading, seconds: F64) {
 
   tie_point = Spot.of(threading.finish[0])
   ring(pen, tie_point, 15.0 + 1.5 * (seconds * 4.0).sin(), 2.0, ink)
-  tag(pen, "Tie on here", tie_point.shifted(0, -31), "#fffaf0", ink)
+  tag(pen, "Tie on here", tie_point.shifted(0, -31), ivory, ink)
 }
 
 // Shows what pressing at the pointer would do, including whether it would be refused.
@@ -57,7 +58,7 @@ pub fn paint_preview(pen: Pen, editor: Editor, pointer: Point, reach: F64) {
   threading = editor.threading
   has_spare = editor.spare_rollers() > 0
   match editor.target_at(pointer, reach) {
-    :roller(index) => ring(pen, Spot.of(threading.rollers[index]), 18.0, 2.0, "#fffaf0c0")
+    :roller(index) => ring(pen, Spot.of(threading.rollers[index]), 18.0, 2.0, "{ivory}c0")
     :cloth(_) if has_spare => paint_ghost_roller(pen, pointer, "+")
     :wall if has_spare and not threading.is_tied => {
       place = hanging_place(pointer.x, pointer.y)
@@ -72,21 +73,21 @@ pub fn paint_preview(pen: Pen, editor: Editor, pointer: Point, reach: F64) {
 
 fn paint_next_span(pen: Pen, take threading: Threading, change: Change, to: Point) {
   ends = [Spot.of(threading.last_point()), Spot.of(to)]
-  var color = "#fffaf0"
+  var color = ivory
   _ = threading.apply(change) catch _ { color = warning }
   dashed_line(pen, ends, 3.0, color)
 }
 
 fn paint_ghost_roller(pen: Pen, at: Point, text: Str) {
-  disc(pen, Spot.of(at), 10.0, "#fffaf0d0")
+  disc(pen, Spot.of(at), 10.0, "{ivory}d0")
   ring(pen, Spot.of(at), 10.0, 1.2, ink)
-  numeral(pen, text, Spot.of(at), 11.0, ink, "#fffaf0")
+  numeral(pen, text, Spot.of(at), 11.0, ink, ivory)
 }
 
 // Chalk marks on the wall of the first room, for a new player to follow.
 pub fn paint_chalk_guide(pen: Pen, threading: Threading) {
   marks: List<Point> = [Point(200, 240), Point(300, 415), Point(450, 80)]
   path = [threading.feed] + marks + [threading.finish[0]]
-  dashed_line(pen, path.map(Spot.of), 1.6, "#fffaf0c0")
+  dashed_line(pen, path.map(Spot.of), 1.6, "{ivory}c0")
   for index, mark in marks { paint_ghost_roller(pen, mark, "{index + 1}") }
 }

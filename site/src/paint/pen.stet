@@ -6,13 +6,15 @@ import ../rules/wrap { Spot }
 
 pub type Pen = CanvasRenderingContext2D
 
-// This is in the screen's pixels, and is a little over 9 so that rounding can't take it under.
-const smallest_numeral = 9.1
+// Type grows to these sizes on the screen as the picture shrinks. A numeral's is a little over 9,
+// so that rounding can't take it under, and a caption's is about 9.4.
+const numeral_pixels = 9.1
+const reading_pixels = 11.0
+const caption_pixels = 85.0 / 9.0
 
+// These are in the picture's units, so that a caption stays in proportion to what it's on.
+const smallest_caption = 11.0
 const largest_caption = 19.0
-
-// A vat's strength is never smaller than this, in the screen's pixels.
-const smallest_reading = 11.0
 
 // Gives the canvas one pixel for each of the screen's. Returns true if that changed its size.
 pub fn fit(canvas: HTMLCanvasElement) -> Bool {
@@ -90,15 +92,20 @@ pub fn label(pen: Pen, text: Str, at: Spot, size: F64, color: Str) {
   pen.fill_text(text, at.x, at.y)
 }
 
+// How many of the picture's units it takes to cover so many of the screen's pixels.
+fn in_units(pen: Pen, pixels: F64) -> F64 {
+  pixels * F64(house_width) / F64(pen.canvas.client_width)
+}
+
 // Captions grow as the picture shrinks, so that they can still be read on a phone.
 pub fn caption_size(pen: Pen) -> F64 {
-  (8500.0 / F64(pen.canvas.client_width)).clamp(11.0, largest_caption)
+  in_units(pen, caption_pixels).clamp(smallest_caption, largest_caption)
 }
 
 // The number on a roller or a chalk mark. In a small picture it outgrows what it's written on, so
 // it brings a rim of that color with it.
 pub fn numeral(pen: Pen, text: Str, at: Spot, usual_size: F64, color: Str, ground: Str) {
-  size = max(usual_size, smallest_numeral * F64(house_width) / F64(pen.canvas.client_width))
+  size = max(usual_size, in_units(pen, numeral_pixels))
   set_type(pen, size)
   if size > usual_size {
     pen.stroke_style = ground
@@ -118,7 +125,7 @@ pub fn tag(pen: Pen, text: Str, at: Spot, color: Str, background: Str) {
 // grows upward and takes the `brief` wording.
 pub fn reading(pen: Pen, text: Str, brief: Str, at: Spot, color: Str, background: Str) {
   usual = caption_size(pen)
-  size = max(usual, smallest_reading * F64(house_width) / F64(pen.canvas.client_width))
+  size = max(usual, in_units(pen, reading_pixels))
   wording = if size > largest_caption { brief } else { text }
   sized_tag(pen, wording, at.shifted(0, (usual - size) / 2.0), size, color, background)
 }

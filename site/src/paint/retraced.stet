@@ -3,7 +3,7 @@ import ../rules/drips { Drip }
 import ../rules/mill { Mill }
 import ../rules/tracing { looks_along_course }
 import ./color { color_of }
-import ./marks { warning }
+import ./marks { ivory, warning }
 import ./pen { Pen, line, ring, tag }
 import ./ribbon { cloth_width, line_of, paint_plain_cloth, paint_reel, paint_rollers, undyed }
 import ./running { paint_patch }
@@ -26,12 +26,12 @@ pub fn paint_retraced(pen: Pen, bolt: Mill, patch: Int) {
 
 fn paint_culprit(pen: Pen, bolt: Mill, drip: Drip) {
   fall = [bolt.course.stations[drip.from].at, drip.lands_at]
-  for (width, color) in [(5.0, "#fffaf0"), (2.5, warning)] {
+  for (width, color) in [(5.0, ivory), (2.5, warning)] {
     line(pen, fall, width, color)
     for end in fall { ring(pen, end, 10.0, width, color) }
   }
 
   side = if fall[0].x > 700.0 { -1.0 } else { 1.0 }
-  tag(pen, "Dripped from here", fall[0].shifted(80.0 * side, -10), "#fffaf0", warning)
-  tag(pen, "Landed here", fall[1].shifted(62.0 * side, 10), "#fffaf0", warning)
+  tag(pen, "Dripped from here", fall[0].shifted(80.0 * side, -10), ivory, warning)
+  tag(pen, "Landed here", fall[1].shifted(62.0 * side, 10), ivory, warning)
 }
